@@ -1,0 +1,48 @@
+// Finds the lines that meet across a fold. This only guides the player, and doesn't decide a win.
+import ./cloth { Column, LineEnd }
+import ./pleating { Pleat }
+
+// Two ends that are closer than this overlap, and so they look like one line.
+const tolerance = 12
+
+pub data Seam { met: List<LineEnd>, loose_left: List<LineEnd>, loose_right: List<LineEnd> }
+
+// The seam that a pleat makes between the columns on either side of it.
+pub fn Seam.across(pleat: Pleat, cloth: [Column]) -> Seam {
+  left = cloth.get(pleat.start - 1)?.right_ends else []
+  right = cloth.get(pleat.end())?.left_ends else []
+  Seam.between(left, right)
+}
+
+// Going from the top down pairs as many ends as can be paired.
+fn Seam.between(left: [LineEnd], right: [LineEnd]) -> Seam {
+  var seam = Seam { met: [], loose_left: [], loose_right: right.sorted_by(end => end.y) }
+  for end in left.sorted_by(end => end.y) {
+    if seam.loose_right.find_where(other => are_one_line(end, other)) is some(partner) {
+      _ = seam.loose_right.remove(partner)
+      seam.met.push(end)
+    } else {
+      seam.loose_left.push(end)
+    }
+  }
+
+  seam
+}
+
+fn are_one_line(a: LineEnd, b: LineEnd) -> Bool {
+  a.ink == b.ink and (a.y - b.y).abs() <= tolerance
+}
+
+// How many lines arrive on the busier side.
+pub fn Seam.line_count(self) -> Int { @met.size + max(@loose_left.size, @loose_right.size) }
+
+pub fn Seam.is_whole(self) -> Bool { 0 < @met.size == @line_count() }
+
+pub fn Seam.summary(self) -> Text {
+  match (@met.size, @line_count()) {
+    (_, 0) => "no lines cross"
+    (1, 1) => "its line meets"
+    (met, count) if met == count => "all {count} lines meet"
+    (met, count) => "{met} of {count.with_noun("line", "lines")} met"
+  }
+}
