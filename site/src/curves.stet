@@ -1,0 +1,33 @@
+// Curves, as paths of points that are close enough together to look smooth.
+import ./vector { Vector }
+
+const step_length = 22.0
+
+// Follows `point_at` from 0 to 1, in steps that suit a curve of about this length.
+pub fn trace_curve(length: F64, point_at: fn(F64) -> Vector) -> List<Vector> {
+  steps = (length / step_length).ceil().to_int_clamped(8, 400)
+  List.filled_by(steps + 1, step => point_at(F64(step) / F64(steps)))
+}
+
+pub fn bezier(from: Vector, pull: Vector, push: Vector, to: Vector) -> List<Vector> {
+  trace_curve(length([from, pull, push, to]), t => {
+    u = 1.0 - t
+    from * (u * u * u) + pull * (3.0 * u * u * t) + push * (3.0 * u * t * t) + to * (t * t * t)
+  })
+}
+
+// A curve that leans toward one point on its way.
+pub fn bow(from: Vector, lean: Vector, to: Vector) -> List<Vector> {
+  bezier(from, from.toward(lean, 2.0 / 3.0), to.toward(lean, 2.0 / 3.0), to)
+}
+
+pub fn arc(center: Vector, radius: F64, from: F64, sweep: F64) -> List<Vector> {
+  // Small circles need more points for their length than other curves do.
+  trace_curve(sweep * (radius + 30.0), t => center + Vector { x: radius }.turned(from + sweep * t))
+}
+
+pub fn length(path: [Vector]) -> F64 {
+  var total = 0.0
+  for i in 1..path.size { total += path[i - 1].distance_to(path[i]) }
+  total
+}
