@@ -1,0 +1,57 @@
+import ./cloth { Ink, Point }
+import ./outline { read_outline }
+import ./seam { Seam }
+
+type Across = Int where 0 <= it <= 2399
+type Down = Int where 0 <= it <= 2000
+data Segment { ink: Ink, from: (Across, Down), to: (Across, Down) }
+
+fn picture_of(segments: [Segment]) -> List<Stroke> {
+  segments.map(segment => {
+    points = [segment.from, segment.to].map(((x, y)) => Point { x, y })
+    Stroke { ink: segment.ink, points }
+  })
+}
+
+test "no line is broken on the flat curtain, and every line meets across the solution" (
+  segments: List<Segment>,
+  pleat_count: PleatCount,
+  seed: u16,
+) {
+  set_time_limit(120s)
+  puzzle = disguise(picture_of(segments), pleat_count, seed) else {
+    expect segments.all(segment => segment.from.0 / 100 == segment.to.0 / 100)
+    return
+  }
+
+  expect puzzle.secret == cloth.cut_into_columns(picture_of(segments), 24)
+  expect 1 <= puzzle.solution.pleats.size <= pleat_count and puzzle.cloth.size <= 54
+  expect puzzle.solution.pleats.all(pleat => Seam.across(pleat, puzzle.cloth).is_whole())
+  for crease in 1..puzzle.cloth.size {
+    arriving = puzzle.cloth[crease - 1].right_ends.map(end => (Int(end.ink), end.y))
+    leaving = puzzle.cloth[crease].left_ends.map(end => (Int(end.ink), end.y))
+    expect arriving.sorted() == leaving.sorted()
+  }
+}
+
+test "a wide picture gets all the pleats asked for, with ink in each hidden column" (
+  pleat_count: PleatCount,
+  seed: u16,
+) {
+  set_time_limit(120s)
+  puzzle = disguise(read_outline("M 0 50 L 239 150"), pleat_count, seed) else panic("no puzzle")
+  expect puzzle.solution.pleats.size == pleat_count
+  expect puzzle.cloth.all(column => not column.strokes.is_empty())
+}
+
+test "a small picture gets fewer pleats, and one that crosses no crease gets none" {
+  expect disguise(read_outline("M 115 50 L 125 50"), 6, 1)?.solution.pleats.size == 1
+  expect disguise(read_outline("M 115 20 L 115 180"), 3, 1) is none
+  expect disguise([], 3, 1) is none
+}
+
+test "the seed decides the disguise" {
+  picture = read_outline("O 120 100 80")
+  expect disguise(picture, 3, 7) == disguise(picture, 3, 7)
+  expect disguise(picture, 3, 7) != disguise(picture, 3, 8)
+}
