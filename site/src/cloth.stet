@@ -14,6 +14,12 @@ pub table Ink | label: Str    | color: Literal {
   navy        | "Deep navy"   | "#24406e"
 }
 
+// The inks only show their colors when they're wet. On a dry curtain, all but the blue look like
+// kelp, or the secret would stand out.
+pub fn Ink.dry(self) -> Ink {
+  if self == :sky { :sky } else { :kelp }
+}
+
 pub data Point { x: Int, y: Int }
 
 pub fn Point.near(vector: Vector) -> Point {
@@ -28,8 +34,8 @@ pub fn Stroke.through(ink: Ink, path: [Vector]) -> Stroke {
   Stroke { ink, points: path.map(vector => Point.near(vector)) }
 }
 
-// Where a line runs off the side of a column. `fall` is how far it would drop in a column's width,
-// going to the right.
+// Where a line runs off the side of a column, in its dry ink. `fall` is how far it would drop in a
+// column's width, going to the right.
 pub data LineEnd { ink: Ink, y: Int, fall: Int = 0 }
 
 // One upright strip of the print. Its strokes are measured from its own left side.
@@ -55,7 +61,7 @@ fn print_stroke(edit columns: [Column], stroke: Stroke) {
     while column != column_of(point) {
       next = if column < column_of(point) { column + 1 } else { column - 1 }
       crease = max(column, next)
-      end = crossing(stroke.ink, last, point, crease * column_width)
+      end = crossing(stroke.ink.dry(), last, point, crease * column_width)
       add_ends(edit columns, crease, end)
 
       on_crease = Point { x: crease * column_width, y: end.y }

@@ -10,8 +10,8 @@ test "a line is cut where it crosses each crease" {
   expect columns[1].strokes == [line([(100, 400), (0, 200)])]
   expect columns[2].strokes == [line([(50, 500), (0, 400)])]
   expect columns[3] == Column {}
-  expect columns[1].left_ends == [LineEnd { ink: :coral, y: 200, fall: 200 }]
-  expect columns[1].right_ends == [LineEnd { ink: :coral, y: 400, fall: 200 }]
+  expect columns[1].left_ends == [LineEnd { ink: :kelp, y: 200, fall: 200 }]
+  expect columns[1].right_ends == [LineEnd { ink: :kelp, y: 400, fall: 200 }]
 }
 
 test "a line that runs down a crease doesn't cross it" {

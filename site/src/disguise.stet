@@ -11,6 +11,9 @@ pub const rail_width = 24
 // With more cloth than this, the columns would be too thin to pinch on a small screen.
 const most_total_depth = 15
 
+// Cuts keep away from the edges if they can, since a picture's subject is usually in the middle.
+const edge_margin = 3
+
 pub type PleatCount = Int where 1 <= it <= 6
 
 // A picture that crosses few creases gets fewer pleats than were asked for. One that crosses none
@@ -35,16 +38,18 @@ pub fn disguise(picture: [Stroke], pleat_count: PleatCount, seed: Int) -> Puzzle
   Puzzle(secret, solution, cloth.cut_into_columns(strokes, solution.cloth_width))
 }
 
-// Picks creases that plenty of lines cross, well apart from each other, from left to right.
+// Picks creases that are well apart, from left to right. About six lines crossing is best, since
+// fewer give the player too little to go on, and more make a knot.
 fn choose_cuts(secret: [Column], count: Int, edit rng: Rng) -> List<Int> {
   var cuts = List<Int>()
   for share in 1..=count {
-    even_spot = share * secret.size / (count + 1)
+    even_spot = edge_margin + (2 * share - 1) * (secret.size - 2 * edge_margin) / (2 * count)
     var choices = List<(Int, Int)>()
     for crease in 1..secret.size {
       lines = secret[crease].left_ends.size
       if lines == 0 or cuts.any(cut => (cut - crease).abs() < 2) { continue }
-      choices.push((2 * min(lines, 5) - 3 * (crease - even_spot).abs() + rng.below(6), crease))
+      appeal = -(lines - 6).abs() - 3 * (crease - even_spot).abs() + rng.below(4)
+      choices.push((appeal, crease))
     }
 
     (_, best) = choices.max() else break
@@ -57,7 +62,7 @@ fn choose_cuts(secret: [Column], count: Int, edit rng: Rng) -> List<Int> {
 // Each pleat is from two to four columns deep. A shallower one has no room for doodles.
 fn choose_depths(count: Size, edit rng: Rng) -> List<Int> {
   var depths = List.filled(count, 2)
-  for _ in 0..min(count + 1, most_total_depth - 2 * count) {
+  for _ in 0..min(count + 2, most_total_depth - 2 * count) {
     at = rng.below(count)
     depths[at] = min(depths[at] + 1, 4)
   }

@@ -14,6 +14,11 @@ const curl_radius = 75.0
 // A cut line, where it comes into the strip.
 data Loose { ink: Ink, at: Vector, heading: Vector }
 
+// One way to lead a loose end on. It either joins a partner, or finishes in a curl.
+data Vine { stalk: List<Vector>, curl: List<Vector> = [], partner: Int? = none }
+
+fn Vine.stroke(self, ink: Ink) -> Stroke { Stroke.through(ink, @stalk + @curl) }
+
 // `left` and `right` are the strip's edges, and `ends` are the lines that arrive at both of them.
 pub fn fill_strip(left: Int, right: Int, ends: [LineEnd], edit rng: Rng) -> List<Stroke> {
   var strip = Strip(left, right)
@@ -21,11 +26,11 @@ pub fn fill_strip(left: Int, right: Int, ends: [LineEnd], edit rng: Rng) -> List
     + ends.map(end => loose_end(end, strip.right, -1.0))
   rng.shuffle(edit loose)
   while loose.pop() is some(end) {
-    if loose.find_where(other => can_join(end, other, strip)) is some(at) and rng.chance(0.8) {
-      join(edit strip, end, loose.swap_remove(at), edit rng)
-    } else {
-      curl_off(edit strip, end, edit rng)
-    }
+    vine = best_vine(end, loose, strip, edit rng)
+    if vine.partner is some(partner) { _ = loose.swap_remove(partner) }
+    has_leaves = end.ink == :kelp and rng.chance(0.85)
+    leaves = if has_leaves { motifs.leaves_along(end.ink, vine.stalk) } else { [] }
+    strip.add_plant(vine.stroke(end.ink), leaves)
   }
 
   plant_seaweed(edit strip, edit rng)
@@ -39,32 +44,50 @@ fn loose_end(end: LineEnd, x: F64, inward: F64) -> Loose {
   Loose { ink: end.ink, at: Vector { x, y: F64(end.y) }, heading }
 }
 
-// A line isn't joined to its own other half, since that would only stretch the secret.
+// Sketches a few vines, and keeps the one that tangles least. A join is worth some tangling.
+fn best_vine(end: Loose, others: [Loose], strip: Strip, edit rng: Rng) -> Vine {
+  var vines = List<Vine>()
+  for partner, other in others {
+    if vines.size < 4 and can_join(end, other, strip) {
+      vines.push(Vine { stalk: join(end, other, strip, edit rng), partner })
+    }
+  }
+
+  for _ in 0..5 { vines.push(curl_off(end, strip, edit rng)) }
+  vines.min_by(vine => {
+    cost = strip.crowding(vine.stroke(end.ink)) + (if vine.partner is none { 0.12 } else { 0.0 })
+    (cost * 1000.0).to_int_clamped()
+  }) else panic("there are always curls")
+}
+
+// A line that went nearly straight across would only stretch the secret, and not hide it.
 fn can_join(end: Loose, other: Loose, strip: Strip) -> Bool {
-  end.ink == other.ink and 90.0 < (end.at.y - other.at.y).abs() < strip.width() * 1.2
+  least_climb = if end.at.x == other.at.x { 20.0 } else { 260.0 }
+  end.ink == other.ink and least_climb < (end.at.y - other.at.y).abs() < strip.width() * 1.4
 }
 
-fn join(edit strip: Strip, from: Loose, to: Loose, edit rng: Rng) {
-  reach = strip.width() * between(0.45, 0.8, edit rng)
+fn join(from: Loose, to: Loose, strip: Strip, edit rng: Rng) -> List<Vector> {
+  reach = min(from.at.distance_to(to.at) + 60.0, strip.width() * 0.7) * between(0.7, 1.0, edit rng)
   path = curves.bezier(from.at, lead_in(from, reach, strip), lead_in(to, reach, strip), to.at)
-  add_vine(edit strip, from.ink, [just_outside(from)] + path + [just_outside(to)], edit rng)
+  [just_outside(from)] + path + [just_outside(to)]
 }
 
-// Leads a line to an empty spot, and winds it up there like a fern.
-fn curl_off(edit strip: Strip, from: Loose, edit rng: Rng) {
-  reach = between(250.0, 600.0, edit rng)
-  center = strip.quiet_spot(from.at.y - reach, from.at.y + reach, curl_radius + 60.0, edit rng)
-  pull = lead_in(from, strip.width() * 0.5, strip)
+// Leads a line up or down to an empty spot, and winds it up there like a fern.
+fn curl_off(from: Loose, strip: Strip, edit rng: Rng) -> Vine {
+  height = from.at.y + between(-750.0, 450.0, edit rng)
+  center = strip.quiet_spot(height - 100.0, height + 100.0, curl_radius + 60.0, edit rng)
+  pull = lead_in(from, strip.width() * 0.45, strip)
   spin = if rng.chance(0.5) { 1.0 } else { -1.0 }
   arrival = (center - pull).unit()
   spoke = arrival.across() * (-spin * curl_radius)
   push = strip.inside(center + spoke - arrival * 150.0, 30.0)
-  stalk = curves.bezier(from.at, pull, push, center + spoke)
-  add_vine(edit strip, from.ink, [just_outside(from)] + stalk, edit rng)
-
-  curl =
-    curves.trace_curve(800.0, t => center + spoke.turned(spin * t * tau * 1.2) * (1.0 - 0.7 * t))
-  strip.add([Stroke.through(from.ink, curl)])
+  Vine {
+    stalk: [just_outside(from)] + curves.bezier(from.at, pull, push, center + spoke),
+    curl: curves.trace_curve(
+      700.0,
+      t => center + spoke.turned(spin * t * tau * 1.1) * (1.0 - 0.68 * t),
+    ),
+  }
 }
 
 // Where a line is heading as it comes in. Keeping that inside the strip keeps its curve inside too.
@@ -75,35 +98,30 @@ fn lead_in(end: Loose, reach: F64, strip: Strip) -> Vector {
 // A vine begins a thread beyond the edge, so that it crosses the crease just where its line did.
 fn just_outside(end: Loose) -> Vector { end.at - Vector { x: end.heading.x.sign() } }
 
-fn add_vine(edit strip: Strip, ink: Ink, path: [Vector], edit rng: Rng) {
-  strip.add([Stroke.through(ink, path)])
-  if ink == :kelp or (ink != :sky and rng.chance(0.5)) {
-    strip.add_what_fits(motifs.leaves_along(ink, path))
-  }
-}
-
+// Tries many weeds, from the tallest down, and keeps those that cross little else.
 fn plant_seaweed(edit strip: Strip, edit rng: Rng) {
-  for depth in [cloth_height, cloth_height * 0.5] {
-    root = strip.quiet_spot(depth - 100.0, depth, 85.0, edit rng)
-    tip = strip.quiet_spot(root.y - 900.0, root.y - 550.0, 150.0, edit rng)
-    ink: Ink = if rng.chance(0.75) { :kelp } else { :coral }
-    strip.add_what_fits(motifs.seaweed(ink, root, tip))
+  for attempt in 0..24 {
+    tallness = 1200.0 - 32.0 * F64(attempt)
+    root = strip.quiet_spot(tallness, cloth_height + 300.0, 80.0, edit rng)
+    tip = strip.inside(root + Vector { x: between(-150.0, 150.0, edit rng), y: -tallness }, 110.0)
+    weed = motifs.seaweed(:kelp, root, tip)
+    stalk = weed[0]
+    if strip.holds(stalk) and strip.crowding(stalk) < 0.2 { strip.add_plant(stalk, weed[1..]) }
   }
 }
 
 fn fill_gaps(edit strip: Strip, edit rng: Rng) {
-  for _ in 0..(strip.width() / 35.0).to_int_clamped() {
+  for _ in 0..(strip.width() / 45.0).to_int_clamped() {
     spot = strip.quiet_spot(0.0, cloth_height, 60.0, edit rng)
     room = min(strip.room_at(spot), 140.0)
     heading = Vector { x: if rng.chance(0.5) { room } else { -room } }
     tilted = heading.turned(between(-0.4, 0.4, edit rng))
-    ink: Ink = if rng.chance(0.5) { :gold } else { :coral }
     if room > 95.0 and rng.chance(0.5) {
-      strip.add(motifs.fish(ink, spot, tilted))
+      strip.add(motifs.fish(:kelp, spot, tilted))
     } else if room > 80.0 and rng.chance(0.3) {
-      strip.add(motifs.starfish(ink, spot, tilted))
-    } else if room > 28.0 {
-      strip.add(motifs.bubble(:sky, spot, min(room, between(40.0, 120.0, edit rng))))
+      strip.add(motifs.starfish(:kelp, spot, tilted))
+    } else if room > 42.0 {
+      strip.add(motifs.bubble(:sky, spot, min(room, between(55.0, 150.0, edit rng))))
     }
   }
 }

@@ -27,9 +27,27 @@ pub fn Strip.add(edit self, strokes: [Stroke]) {
   }
 }
 
-// Adds the strokes that stay inside the strip, and drops the others.
-pub fn Strip.add_what_fits(edit self, strokes: [Stroke]) {
-  @add(strokes.filter(stroke => stroke.points.all(point => @room_to_edge(point.vector()) > 0.0)))
+// Adds a stalk, with those of its leaves that have room to grow.
+pub fn Strip.add_plant(edit self, stalk: Stroke, leaves: [Stroke]) {
+  roomy = leaves.filter(leaf => @holds(leaf) and @crowding(leaf) < 0.1)
+  @add([stalk] + roomy)
+}
+
+pub fn Strip.holds(self, stroke: Stroke) -> Bool {
+  stroke.points.all(point => @room_to_edge(point.vector()) > 0.0)
+}
+
+// The share of a stroke that would run over or beside other ink.
+pub fn Strip.crowding(self, stroke: Stroke) -> F64 {
+  F64(stroke.points.count(point => @is_near_ink(point))) / F64(stroke.points.size)
+}
+
+fn Strip.is_near_ink(self, point: Point) -> Bool {
+  steps = [-cell_size, 0, cell_size]
+  steps.any(dx => steps.any(dy => @inked_cells.has(cell_of(Point {
+    x: point.x + dx,
+    y: point.y + dy,
+  }))))
 }
 
 // The middle of the grid's cell that holds a point.

@@ -1,0 +1,79 @@
+// The bathroom behind the curtain.
+import browser
+import ../camera { Frame }
+import ../disguise
+import ../drape { column_width }
+import ../vector { Vector }
+import ./pen { Pen, box, circle, fill, line, outline }
+
+pub const rail_y = -330.0
+pub const rail_end = F64(disguise.rail_width) * column_width / 2.0
+
+const tile_size = 300.0
+const tub_top = 1900.0
+const floor_y = 2520.0
+
+// The wall has to reach the edges of a canvas of any shape.
+const wall_reach = 20
+
+// Takes in the room's height, and a curtain of this many columns.
+pub fn frame(columns: Int) -> Frame {
+  width = F64(max(columns, disguise.rail_width + 3) + 2) * column_width
+  Frame { center: Vector { y: 1020.0 }, size: Vector { x: width, y: 3160.0 } }
+}
+
+pub fn paint_room(pen: Pen) {
+  paint_wall(pen)
+  paint_tub(pen)
+}
+
+fn paint_wall(pen: Pen) {
+  reach = F64(wall_reach) * tile_size
+  pen.fill_style = "#e9f6f2"
+  pen.fill_rect(-reach, -reach, 2.0 * reach, 2.0 * reach)
+  for row in -wall_reach..0 {
+    for column in -wall_reach..wall_reach {
+      corner = Vector { x: F64(column) * tile_size + 7.0, y: floor_y + F64(row) * tile_size + 7.0 }
+      box(pen, corner, tile_size - 14.0, tile_size - 14.0, 22.0)
+
+      // Glazed tiles never quite match.
+      lightness =
+        71 + (row * row * 7 + column * column * 5 + row * column * 3 + column).floor_mod(5)
+      fill(pen, "hsl(174 38% {lightness}%)")
+    }
+  }
+
+  pen.fill_style = "#2f6670"
+  pen.fill_rect(-reach, floor_y - 50.0, 2.0 * reach, reach)
+}
+
+fn paint_tub(pen: Pen) {
+  half = rail_end + 170.0
+  for side in [-1.0, 1.0] {
+    foot = Vector { x: side * (half - 380.0), y: floor_y }
+    line(pen, foot - Vector { x: side * 80.0, y: 170.0 }, foot, "#c9962f", 100.0)
+    circle(pen, foot + Vector { x: side * 20.0 }, 62.0)
+    fill(pen, "#dcab43")
+  }
+
+  pen.begin_path()
+  pen.round_rect(-half, tub_top, 2.0 * half, 520.0, [0.0, 0.0, 460.0, 460.0])
+  fill(pen, "#f08f7c")
+  box(pen, Vector { x: -half - 70.0, y: tub_top - 60.0 }, 2.0 * half + 140.0, 120.0, 60.0)
+  fill(pen, "#ffffff")
+}
+
+pub fn paint_rail(pen: Pen) {
+  (left, right) = (Vector { x: -rail_end, y: rail_y }, Vector { x: rail_end, y: rail_y })
+  shine = Vector { y: -9.0 }
+  line(pen, left, right, "#b9852a", 44.0)
+  line(pen, left + shine, right + shine, "#f3d582", 12.0)
+  for side in [-1.0, 1.0] {
+    knob = Vector { x: side * (rail_end + 58.0), y: rail_y }
+    circle(pen, knob, 58.0)
+    fill(pen, "#d9a640")
+    outline(pen, "#a5731f", 10.0)
+    circle(pen, knob + Vector { x: -16.0, y: -18.0 }, 16.0)
+    fill(pen, "#fbe9b0")
+  }
+}
