@@ -1,0 +1,46 @@
+import ./helpers { pleated }
+import ./levels { Level }
+
+// The duck's cloth has 46 columns, and its pleats are (6, 3), (18, 4) and (32, 4).
+fn duck() -> Game {
+  Game(Level.duck.recipe().puzzle() else panic("the duck makes no puzzle"))
+}
+
+fn Game.drag(edit self, place: Int, steps: Int) {
+  @grab(:crease(place))
+  @pull(steps)
+  @release()
+}
+
+test "the last pleat only counts once it's let go" {
+  var game = duck()
+  game.drag(32, 4)
+  game.drag(26, -4)
+  game.grab(:crease(6))
+  game.pull(3)
+  expect game.verdict() == :too_wide(6) and game.attempt().pleating.width() == 24
+  game.release()
+  expect game.verdict() == :solved
+}
+
+test "undo takes back each change, and skips drags that changed nothing" {
+  var game = duck()
+  game.drag(3, 1)
+  game.drag(9, 0)
+  game.let_all_out()
+  game.let_all_out()
+  game.undo()
+  expect game.pleating == pleated(46, [(3, 1)])
+  game.undo()
+  expect game.pleating == pleated(46, []) and not game.can_undo()
+}
+
+test "undoing a pleat that's in hand lets go of it" {
+  var game = duck()
+  game.drag(3, 1)
+  game.grab(:peg(Pleat { start: 3, depth: 1 }))
+  game.undo()
+  game.pull(2)
+  game.release()
+  expect game.pleating.pleats.is_empty()
+}
