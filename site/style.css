@@ -1,6 +1,60 @@
 @import "stet/look";
 
-/* The build works out the page's colors from this one. `stet doc PAGE-PARTS.look` has the other settings, and the classes. */
-@palette { color: #2a5bd7 }
+@palette { color: #14706f }
 
-.stage { display: block; width: 100%; height: 600px }
+:root {
+  --font-heading: "Iowan Old Style", "Palatino Linotype", Palatino, Georgia, serif;
+  --radius: 12px;
+  --deep: #17474f;
+  --cream: #fffaf0;
+  --tile: #a2d6d1;
+  --gold: #ffc533;
+}
+
+.app {
+  display: grid;
+  grid-template: auto minmax(0, 1fr) / minmax(0, 1fr);
+  height: 100dvh;
+  min-height: 340px;
+  background: var(--cream);
+}
+
+.top {
+  display: flex;
+  flex-wrap: wrap;
+  align-items: center;
+  gap: 8px 24px;
+  padding: 10px 24px;
+  background: var(--deep);
+  color: var(--cream);
+}
+
+.top h1 { margin: 0 auto 0 0; font-size: 1.5rem; font-style: italic; color: inherit }
+
+/* The game. The bar's height is fixed, so that a longer message can't move the cloth mid-drag. */
+
+.play { display: grid; grid-template: minmax(0, 1fr) 88px / minmax(0, 1fr) }
+
+.stage {
+  display: block;
+  width: 100%;
+  height: 100%;
+  background: var(--tile);
+  touch-action: none;
+  user-select: none;
+  -webkit-user-select: none;
+}
+
+.stage.on-crease { cursor: ew-resize }
+.stage.on-peg { cursor: grab }
+
+.bar { display: flex; align-items: center; gap: 24px; padding: 0 24px }
+.bar p { flex: 1; margin: 0; font-size: 1.05rem; line-height: 1.3 }
+.bar p.solved { font: italic 700 1.7rem/1.1 var(--font-heading); color: var(--deep) }
+.buttons { display: flex; gap: 8px }
+
+.widths { display: flex; margin: 0; border-radius: var(--radius); background: #f1e8d4 }
+.widths.fits { background: var(--gold) }
+.widths div { display: block; width: 68px; padding: 6px 0; text-align: center }
+.widths dt { font-size: 0.75rem; color: var(--deep) }
+.widths dd { margin: 0; font-size: 1.4rem; font-weight: 700; line-height: 1.1 }

@@ -1,7 +1,7 @@
 // Where the cloth is at one moment. Positions are in threads, from the middle of the rail across
 // and from the top of the print down.
 import ./cloth
-import ./pleating { Pleating }
+import ./pleating { Pleat, Pleating }
 
 pub const column_width = F64(cloth.column_width)
 pub const print_height = F64(cloth.height)
@@ -17,6 +17,24 @@ pub fn Drape.of(pleating: Pleating) -> Drape {
       if pleating.hides(column) { 0.0 } else { 1.0 }
     }),
   }
+}
+
+// Moves a share of the way to another drape of the same cloth.
+pub fn Drape.approach(edit self, target: Drape, share: F64) {
+  @left = ease(@left, target.left, share, 0.5)
+  for column, openness in target.openness {
+    @openness[column] = ease(@openness[column], openness, share, 0.005)
+  }
+}
+
+// Easing alone would never arrive, so this jumps the last little way.
+pub fn ease(from: F64, to: F64, share: F64, near_enough: F64) -> F64 {
+  if from.is_near(to, near_enough) { to } else { from + (to - from) * share }
+}
+
+// Where a pleat's fold is, or the middle of its cloth while that's still closing.
+pub fn Drape.fold_x(self, pleat: Pleat) -> F64 {
+  (@crease_x(pleat.start) + @crease_x(pleat.end())) / 2.0
 }
 
 pub fn Drape.crease_x(self, crease: Int) -> F64 { @left + @openness[..crease].sum() * column_width }

@@ -17,8 +17,8 @@ const floor_y = 2520.0
 const wall_reach = 20
 
 // Takes in the room's height, and a curtain of this many columns.
-pub fn frame(columns: Int) -> Frame {
-  width = F64(max(columns, disguise.rail_width + 3) + 2) * column_width
+pub fn frame(columns: F64) -> Frame {
+  width = (max(columns, F64(disguise.rail_width) + 2.0) + 2.0) * column_width
   Frame { center: Vector { y: 1020.0 }, size: Vector { x: width, y: 3160.0 } }
 }
 

@@ -1,0 +1,31 @@
+// Works out what a pointer is on.
+import ./drape { Drape, column_width, print_height }
+import ./grip { Hold }
+import ./pleating { Pleating }
+import ./vector { Vector }
+
+// A finger is much wider than a peg, so a press counts from this many threads away.
+const peg_reach = 150.0
+const peg_bottom = 60.0
+const hem_reach = 300.0
+
+// Above the print, a peg comes before the cloth that it's on.
+pub fn hold_at(point: Vector, pleating: Pleating) -> Hold? {
+  drape = Drape.of(pleating)
+  if point.y < peg_bottom {
+    nearest =
+      pleating.pleats.min_by(pleat => (drape.fold_x(pleat) - point.x).abs().to_int_clamped())
+    if nearest is some(pleat) and drape.fold_x(pleat).is_near(point.x, peg_reach) {
+      return :peg(pleat)
+    }
+  }
+
+  if not (-hem_reach < point.y < print_height + hem_reach) { return none }
+  place = ((point.x - drape.left) / column_width).round().to_int_clamped()
+  if 0 <= place <= pleating.width() { :crease(place) } else { none }
+}
+
+// How many steps a hand has pulled, once it has gone this many threads.
+pub fn steps_for(distance: F64, hold: Hold) -> Int {
+  (distance / (F64(hold.stride()) * column_width)).round().to_int_clamped(-1000, 1000)
+}

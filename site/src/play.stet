@@ -1,0 +1,33 @@
+// The screen on which a curtain is pleated.
+import icons { Icon }
+import ./game { Game }
+import ./levels { Recipe }
+import ./puzzle { Puzzle }
+import ./stage { Stage }
+import ./words
+
+// Give this a new key for each puzzle, since it keeps the one that it began with.
+pub view Play(recipe: Recipe, puzzle: Puzzle) {
+  var game = Game(puzzle)
+  live is_solved = @game.verdict() == :solved and @game.grip is none
+  live width = @game.attempt().pleating.width()
+
+  <main class="play">
+    <Stage game={edit @game}/>
+    <footer class="bar">
+      <dl class="widths" class.fits={@width == puzzle.rail_width()}>
+        <div><dt>"Curtain"</dt><dd>"{@width}"</dd></div>
+        <div><dt>"Rail"</dt><dd>"{puzzle.rail_width()}"</dd></div>
+      </dl>
+      <p role="status" class.solved={@is_solved}>{words.status(@game, recipe.title)}</p>
+      <div class="buttons">
+        <button disabled={not @game.can_undo()} on.click={@game.undo()}>
+          <Icon name={icons.undo_2}/>"Undo"
+        </button>
+        <button disabled={@game.pleating.pleats.is_empty()} on.click={@game.let_all_out()}>
+          <Icon name={icons.unfold_horizontal}/>"Shake out"
+        </button>
+      </div>
+    </footer>
+  </main>
+}

@@ -1,0 +1,84 @@
+import test_tabs { css, open_blank_tab, open_tab, wait }
+import ./hands { drag, hold, pixel, solve_duck, status, width }
+
+with test_tabs
+
+const peg_y = -200.0
+
+test "three drags find the duck" {
+  tab = open_tab("/")
+  expect tab.texts(css(".widths dd")) == ["46", "24"]
+  solve_duck(tab)
+  expect status(tab) == "A rubber duck!" and width(tab) == 24
+}
+
+test "a drag says how much it hides, and how many lines meet" {
+  tab = open_tab("/")
+  hold(tab, 6, 12)
+  expect status(tab) == "3 deep, hiding 6 columns: all 5 lines meet." and width(tab) == 40
+  tab.pointer_up()
+  expect status(tab).starts_with("16 columns too wide.")
+}
+
+test "a curtain that's too narrow, or only fits, isn't solved" {
+  tab = open_tab("/")
+  drag(tab, 2, 24)
+  expect status(tab).starts_with("It fits the rail, but that isn't the picture.")
+  drag(tab, 10, 14)
+  expect status(tab).starts_with("4 columns too narrow")
+}
+
+test "a drag stops at another pleat, and at the edge" {
+  tab = open_tab("/")
+  drag(tab, 10, 12)
+  hold(tab, 7, 17)
+  expect status(tab).ends_with("Another pleat has the cloth beyond.") and width(tab) == 42
+  tab.pointer_up()
+  hold(tab, 1, -2)
+  expect status(tab) == "Pull left or right. That's the edge of the cloth."
+}
+
+test "a peg slides its pleat when it's dragged, and lets it out when it's clicked" {
+  tab = open_tab("/")
+  drag(tab, 7, 13)
+  hold(tab, 7, 6, y: peg_y)
+  expect status(tab) == "3 deep, hiding 6 columns: all 5 lines meet."
+  tab.pointer_up()
+  expect width(tab) == 40
+  drag(tab, 6, 6, y: peg_y)
+  expect width(tab) == 46
+}
+
+test "a click on the cloth, or a drag on the wall, does nothing" {
+  tab = open_tab("/")
+  drag(tab, 9, 9)
+  drag(tab, 9, 15, y: 2450.0)
+  expect width(tab) == 46 and tab.is_disabled("Undo") and tab.is_disabled("Shake out")
+}
+
+test "shaking out can be undone, even after the whole cloth was tucked away" {
+  tab = open_tab("/")
+  drag(tab, 0, 46)
+  wait(1s)
+  expect width(tab) == 0
+  tab.click("Shake out")
+  expect width(tab) == 46
+  tab.click("Undo")
+  expect width(tab) == 0
+}
+
+test "a second finger is ignored, and an interrupted touch leaves no pleat" {
+  tab = open_blank_tab()
+  tab.add_touch_screen()
+  tab.visit("/")
+  (x, y) = pixel(tab, 46, 6.0, 1000.0)
+  (far, _) = pixel(tab, 46, 12.0, 1000.0)
+  tab.finger_down(css(".stage"), x, y)
+  tab.finger_move(css(".stage"), far, y)
+  tab.finger_down(css(".stage"), far + 100.0, y, finger: 2)
+  tab.finger_move(css(".stage"), far + 300.0, y, finger: 2)
+  tab.finger_up(finger: 2)
+  expect status(tab).starts_with("3 deep")
+  tab.cancel_touch()
+  expect width(tab) == 46 and tab.is_disabled("Undo")
+}

@@ -1,0 +1,35 @@
+// What the stage shows in one frame. It trails the game a little, so that the cloth seems to move.
+import ./drape { Drape, column_width, ease }
+import ./game { Game }
+import ./pleating { Pleat }
+
+// How much of the gap to the game is left after a second.
+const lag = 0.000002
+
+// `span` is how many columns the camera takes in, and `place` is the crease that's pointed at.
+pub data Scene { drape: Drape, span: F64, pleats: List<Pleat>, held: Pleat?, place: Int? }
+
+pub fn Scene.of(game: Game, place: Int?) -> Scene {
+  attempt = game.attempt()
+  var drape = Drape.of(attempt.pleating)
+
+  // During a pinch, the side that's held follows the hand, and the other side stays still.
+  drape.left = Drape.of(game.pleating).left
+  if game.grip is some(held) and held.steps > 0 {
+    drape.left += F64(game.pleating.width() - attempt.pleating.width()) * column_width
+  }
+
+  Scene {
+    drape,
+    span: F64(game.pleating.width()),
+    pleats: attempt.pleating.pleats,
+    held: attempt.pleat,
+    place: if attempt.pleat is none { place } else { none },
+  }
+}
+
+pub fn Scene.advance(edit self, target: Scene, seconds: F64) {
+  share = 1.0 - lag.pow(seconds)
+  @drape.approach(target.drape, share)
+  self = Scene { ..target, drape: @drape, span: ease(@span, target.span, share, 0.01) }
+}

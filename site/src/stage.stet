@@ -1,0 +1,90 @@
+// The canvas that the game is played on.
+import browser
+import ./aim
+import ./game { Game }
+import ./grip { Hold }
+import ./paint/pen { pixel_size }
+import ./paint/room
+import ./paint/frame { paint_frame }
+import ./scene { Scene }
+import ./vector { Vector }
+
+// A press that strays fewer pixels than this is a click.
+const click_slop = 5.0
+
+data Drag { pointer: Int, from: Vector, from_pixel: F64, has_moved: Bool = false }
+
+pub view Stage(edit game: Game) {
+  var drag: Drag? = none
+  var hovered: Hold? = none
+  live place = if @hovered is some(:crease(place)) { place } else { none }
+  live target = Scene.of(@game, @place)
+
+  fn point_under(event: PointerEvent) -> Vector {
+    room.frame(F64(@game.pleating.width())).point_under(event)
+  }
+
+  fn press(event: PointerEvent) {
+    if event.button != 0 or @drag is not none { return }
+    @hovered = aim.hold_at(point_under(event), @game.pleating)
+    @game.grab(@hovered else return)
+    @drag = Drag { pointer: event.id, from: point_under(event), from_pixel: event.x }
+  }
+
+  fn move(event: PointerEvent) {
+    begun = @drag else {
+      @hovered = aim.hold_at(point_under(event), @game.pleating)
+      return
+    }
+
+    if begun.pointer != event.id { return }
+    if not begun.has_moved and event.x.is_near(begun.from_pixel, click_slop) { return }
+    @drag = Drag { ..begun, has_moved: true }
+    hold = @game.grip?.hold else return
+    @game.pull(aim.steps_for(point_under(event).x - begun.from.x, hold))
+  }
+
+  fn lift(event: PointerEvent) {
+    ended = @drag else return
+    if ended.pointer != event.id { return }
+    if not ended.has_moved and @game.grip?.hold is some(:peg(pleat)) { @game.let_out(pleat) }
+    @game.release()
+    let_go()
+  }
+
+  fn let_go() {
+    @game.cancel()
+    @drag = none
+    @hovered = none
+  }
+
+  // Only paints when something has changed, so a curtain at rest costs next to nothing.
+  fn animate(canvas: HTMLCanvasElement) {
+    var scene = copy @target, painted_size = Vector {}, last_frame = await Window.next_frame()
+    loop {
+      now = await Window.next_frame()
+      if scene != @target or painted_size != pixel_size(canvas) {
+        scene.advance(@target, (now - last_frame) / 1000.0)
+        if Window.matches_media("(prefers-reduced-motion: reduce)") { scene = copy @target }
+        paint_frame(canvas, @game.puzzle, scene)
+        painted_size = pixel_size(canvas)
+      }
+
+      last_frame = now
+    }
+  }
+
+  <canvas
+    class="stage"
+    class.on-crease={@hovered is some(:crease(_))}
+    class.on-peg={@hovered is some(:peg(_))}
+    role="img"
+    aria-label="The curtain"
+    on.pointerdown={press(event)}
+    on.pointermove={move(event)}
+    on.pointerup={lift(event)}
+    on.pointercancel={if @drag?.pointer == event.id { let_go() }}
+    on.pointerleave={if @drag is none { @hovered = none }}
+    on.mount={await animate(element)}
+  ></canvas>
+}
