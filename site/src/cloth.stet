@@ -34,6 +34,11 @@ pub fn Stroke.through(ink: Ink, path: [Vector]) -> Stroke {
   Stroke { ink, points: path.map(vector => Point.near(vector)) }
 }
 
+// Whether it ends about where it began, and so has an inside that can be colored.
+pub fn Stroke.is_loop(self) -> Bool {
+  @points.size > 2 and @points[0].vector().distance_to(@points[@points.size - 1].vector()) < 90.0
+}
+
 // Where a line runs off the side of a column, in its dry ink. `fall` is how far it would drop in a
 // column's width, going to the right.
 pub data LineEnd { ink: Ink, y: Int, fall: Int = 0 }

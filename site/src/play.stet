@@ -13,7 +13,7 @@ pub view Play(recipe: Recipe, puzzle: Puzzle) {
   live width = @game.attempt().pleating.width()
 
   <main class="play">
-    <Stage game={edit @game}/>
+    <Stage game={edit @game} picture={recipe.picture}/>
     <footer class="bar">
       <dl class="widths" class.fits={@width == puzzle.rail_width()}>
         <div><dt>"Curtain"</dt><dd>"{@width}"</dd></div>

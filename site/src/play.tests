@@ -1,9 +1,16 @@
-import test_tabs { css, open_blank_tab, open_tab, wait }
+import test_tabs { BrowserTab, TestColor, css, open_blank_tab, open_tab, wait }
 import ./hands { drag, hold, pixel, solve_duck, status, width }
 
 with test_tabs
 
 const peg_y = -200.0
+const kelp = TestColor { r: 0x1f, g: 0x8a, b: 0x62, a: 255 }
+const gold = TestColor { r: 0xeb, g: 0xa4, b: 0x17, a: 255 }
+
+fn color(tab: BrowserTab, place: F64, y: F64) -> TestColor {
+  (x, down) = pixel(tab, width(tab), place, y)
+  tab.color_at(css(".stage"), x, down)
+}
 
 test "three drags find the duck" {
   tab = open_tab("/")
@@ -81,4 +88,28 @@ test "a second finger is ignored, and an interrupted touch leaves no pleat" {
   expect status(tab).starts_with("3 deep")
   tab.cancel_touch()
   expect width(tab) == 46 and tab.is_disabled("Undo")
+}
+
+// The duck's belly is a level line 1680 threads down, from its column 10 to its column 14.
+test "the print moves with the pleats, and shows its colors only while it's solved" {
+  tab = open_tab("/")
+  tab.set_frame_rate(10)
+  wait(200ms)
+  expect color(tab, 17.5, 1680.0) == kelp
+  solve_duck(tab)
+  wait(6s)
+  expect color(tab, 11.5, 1680.0) == gold and color(tab, 13.5, 1680.0) == gold
+  tab.click("Undo")
+  wait(1s)
+  expect color(tab, 17.5, 1680.0) == kelp
+}
+
+test "a peg is gold if every line meets, and red if not" {
+  tab = open_tab("/")
+  tab.set_reduced_motion(true)
+  drag(tab, 19, 23)
+  drag(tab, 6, 12)
+  wait(100ms)
+  expect color(tab, 6.45, -265.0) == TestColor { r: 0xff, g: 0xc5, b: 0x33, a: 255 }
+  expect color(tab, 13.45, -265.0) == TestColor { r: 0xf4, g: 0x80, b: 0x6b, a: 255 }
 }

@@ -5,9 +5,18 @@ import ./pleating { Pleat }
 
 // How much of the gap to the game is left after a second.
 const lag = 0.000002
+const shower_seconds = 4.5
 
 // `span` is how many columns the camera takes in, and `place` is the crease that's pointed at.
-pub data Scene { drape: Drape, span: F64, pleats: List<Pleat>, held: Pleat?, place: Int? }
+// `shower` is how far the shower has got that greets a solved curtain, from 0 to 1.
+pub data Scene {
+  drape: Drape,
+  span: F64,
+  pleats: List<Pleat>,
+  held: Pleat?,
+  place: Int?,
+  shower: F64,
+}
 
 pub fn Scene.of(game: Game, place: Int?) -> Scene {
   attempt = game.attempt()
@@ -25,11 +34,20 @@ pub fn Scene.of(game: Game, place: Int?) -> Scene {
     pleats: attempt.pleating.pleats,
     held: attempt.pleat,
     place: if attempt.pleat is none { place } else { none },
+    shower: if game.verdict() == :solved and attempt.pleating == game.pleating { 1.0 } else { 0.0 },
   }
 }
 
 pub fn Scene.advance(edit self, target: Scene, seconds: F64) {
   share = 1.0 - lag.pow(seconds)
   @drape.approach(target.drape, share)
-  self = Scene { ..target, drape: @drape, span: ease(@span, target.span, share, 0.01) }
+
+  // The water waits for the cloth to settle, and stops the moment that it's disturbed.
+  shower = if @drape == target.drape {
+    min(@shower + seconds / shower_seconds, target.shower)
+  } else {
+    0.0
+  }
+
+  self = Scene { ..target, drape: @drape, span: ease(@span, target.span, share, 0.01), shower }
 }

@@ -1,6 +1,7 @@
 // The canvas that the game is played on.
 import browser
 import ./aim
+import ./cloth { Stroke }
 import ./game { Game }
 import ./grip { Hold }
 import ./paint/pen { pixel_size }
@@ -14,7 +15,7 @@ const click_slop = 5.0
 
 data Drag { pointer: Int, from: Vector, from_pixel: F64, has_moved: Bool = false }
 
-pub view Stage(edit game: Game) {
+pub view Stage(edit game: Game, picture: [Stroke]) {
   var drag: Drag? = none
   var hovered: Hold? = none
   live place = if @hovered is some(:crease(place)) { place } else { none }
@@ -66,7 +67,7 @@ pub view Stage(edit game: Game) {
       if scene != @target or painted_size != pixel_size(canvas) {
         scene.advance(@target, (now - last_frame) / 1000.0)
         if Window.matches_media("(prefers-reduced-motion: reduce)") { scene = copy @target }
-        paint_frame(canvas, @game.puzzle, scene)
+        paint_frame(canvas, @game.puzzle, picture, scene)
         painted_size = pixel_size(canvas)
       }
 

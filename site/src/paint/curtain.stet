@@ -60,7 +60,7 @@ pub fn trace_band(pen: Pen, drape: Drape, from: Int, to: Int) {
 }
 
 pub fn paint_print(pen: Pen, cloth: [Column], drape: Drape) {
-  print_inks(pen, ink => {
+  print_inks(pen, false, ink => {
     for column, openness in drape.openness {
       if openness < least_openness { continue }
       left = drape.crease_x(column)

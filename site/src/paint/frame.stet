@@ -1,5 +1,6 @@
 // Paints a whole frame of the game, from the back to the front.
 import browser
+import ../cloth { Stroke }
 import ../drape { column_width }
 import ../puzzle { Puzzle }
 import ../scene { Scene }
@@ -8,12 +9,14 @@ import ./curtain
 import ./folds
 import ./pen { Pen, fresh_pen }
 import ./room
+import ./shower
 
-pub fn paint_frame(canvas: HTMLCanvasElement, puzzle: Puzzle, scene: Scene) {
+pub fn paint_frame(canvas: HTMLCanvasElement, puzzle: Puzzle, picture: [Stroke], scene: Scene) {
   pen = fresh_pen(canvas, room.frame(scene.span)) else return
   room.paint_room(pen)
   curtain.paint_cloth(pen, scene.drape)
   curtain.paint_print(pen, puzzle.cloth, scene.drape)
+  if scene.shower > 0.0 { shower.soak(pen, picture, scene.drape, scene.shower) }
   folds.shade_closing_columns(pen, scene.drape)
   room.paint_rail(pen)
   curtain.paint_rings(pen, scene.drape)
@@ -22,13 +25,18 @@ pub fn paint_frame(canvas: HTMLCanvasElement, puzzle: Puzzle, scene: Scene) {
   }
 
   paint_pleats(pen, puzzle, scene)
+  if 0.0 < scene.shower < 1.0 { shower.paint_spray(pen, scene.shower) }
 }
 
 fn paint_pleats(pen: Pen, puzzle: Puzzle, scene: Scene) {
   drape = scene.drape
   for pleat in scene.pleats {
     seam = Seam.across(pleat, puzzle.cloth)
+
+    // The folds fade as the water presses them flat.
+    pen.global_alpha = 1.0 - 0.7 * scene.shower
     folds.paint_fold(pen, drape.crease_x(pleat.end()), drape)
+    pen.global_alpha = 1.0
     if scene.held == pleat or not seam.is_whole() {
       folds.mark_seam(pen, seam, drape.crease_x(pleat.start), drape.crease_x(pleat.end()))
     }

@@ -1,5 +1,6 @@
 // The bathroom behind the curtain.
 import browser
+import math { pi }
 import ../camera { Frame }
 import ../disguise
 import ../drape { column_width }
@@ -24,6 +25,8 @@ pub fn frame(columns: F64) -> Frame {
 
 pub fn paint_room(pen: Pen) {
   paint_wall(pen)
+  paint_towel(pen, Vector { x: -2150.0, y: 650.0 })
+  paint_porthole(pen, Vector { x: 2150.0, y: 640.0 })
   paint_tub(pen)
 }
 
@@ -45,6 +48,35 @@ fn paint_wall(pen: Pen) {
 
   pen.fill_style = "#2f6670"
   pen.fill_rect(-reach, floor_y - 50.0, 2.0 * reach, reach)
+}
+
+fn paint_towel(pen: Pen, hook: Vector) {
+  circle(pen, hook, 150.0)
+  outline(pen, "#c9962f", 26.0)
+  circle(pen, hook - Vector { y: 150.0 }, 42.0)
+  fill(pen, "#d9a640")
+  box(pen, hook + Vector { x: -170.0, y: 90.0 }, 380.0, 860.0, 40.0)
+  fill(pen, "#d9745f")
+  box(pen, hook + Vector { x: -205.0, y: 80.0 }, 380.0, 740.0, 40.0)
+  fill(pen, "#f08f7c")
+  pen.fill_style = "#fffaf0"
+  for y in [620.0, 700.0] { pen.fill_rect(hook.x - 205.0, hook.y + y, 380, 36) }
+}
+
+fn paint_porthole(pen: Pen, center: Vector) {
+  circle(pen, center, 310.0)
+  fill(pen, "#dff3fb")
+  pen.begin_path()
+  pen.arc(center.x, center.y, 310, 0.2, pi - 0.2)
+  fill(pen, "#6db8e3")
+  circle(pen, center + Vector { x: 90.0, y: -100.0 }, 66.0)
+  fill(pen, "#ffd977")
+  circle(pen, center, 320.0)
+  outline(pen, "#d9a640", 76.0)
+  for rivet in 0..8 {
+    circle(pen, center + Vector { x: 320.0 }.turned(F64(rivet) * pi / 4.0), 14.0)
+    fill(pen, "#a5731f")
+  }
 }
 
 fn paint_tub(pen: Pen) {
