@@ -1,14 +1,17 @@
 // One go at a puzzle.
 import extra/undo
 import ./grip { Attempt, Grip, Hold }
+import ./hint { Hint, next_hint }
 import ./pleating { Pleat, Pleating }
 import ./puzzle { Puzzle, Verdict }
 
-// A grip is on the pleating as it was, so every other change lets go of it.
+// A grip is on the pleating as it was, so every other change lets go of it. A hint lasts until the
+// pleating changes.
 pub type Game {
   pub readonly puzzle: Puzzle,
   pub readonly pleating: Pleating,
   pub readonly grip: Grip? = none,
+  pub readonly hint: Hint? = none,
   history: undo.History<Pleating>,
 }
 
@@ -43,12 +46,16 @@ pub fn Game.let_all_out(edit self) { @change_to(Pleating.flat(@pleating.cloth_wi
 
 fn Game.change_to(edit self, take pleating: Pleating) {
   @cancel()
-  if pleating != @pleating { @history.record(replace(edit @pleating, pleating)) }
+  if pleating == @pleating { return }
+  @history.record(replace(edit @pleating, pleating))
+  @hint = none
 }
+
+pub fn Game.ask_for_hint(edit self) { @hint = next_hint(@puzzle, @pleating) }
 
 pub fn Game.can_undo(self) -> Bool { @history.can_undo() }
 
 pub fn Game.undo(edit self) {
   @cancel()
-  @history.undo(edit @pleating)
+  if @history.undo(edit @pleating) { @hint = none }
 }

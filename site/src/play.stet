@@ -21,6 +21,9 @@ pub view Play(recipe: Recipe, puzzle: Puzzle) {
       </dl>
       <p role="status" class.solved={@is_solved}>{words.status(@game, recipe.title)}</p>
       <div class="buttons">
+        <button disabled={@is_solved} on.click={@game.ask_for_hint()}>
+          <Icon name={icons.lightbulb}/>"Hint"
+        </button>
         <button disabled={not @game.can_undo()} on.click={@game.undo()}>
           <Icon name={icons.undo_2}/>"Undo"
         </button>

@@ -113,3 +113,19 @@ test "a peg is gold if every line meets, and red if not" {
   expect color(tab, 6.45, -265.0) == TestColor { r: 0xff, g: 0xc5, b: 0x33, a: 255 }
   expect color(tab, 13.45, -265.0) == TestColor { r: 0xf4, g: 0x80, b: 0x6b, a: 255 }
 }
+
+test "a hint marks the next strip, or else a pleat that's wrong" {
+  tab = open_tab("/")
+  tab.set_reduced_motion(true)
+  drag(tab, 6, 12)
+  tab.click("Hint")
+  wait(100ms)
+  expect status(tab).starts_with("Drag from one dashed crease")
+  tinted = [11.5, 12.5, 19.5, 20.5].map(place => color(tab, place, 2030.0).b < 230)
+  expect tinted == [false, true, true, false]
+
+  drag(tab, 12, 18)
+  expect status(tab).starts_with("10 columns too wide")
+  tab.click("Hint")
+  expect status(tab).starts_with("The ringed pleat isn't right")
+}

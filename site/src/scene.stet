@@ -1,6 +1,7 @@
 // What the stage shows in one frame. It trails the game a little, so that the cloth seems to move.
 import ./drape { Drape, column_width, ease }
 import ./game { Game }
+import ./hint { Hint }
 import ./pleating { Pleat }
 
 // How much of the gap to the game is left after a second.
@@ -15,6 +16,7 @@ pub data Scene {
   pleats: List<Pleat>,
   held: Pleat?,
   place: Int?,
+  hint: Hint?,
   shower: F64,
 }
 
@@ -34,6 +36,7 @@ pub fn Scene.of(game: Game, place: Int?) -> Scene {
     pleats: attempt.pleating.pleats,
     held: attempt.pleat,
     place: if attempt.pleat is none { place } else { none },
+    hint: game.hint,
     shower: if game.verdict() == :solved and attempt.pleating == game.pleating { 1.0 } else { 0.0 },
   }
 }

@@ -6,6 +6,13 @@ import ./seam { Seam }
 
 pub fn status(game: Game, title: Str) -> Text {
   if game.grip is not none { return describe_attempt(game.attempt(), game.puzzle) }
+  match game.hint {
+    some(:pinch(_)) => return "Drag from one dashed crease to the other, and watch the lines meet."
+    some(:let_out(_)) =>
+      return "The ringed pleat isn't right. Slide it, or click its peg to let it out."
+    none => {}
+  }
+
   match game.verdict() {
     :too_wide(_) if game.pleating.pleats.is_empty() => "A picture is hiding here. Drag sideways from one crease to another to tuck away the cloth between them."
     :too_wide(extra) =>

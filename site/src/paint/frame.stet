@@ -5,6 +5,7 @@ import ../drape { column_width }
 import ../puzzle { Puzzle }
 import ../scene { Scene }
 import ../seam { Seam }
+import ./chalk
 import ./curtain
 import ./folds
 import ./pen { Pen, fresh_pen }
@@ -24,6 +25,7 @@ pub fn paint_frame(canvas: HTMLCanvasElement, puzzle: Puzzle, picture: [Stroke],
     folds.paint_cursor(pen, scene.drape.left + F64(place) * column_width)
   }
 
+  if scene.hint is some(hint) { chalk.paint_hint(pen, hint, scene.drape) }
   paint_pleats(pen, puzzle, scene)
   if 0.0 < scene.shower < 1.0 { shower.paint_spray(pen, scene.shower) }
 }
