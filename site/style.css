@@ -45,6 +45,7 @@
   -webkit-user-select: none;
 }
 
+.stage:focus-visible { outline: none }
 .stage.on-crease { cursor: ew-resize }
 .stage.on-peg { cursor: grab }
 

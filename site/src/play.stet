@@ -1,18 +1,35 @@
 // The screen on which a curtain is pleated.
 import icons { Icon }
+import widgets/shortcuts { Command }
 import ./game { Game }
 import ./levels { Recipe }
 import ./puzzle { Puzzle }
 import ./stage { Stage }
 import ./words
 
+pub type Action = undo | hint
+
+pub const game_keys: List<Command<Action>> = [
+  Command { id: :undo, label: "Undo", keys: "mod+z" },
+  Command { id: :hint, label: "Hint", keys: "h" },
+]
+
 // Give this a new key for each puzzle, since it keeps the one that it began with.
 pub view Play(recipe: Recipe, puzzle: Puzzle) {
   var game = Game(puzzle)
+  var listener = shortcuts.Listener()
   live is_solved = @game.verdict() == :solved and @game.grip is none
   live width = @game.attempt().pleating.width()
 
-  <main class="play">
+  fn press_key(event: KeyEvent) {
+    match @listener.press(event, game_keys) {
+      some(:undo) => @game.undo()
+      some(:hint) => @game.ask_for_hint()
+      none => {}
+    }
+  }
+
+  <main class="play" on.keydown={press_key(event)}>
     <Stage game={edit @game} picture={recipe.picture}/>
     <footer class="bar">
       <dl class="widths" class.fits={@width == puzzle.rail_width()}>

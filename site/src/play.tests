@@ -129,3 +129,51 @@ test "a hint marks the next strip, or else a pleat that's wrong" {
   tab.click("Hint")
   expect status(tab).starts_with("The ringed pleat isn't right")
 }
+
+fn press(tab: BrowserTab, key: Str, times: Int = 1) {
+  for _ in 0..times { tab.press(key) }
+}
+
+test "the duck can be found with the keyboard alone" {
+  tab = open_tab("/")
+
+  // The cursor begins in the middle, at 23.
+  for (way, steps, pull, depth) in [
+    ("right", 9, "right", 4), ("left", 6, "left", 4), ("left", 11, "right", 3),
+  ] {
+    press(tab, way, times: steps)
+    press(tab, "space")
+    press(tab, pull, times: depth)
+    press(tab, "space")
+  }
+
+  expect status(tab).starts_with("It fits the rail")
+  press(tab, "shift+left")
+  expect status(tab) == "A rubber duck!"
+  press(tab, "backspace")
+  expect width(tab) == 30
+  press(tab, "ctrl+z")
+  expect status(tab) == "A rubber duck!"
+}
+
+test "pulling back from the edge takes effect at once" {
+  tab = open_tab("/")
+  press(tab, "space")
+  press(tab, "right", times: 15)
+  expect status(tab).starts_with("11 deep")
+  press(tab, "left")
+  expect status(tab).starts_with("10 deep")
+}
+
+test "Escape drops a drag, and so does leaving the curtain with Tab" {
+  tab = open_tab("/")
+  hold(tab, 6, 12)
+  press(tab, "escape")
+  tab.pointer_up()
+  expect width(tab) == 46
+  press(tab, "space")
+  press(tab, "right")
+  expect width(tab) == 44
+  press(tab, "tab")
+  expect width(tab) == 46 and tab.is_disabled("Undo")
+}

@@ -1,11 +1,13 @@
 // The canvas that the game is played on.
 import browser
+import widgets/shortcuts
 import ./aim
 import ./cloth { Stroke }
 import ./game { Game }
 import ./grip { Hold }
 import ./paint/pen { pixel_size }
 import ./paint/room
+import ./keys
 import ./paint/frame { paint_frame }
 import ./scene { Scene }
 import ./vector { Vector }
@@ -18,7 +20,15 @@ data Drag { pointer: Int, from: Vector, from_pixel: F64, has_moved: Bool = false
 pub view Stage(edit game: Game, picture: [Stroke]) {
   var drag: Drag? = none
   var hovered: Hold? = none
-  live place = if @hovered is some(:crease(place)) { place } else { none }
+  var listener = shortcuts.Listener()
+
+  // The keyboard's cursor is the crease that's hovered. An undo may have narrowed the curtain.
+  live place = if @hovered is some(:crease(place)) {
+    min(place, @game.pleating.width())
+  } else {
+    none
+  }
+
   live target = Scene.of(@game, @place)
 
   fn point_under(event: PointerEvent) -> Vector {
@@ -28,6 +38,7 @@ pub view Stage(edit game: Game, picture: [Stroke]) {
   fn press(event: PointerEvent) {
     if event.button != 0 or @drag is not none { return }
     @hovered = aim.hold_at(point_under(event), @game.pleating)
+    @game.cancel()
     @game.grab(@hovered else return)
     @drag = Drag { pointer: event.id, from: point_under(event), from_pixel: event.x }
   }
@@ -51,6 +62,14 @@ pub view Stage(edit game: Game, picture: [Stroke]) {
     if not ended.has_moved and @game.grip?.hold is some(:peg(pleat)) { @game.let_out(pleat) }
     @game.release()
     let_go()
+  }
+
+  fn press_key(event: KeyEvent) {
+    key = @listener.press(event, keys.cloth_keys) else return
+    if @drag is not none and key != :cancel { return }
+    if event.repeat and key == :pinch { return }
+    from = @place else @game.pleating.width() / 2
+    @hovered = :crease(keys.press_key(edit @game, key, from))
   }
 
   fn let_go() {
@@ -79,13 +98,18 @@ pub view Stage(edit game: Game, picture: [Stroke]) {
     class="stage"
     class.on-crease={@hovered is some(:crease(_))}
     class.on-peg={@hovered is some(:peg(_))}
-    role="img"
+    role="application"
+    tabindex="0"
+    autofocus
     aria-label="The curtain"
     on.pointerdown={press(event)}
     on.pointermove={move(event)}
     on.pointerup={lift(event)}
     on.pointercancel={if @drag?.pointer == event.id { let_go() }}
     on.pointerleave={if @drag is none { @hovered = none }}
+    on.keydown={press_key(event)}
+    on.keyup.tab={@hovered = :crease(@game.pleating.width() / 2)}
+    on.blur={let_go()}
     on.mount={await animate(element)}
   ></canvas>
 }
