@@ -29,6 +29,13 @@ pub fn fresh_pen(canvas: HTMLCanvasElement, frame: Frame) -> Pen? {
   pen
 }
 
+// The top left corner and the size of what the canvas shows, in threads.
+pub fn area_in_view(pen: Pen) -> (Vector, Vector) {
+  matrix = pen.get_transform()
+  size = Vector { x: F64(pen.canvas.width), y: F64(pen.canvas.height) }
+  (Vector { x: -matrix.e, y: -matrix.f } / matrix.a, size / matrix.a)
+}
+
 pub fn line(pen: Pen, from: Vector, to: Vector, color: Str, width: F64) {
   pen.begin_path()
   pen.move_to(from.x, from.y)

@@ -5,7 +5,7 @@ import ../camera { Frame }
 import ../disguise
 import ../drape { column_width }
 import ../vector { Vector }
-import ./pen { Pen, box, circle, fill, line, outline }
+import ./pen { Pen, area_in_view, box, circle, fill, line, outline }
 
 pub const rail_y = -330.0
 pub const rail_end = F64(disguise.rail_width) * column_width / 2.0
@@ -13,9 +13,6 @@ pub const rail_end = F64(disguise.rail_width) * column_width / 2.0
 const tile_size = 300.0
 const tub_top = 1900.0
 const floor_y = 2520.0
-
-// The wall has to reach the edges of a canvas of any shape.
-const wall_reach = 20
 
 // Takes in the room's height, and a curtain of this many columns.
 pub fn frame(columns: F64) -> Frame {
@@ -30,24 +27,27 @@ pub fn paint_room(pen: Pen) {
   paint_tub(pen)
 }
 
+// The wall and the floor reach the edges of a canvas of any shape.
 fn paint_wall(pen: Pen) {
-  reach = F64(wall_reach) * tile_size
+  (corner, size) = area_in_view(pen)
   pen.fill_style = "#e9f6f2"
-  pen.fill_rect(-reach, -reach, 2.0 * reach, 2.0 * reach)
-  for row in -wall_reach..0 {
-    for column in -wall_reach..wall_reach {
-      corner = Vector { x: F64(column) * tile_size + 7.0, y: floor_y + F64(row) * tile_size + 7.0 }
-      box(pen, corner, tile_size - 14.0, tile_size - 14.0, 22.0)
-
-      // Glazed tiles never quite match.
-      lightness =
-        71 + (row * row * 7 + column * column * 5 + row * column * 3 + column).floor_mod(5)
-      fill(pen, "hsl(174 38% {lightness}%)")
-    }
+  pen.fill_rect(corner.x, corner.y, size.x, size.y)
+  columns = (size.x / 2.0 / tile_size).ceil().to_int_clamped()
+  rows = ((floor_y - corner.y) / tile_size).ceil().to_int_clamped()
+  for row in 1..=rows {
+    for column in -columns..columns { paint_tile(pen, row, column) }
   }
 
   pen.fill_style = "#2f6670"
-  pen.fill_rect(-reach, floor_y - 50.0, 2.0 * reach, reach)
+  pen.fill_rect(corner.x, floor_y - 50.0, size.x, size.y)
+}
+
+// Rows are counted up from the floor. Glazed tiles never quite match, so each has its own shade.
+fn paint_tile(pen: Pen, row: Int, column: Int) {
+  corner = Vector { x: F64(column) * tile_size + 7.0, y: floor_y - F64(row) * tile_size + 7.0 }
+  box(pen, corner, tile_size - 14.0, tile_size - 14.0, 22.0)
+  shade = (row * row * 7 + column * column * 4 + row * column * 3 + column).floor_mod(5)
+  fill(pen, "hsl(174 38% {71 + shade}%)")
 }
 
 fn paint_towel(pen: Pen, hook: Vector) {
