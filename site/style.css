@@ -11,7 +11,7 @@
   --gold: #ffc533;
 }
 
-.app {
+body {
   display: grid;
   grid-template: auto minmax(0, 1fr) / minmax(0, 1fr);
   height: 100dvh;
@@ -30,6 +30,32 @@
 }
 
 .top h1 { margin: 0 auto 0 0; font-size: 1.5rem; font-style: italic; color: inherit }
+
+.top nav { display: flex; gap: 6px }
+
+.tile {
+  display: grid;
+  place-items: center;
+  width: 48px;
+  height: 42px;
+  border-radius: 8px;
+  background: #ffffff1f;
+  color: var(--cream);
+  font-weight: 600;
+  text-decoration: none;
+}
+
+.tile:hover, .top .tool:hover { background: #ffffff3a }
+.tile:has(canvas) { background: var(--cream) }
+.tile canvas { width: 88%; height: 36px }
+.tile[aria-current] { box-shadow: 0 0 0 3px var(--gold) }
+.top .tool { display: flex; align-items: center; gap: 8px; height: 42px; padding: 0 11px; border-radius: 8px; color: var(--cream) }
+.top .tool svg { width: 20px; height: 20px }
+.top :is(.tile, .tool):focus-visible { outline: 2px solid var(--cream); outline-offset: 3px }
+
+.help { width: 36rem }
+.help h2 { outline: none }
+.help li + li { margin-top: 6px }
 
 /* The game. The bar's height is fixed, so that a longer message can't move the cloth mid-drag. */
 

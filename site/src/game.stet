@@ -15,8 +15,10 @@ pub type Game {
   history: undo.History<Pleating>,
 }
 
-pub fn Game.new(take puzzle: Puzzle) -> Game {
-  Game { pleating: Pleating.flat(puzzle.cloth.size), puzzle, history: undo.History<Pleating>.new() }
+pub fn Game.new(take puzzle: Puzzle, begins_with_hint: Bool = false) -> Game {
+  pleating = Pleating.flat(puzzle.cloth.size)
+  hint = if begins_with_hint { next_hint(puzzle, pleating) } else { none }
+  Game { puzzle, pleating, hint, history: undo.History<Pleating>.new() }
 }
 
 // A pleat that's still in hand doesn't count.

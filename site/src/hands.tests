@@ -1,5 +1,12 @@
 // Plays the page as a person would.
-import test_tabs { BrowserTab, css }
+import test_tabs { BrowserTab, css, open_tab }
+
+// Opens the page without its animations, which are slow to paint in a test.
+pub fn open_still(address: Str) -> BrowserTab {
+  tab = open_tab(address)
+  tab.set_reduced_motion(true)
+  tab
+}
 
 pub fn status(tab: BrowserTab) -> Text { tab.texts(css(".bar [role=status]")).join("") }
 

@@ -15,11 +15,24 @@ pub const game_keys: List<Command<Action>> = [
 ]
 
 // Give this a new key for each puzzle, since it keeps the one that it began with.
-pub view Play(recipe: Recipe, puzzle: Puzzle) {
-  var game = Game(puzzle)
+// `children` say where to go next, and show once it's solved.
+pub view Play(
+  recipe: Recipe,
+  puzzle: Puzzle,
+  begins_with_hint: Bool = false,
+  on.solve,
+  children: view(),
+) {
+  var game = Game(puzzle, begins_with_hint: begins_with_hint)
   var listener = shortcuts.Listener()
   live is_solved = @game.verdict() == :solved and @game.grip is none
   live width = @game.attempt().pleating.width()
+
+  task report_win {
+    run while @is_solved
+
+    on.solve()
+  }
 
   fn press_key(event: KeyEvent) {
     match @listener.press(event, game_keys) {
@@ -38,15 +51,16 @@ pub view Play(recipe: Recipe, puzzle: Puzzle) {
       </dl>
       <p role="status" class.solved={@is_solved}>{words.status(@game, recipe.title)}</p>
       <div class="buttons">
-        <button disabled={@is_solved} on.click={@game.ask_for_hint()}>
-          <Icon name={icons.lightbulb}/>"Hint"
-        </button>
+        if not @is_solved {
+          <button on.click={@game.ask_for_hint()}><Icon name={icons.lightbulb}/>"Hint"</button>
+        }
         <button disabled={not @game.can_undo()} on.click={@game.undo()}>
           <Icon name={icons.undo_2}/>"Undo"
         </button>
         <button disabled={@game.pleating.pleats.is_empty()} on.click={@game.let_all_out()}>
           <Icon name={icons.unfold_horizontal}/>"Shake out"
         </button>
+        if @is_solved { children() }
       </div>
     </footer>
   </main>

@@ -1,5 +1,5 @@
 import test_tabs { BrowserTab, TestColor, css, open_blank_tab, open_tab, wait }
-import ./hands { drag, hold, pixel, solve_duck, status, width }
+import ./hands { drag, hold, open_still, pixel, solve_duck, status, width }
 
 with test_tabs
 
@@ -13,14 +13,14 @@ fn color(tab: BrowserTab, place: F64, y: F64) -> TestColor {
 }
 
 test "three drags find the duck" {
-  tab = open_tab("/")
+  tab = open_still("/")
   expect tab.texts(css(".widths dd")) == ["46", "24"]
   solve_duck(tab)
   expect status(tab) == "A rubber duck!" and width(tab) == 24
 }
 
 test "a drag says how much it hides, and how many lines meet" {
-  tab = open_tab("/")
+  tab = open_still("/")
   hold(tab, 6, 12)
   expect status(tab) == "3 deep, hiding 6 columns: all 5 lines meet." and width(tab) == 40
   tab.pointer_up()
@@ -28,7 +28,7 @@ test "a drag says how much it hides, and how many lines meet" {
 }
 
 test "a curtain that's too narrow, or only fits, isn't solved" {
-  tab = open_tab("/")
+  tab = open_still("/")
   drag(tab, 2, 24)
   expect status(tab).starts_with("It fits the rail, but that isn't the picture.")
   drag(tab, 10, 14)
@@ -36,7 +36,7 @@ test "a curtain that's too narrow, or only fits, isn't solved" {
 }
 
 test "a drag stops at another pleat, and at the edge" {
-  tab = open_tab("/")
+  tab = open_still("/")
   drag(tab, 10, 12)
   hold(tab, 7, 17)
   expect status(tab).ends_with("Another pleat has the cloth beyond.") and width(tab) == 42
@@ -46,7 +46,7 @@ test "a drag stops at another pleat, and at the edge" {
 }
 
 test "a peg slides its pleat when it's dragged, and lets it out when it's clicked" {
-  tab = open_tab("/")
+  tab = open_still("/")
   drag(tab, 7, 13)
   hold(tab, 7, 6, y: peg_y)
   expect status(tab) == "3 deep, hiding 6 columns: all 5 lines meet."
@@ -57,7 +57,7 @@ test "a peg slides its pleat when it's dragged, and lets it out when it's clicke
 }
 
 test "a click on the cloth, or a drag on the wall, does nothing" {
-  tab = open_tab("/")
+  tab = open_still("/")
   drag(tab, 9, 9)
   drag(tab, 9, 15, y: 2450.0)
   expect width(tab) == 46 and tab.is_disabled("Undo") and tab.is_disabled("Shake out")
@@ -92,6 +92,7 @@ test "a second finger is ignored, and an interrupted touch leaves no pleat" {
 
 // The duck's belly is a level line 1680 threads down, from its column 10 to its column 14.
 test "the print moves with the pleats, and shows its colors only while it's solved" {
+  set_time_limit(120s)
   tab = open_tab("/")
   tab.set_frame_rate(10)
   wait(200ms)
@@ -105,8 +106,7 @@ test "the print moves with the pleats, and shows its colors only while it's solv
 }
 
 test "a peg is gold if every line meets, and red if not" {
-  tab = open_tab("/")
-  tab.set_reduced_motion(true)
+  tab = open_still("/")
   drag(tab, 19, 23)
   drag(tab, 6, 12)
   wait(100ms)
@@ -115,8 +115,7 @@ test "a peg is gold if every line meets, and red if not" {
 }
 
 test "a hint marks the next strip, or else a pleat that's wrong" {
-  tab = open_tab("/")
-  tab.set_reduced_motion(true)
+  tab = open_still("/")
   drag(tab, 6, 12)
   tab.click("Hint")
   wait(100ms)
@@ -135,7 +134,7 @@ fn press(tab: BrowserTab, key: Str, times: Int = 1) {
 }
 
 test "the duck can be found with the keyboard alone" {
-  tab = open_tab("/")
+  tab = open_still("/")
 
   // The cursor begins in the middle, at 23.
   for (way, steps, pull, depth) in [
@@ -157,7 +156,7 @@ test "the duck can be found with the keyboard alone" {
 }
 
 test "pulling back from the edge takes effect at once" {
-  tab = open_tab("/")
+  tab = open_still("/")
   press(tab, "space")
   press(tab, "right", times: 15)
   expect status(tab).starts_with("11 deep")
@@ -166,7 +165,7 @@ test "pulling back from the edge takes effect at once" {
 }
 
 test "Escape drops a drag, and so does leaving the curtain with Tab" {
-  tab = open_tab("/")
+  tab = open_still("/")
   hold(tab, 6, 12)
   press(tab, "escape")
   tab.pointer_up()

@@ -7,6 +7,7 @@ import ./seam { Seam }
 pub fn status(game: Game, title: Str) -> Text {
   if game.grip is not none { return describe_attempt(game.attempt(), game.puzzle) }
   match game.hint {
+    some(:pinch(_)) if game.pleating.pleats.is_empty() => return "A picture is hiding here. Drag from one dashed crease to the other, and watch the lines meet."
     some(:pinch(_)) => return "Drag from one dashed crease to the other, and watch the lines meet."
     some(:let_out(_)) =>
       return "The ringed pleat isn't right. Slide it, or click its peg to let it out."
@@ -14,7 +15,7 @@ pub fn status(game: Game, title: Str) -> Text {
   }
 
   match game.verdict() {
-    :too_wide(_) if game.pleating.pleats.is_empty() => "A picture is hiding here. Drag sideways from one crease to another to tuck away the cloth between them."
+    :too_wide(_) if game.pleating.pleats.is_empty() => "{game.puzzle.solution.pleats.size.with_noun("pleat", "pleats")} will show the picture. Drag sideways from one crease to another to pinch one."
     :too_wide(extra) =>
       "{extra} columns too wide. Drag a peg to slide its pleat, or click it to let the pleat out."
     :too_narrow(gap) =>

@@ -4,7 +4,7 @@ import math
 import ../cloth { Column }
 import ../drape { Drape, column_width, print_height }
 import ../vector { Vector }
-import ./pen { Pen, circle, fill, follow, line, outline, print_inks }
+import ./pen { Pen, circle, fill, follow, ink_width, line, outline, print_inks }
 import ./room { rail_end, rail_y }
 
 pub const cloth_color = "#fffaf0"
@@ -60,7 +60,7 @@ pub fn trace_band(pen: Pen, drape: Drape, from: Int, to: Int) {
 }
 
 pub fn paint_print(pen: Pen, cloth: [Column], drape: Drape) {
-  print_inks(pen, false, ink => {
+  print_inks(pen, false, ink_width, ink => {
     for column, openness in drape.openness {
       if openness < least_openness { continue }
       left = drape.crease_x(column)

@@ -7,7 +7,7 @@ import ../vector { Vector }
 
 pub type Pen = CanvasRenderingContext2D
 
-const ink_width = 19.0
+pub const ink_width = 19.0
 
 // How many of the screen's own pixels the canvas covers.
 pub fn pixel_size(canvas: HTMLCanvasElement) -> Vector {
@@ -74,28 +74,10 @@ pub fn follow(pen: Pen, stroke: Stroke, left: F64 = 0.0, squeeze: F64 = 1.0) {
 }
 
 // Prints the inks in their order. `add_strokes` adds one ink's strokes to the path.
-pub fn print_inks(pen: Pen, is_wet: Bool, add_strokes: fn(Ink)) {
+pub fn print_inks(pen: Pen, is_wet: Bool, line_width: F64, add_strokes: fn(Ink)) {
   for ink in Ink.all {
     pen.begin_path()
     add_strokes(ink)
-    outline(pen, if is_wet { ink.color } else { ink.dry().color }, ink_width)
+    outline(pen, if is_wet { ink.color } else { ink.dry().color }, line_width)
   }
-}
-
-// A whole picture in its true colors, with a wash inside each loop.
-pub fn paint_wet_picture(pen: Pen, picture: [Stroke]) {
-  pen.global_alpha = 0.3
-  for stroke in picture {
-    if not stroke.is_loop() { continue }
-    pen.begin_path()
-    follow(pen, stroke)
-    fill(pen, stroke.ink.color)
-  }
-
-  pen.global_alpha = 1.0
-  print_inks(pen, true, ink => {
-    for stroke in picture {
-      if stroke.ink == ink { follow(pen, stroke) }
-    }
-  })
 }

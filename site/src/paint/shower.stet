@@ -5,7 +5,8 @@ import ../cloth { Stroke }
 import ../drape { Drape, print_height }
 import ../vector { Vector }
 import ./curtain { cloth_color, trace_band }
-import ./pen { Pen, circle, fill, line, outline, paint_wet_picture }
+import ./pen { Pen, circle, fill, line, outline }
+import ./picture { paint_wet_picture }
 import ./room { rail_end }
 
 // The cloth is wet through once this much of the shower has run.

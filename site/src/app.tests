@@ -1,0 +1,41 @@
+import test_tabs { css, role }
+import ./hands { drag, open_still, solve_duck, status, width }
+
+with test_tabs
+
+test "a newcomer is shown the first pleat, and the next curtain says how many it needs" {
+  tab = open_still("/")
+  expect status(tab).starts_with("A picture is hiding here. Drag from one dashed crease")
+  expect not tab.is_visible("Next curtain")
+  solve_duck(tab)
+  expect status(tab) == "A rubber duck!"
+  tab.click("Next curtain")
+  expect tab.address() == "/#2" and width(tab) == 50
+  expect status(tab).starts_with("4 pleats will show the picture.")
+}
+
+test "a solved curtain is named on its tile, in every tab and after a reload" {
+  (tab, other) = (open_still("/"), open_still("/#3"))
+  expect tab.is_visible("Curtain 1")
+  solve_duck(tab)
+  expect other.is_visible("Curtain 1: A rubber duck")
+  tab.reload()
+  expect tab.count(css(".tile canvas")) == 1
+  expect tab.texts(css(".tile[aria-current]")) == ["2"]
+}
+
+test "each curtain starts flat, and an address that means nothing opens the first" {
+  tab = open_still("/#99")
+  drag(tab, 6, 12)
+  expect width(tab) == 40
+  tab.click("Curtain 7")
+  expect width(tab) == 54 and tab.is_disabled("Undo")
+}
+
+test "the help opens and closes" {
+  tab = open_still("/")
+  tab.click("How to play")
+  expect tab.has_text(role(:dialog), "Slide a pleat left")
+  tab.click("Got it")
+  expect tab.count(role(:dialog)) == 0
+}

@@ -1,0 +1,49 @@
+// The bar along the top, with a tile for each curtain.
+import browser
+import icons { Icon }
+import ./help { Help }
+import ./levels { Level }
+import ./paint/picture { paint_thumbnail }
+import ./progress
+
+pub view Header(current: Level?) {
+  var is_helping = false
+
+  <header class="top">
+    <h1>"Pleat the Shower Curtain"</h1>
+    <nav aria-label="Curtains">
+      for level in Level.all { <Tile level={level} is_current={current == level}/> }
+    </nav>
+    <button class="plain tool" aria-label="How to play" on.click={@is_helping = true}>
+      <Icon name={icons.circle_question_mark}/>
+    </button>
+    if @is_helping { <Help on.close={@is_helping = false}/> }
+  </header>
+}
+
+// A tile keeps its secret until the curtain is solved.
+view Tile(level: Level, is_current: Bool) {
+  live is_solved = progress.is_solved(level)
+
+  <a
+    class="tile"
+    href="#{level.number()}"
+    aria-current={if is_current { "page" }}
+    aria-label={
+      if @is_solved {
+        "Curtain {level.number()}: {level.title}"
+      } else {
+        "Curtain {level.number()}"
+      }
+    }
+  >
+    if @is_solved {
+      <canvas
+        aria-hidden="true"
+        on.mount={paint_thumbnail(element, level.recipe().picture)}
+      ></canvas>
+    } else {
+      "{level.number()}"
+    }
+  </a>
+}

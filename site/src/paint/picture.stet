@@ -1,0 +1,35 @@
+// A whole picture, as it looks once it's wet.
+import browser
+import ../camera { Frame }
+import ../cloth { Stroke }
+import ../disguise
+import ../drape { column_width, print_height }
+import ../vector { Vector }
+import ./pen { Pen, fill, follow, fresh_pen, ink_width, print_inks }
+
+const size = Vector { x: F64(disguise.rail_width) * column_width, y: print_height }
+
+pub const picture_frame = Frame { center: size / 2.0, size }
+
+// Each loop gets a wash of its own ink.
+pub fn paint_wet_picture(pen: Pen, picture: [Stroke], line_width: F64 = ink_width) {
+  pen.global_alpha = 0.3
+  for stroke in picture {
+    if not stroke.is_loop() { continue }
+    pen.begin_path()
+    follow(pen, stroke)
+    fill(pen, stroke.ink.color)
+  }
+
+  pen.global_alpha = 1.0
+  print_inks(pen, true, line_width, ink => {
+    for stroke in picture {
+      if stroke.ink == ink { follow(pen, stroke) }
+    }
+  })
+}
+
+pub fn paint_thumbnail(canvas: HTMLCanvasElement, picture: [Stroke]) {
+  pen = fresh_pen(canvas, picture_frame) else return
+  paint_wet_picture(pen, picture, line_width: 60.0)
+}
