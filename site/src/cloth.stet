@@ -34,6 +34,8 @@ pub fn Stroke.through(ink: Ink, path: [Vector]) -> Stroke {
   Stroke { ink, points: path.map(vector => Point.near(vector)) }
 }
 
+pub fn Stroke.path(self) -> List<Vector> { @points.map(point => point.vector()) }
+
 // Whether it ends about where it began, and so has an inside that can be colored.
 pub fn Stroke.is_loop(self) -> Bool {
   @points.size > 2 and @points[0].vector().distance_to(@points[@points.size - 1].vector()) < 90.0

@@ -31,3 +31,25 @@ pub fn length(path: [Vector]) -> F64 {
   for i in 1..path.size { total += path[i - 1].distance_to(path[i]) }
   total
 }
+
+// Rounds off a path's corners, and leaves its ends where they are.
+pub fn smoothed(path: [Vector]) -> List<Vector> { cut_corners(cut_corners(path)) }
+
+fn cut_corners(path: [Vector]) -> List<Vector> {
+  if path.size < 3 { return path }
+  var cut: List<Vector> = [path[0]]
+  for i in 1..path.size - 1 {
+    cut += [path[i].toward(path[i - 1], 0.25), path[i].toward(path[i + 1], 0.25)]
+  }
+
+  cut + [path[path.size - 1]]
+}
+
+pub fn passes_near(path: [Vector], spot: Vector, reach: F64) -> Bool {
+  any i in 0..path.size { nearest_between(path[max(i - 1, 0)], path[i], spot).distance_to(spot) <= reach }
+}
+
+fn nearest_between(from: Vector, to: Vector, spot: Vector) -> Vector {
+  (way, offset) = ((to - from).unit(), spot - from)
+  from + way * (way.x * offset.x + way.y * offset.y).clamp(0.0, from.distance_to(to))
+}

@@ -1,0 +1,93 @@
+// A drawing while it's being worked on. Each drag is one step to undo.
+import extra/undo
+import ./cloth { Ink, Point }
+import ./curves
+import ./drawing { Drawing, Mark, Shape, nearest_on_cloth }
+import ./vector { Vector }
+
+// Keeping fewer of the pointer's positions steadies a line, and shortens its link.
+const point_spacing = 35.0
+const eraser_reach = 55.0
+
+pub type Tool = draw(Shape, Ink) | erase
+
+// A drag that's under way. `result` is what the drawing becomes if it's finished now.
+data Gesture { tool: Tool, points: List<Point>, result: Drawing }
+
+pub type Sketch {
+  pub readonly drawing: Drawing,
+  pub readonly is_out_of_ink: Bool = false,
+  gesture: Gesture? = none,
+  history: undo.History<Drawing>,
+}
+
+pub fn Sketch.new(take drawing: Drawing) -> Sketch {
+  Sketch { drawing, history: undo.History<Drawing>.new(max_steps: 200) }
+}
+
+// The drawing, with the drag that's under way.
+pub fn Sketch.shown(self) -> Drawing { @gesture?.result else @drawing }
+
+pub fn Sketch.begin(edit self, tool: Tool, at: Vector) {
+  @is_out_of_ink = false
+  @gesture = Gesture { tool, points: [], result: @drawing }
+  @move_to(at)
+}
+
+pub fn Sketch.move_to(edit self, at: Vector) {
+  if edit @gesture is some(gesture) {
+    point = nearest_on_cloth(Point.near(at))
+    if not gesture.extend(point, @drawing) { @is_out_of_ink = true }
+  }
+}
+
+// Returns false if the ink ran out, which leaves the mark as it was.
+fn Gesture.extend(edit self, point: Point, before: Drawing) -> Bool {
+  (last, here) = ((@points.last() else point).vector(), point.vector())
+  :draw(shape, ink) = @tool else {
+    @result.erase(
+      curves.trace_curve(last.distance_to(here), t => last.toward(here, t)),
+      eraser_reach,
+    )
+    @points = [point]
+    return true
+  }
+
+  if shape == :line and not @points.is_empty() and last.distance_to(here) < point_spacing {
+    return true
+  }
+
+  points = (if shape == :line { @points[..] } else { @points[..min(@points.size, 1)] }) + [point]
+  var result = before
+  if not result.add(Mark { shape, ink, points }) { return false }
+  @points = points
+  @result = result
+  true
+}
+
+pub fn Sketch.finish(edit self) { @change_to(@shown()) }
+pub fn Sketch.cancel(edit self) { @gesture = none }
+
+pub fn Sketch.clear(edit self) {
+  @is_out_of_ink = false
+  @change_to(Drawing.blank())
+}
+
+fn Sketch.change_to(edit self, take drawing: Drawing) {
+  @cancel()
+  if drawing != @drawing { @history.record(replace(edit @drawing, drawing)) }
+}
+
+pub fn Sketch.can_undo(self) -> Bool { @history.can_undo() }
+pub fn Sketch.can_redo(self) -> Bool { @history.can_redo() }
+
+pub fn Sketch.undo(edit self) {
+  @cancel()
+  @is_out_of_ink = false
+  @history.undo(edit @drawing)
+}
+
+pub fn Sketch.redo(edit self) {
+  @cancel()
+  @history.redo(edit @drawing)
+}

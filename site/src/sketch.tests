@@ -1,0 +1,53 @@
+fn at(x: Int, y: Int) -> Vector { Point { x, y }.vector() }
+
+fn Sketch.drag(edit self, tool: Tool, path: [Vector]) {
+  @begin(tool, path[0])
+  for spot in path[1..] { @move_to(spot) }
+  @finish()
+}
+
+const pen = Tool.draw(:line, :navy)
+
+test "a line drops jitter, and stays on the cloth" {
+  var sketch = Sketch(Drawing.blank())
+  sketch.drag(pen, [at(100, 100), at(104, 98), at(500, 100), at(9000, -70)])
+  expect sketch.drawing.marks.map(mark => mark.points.map(point => (point.x, point.y)))
+    == [[(100, 100), (500, 100), (2390, 10)]]
+}
+
+test "a stamp takes its size from where the drag ends, and is squashed at the edge" {
+  var sketch = Sketch(Drawing.blank())
+  sketch.drag(:draw(:bubble, :sky), [at(1000, 100), at(1900, 100), at(1300, 100)])
+  rim = sketch.drawing.picture()[0].points
+  expect rim.map(point => point.x).max() == 1300 and rim.map(point => point.y).min() == 10
+}
+
+test "a quick swipe of the eraser takes what it crosses, in one step" {
+  var sketch = Sketch(Drawing.blank())
+  for x in [300, 600, 1500] { sketch.drag(pen, [at(x, 100), at(x, 1900)]) }
+  sketch.drag(:erase, [at(100, 1000), at(1000, 1000)])
+  expect sketch.drawing.marks.map(mark => mark.points[0].x) == [1500]
+  sketch.undo()
+  expect sketch.drawing.marks.size == 3
+  sketch.redo()
+  expect sketch.drawing.marks.size == 1
+}
+
+test "a drag that's canceled, or erases nothing, leaves no step" {
+  var sketch = Sketch(Drawing.blank())
+  sketch.begin(pen, at(100, 100))
+  expect sketch.shown().marks.size == 1 and sketch.drawing.marks.is_empty()
+  sketch.cancel()
+  sketch.finish()
+  sketch.drag(:erase, [at(100, 100)])
+  expect sketch.drawing.marks.is_empty() and not sketch.can_undo()
+}
+
+test "a line stops when the ink runs out, and erasing gets the ink back" {
+  var sketch = Sketch(Drawing.blank())
+  sketch.drag(pen, List.filled_by(200, i => at(2400 * (i % 2), 10 * i)))
+  expect sketch.is_out_of_ink and 80 < sketch.drawing.marks[0].points.size < 200
+  sketch.drag(:erase, [at(1200, 300)])
+  sketch.drag(pen, [at(0, 0), at(2400, 2000)])
+  expect not sketch.is_out_of_ink and sketch.drawing.marks.map(mark => mark.points.size) == [2]
+}
