@@ -55,3 +55,15 @@ test "the seed decides the disguise" {
   expect disguise(picture, 3, 7) == disguise(picture, 3, 7)
   expect disguise(picture, 3, 7) != disguise(picture, 3, 8)
 }
+
+test "a dense scribble is carried across the strip, with none of its lines lost" {
+  scribble = Stroke {
+    ink: :navy,
+    points: List.filled_by(1801, i => Point { x: 1190 + 20 * (i % 2), y: 100 + i }),
+  }
+
+  puzzle = disguise([scribble], 6, 1) else panic("no puzzle")
+  [pleat] = puzzle.solution.pleats else panic("only one crease is crossed")
+  expect puzzle.cloth[pleat.start].left_ends.size == 1800
+  expect Seam.across(pleat, puzzle.cloth).summary() == "all 1800 lines meet"
+}

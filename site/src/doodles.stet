@@ -11,6 +11,9 @@ import ./vector { Vector }
 const cloth_height = F64(cloth.height)
 const curl_radius = 75.0
 
+// A strip has no room for more vines than this on each side, and seeking it would be slow.
+const most_vines = 20
+
 // A cut line, where it comes into the strip.
 data Loose { ink: Ink, at: Vector, heading: Vector }
 
@@ -22,8 +25,11 @@ fn Vine.stroke(self, ink: Ink) -> Stroke { Stroke.through(ink, @stalk + @curl) }
 // `left` and `right` are the strip's edges, and `ends` are the lines that arrive at both of them.
 pub fn fill_strip(left: Int, right: Int, ends: [LineEnd], edit rng: Rng) -> List<Stroke> {
   var strip = Strip(left, right)
-  var loose = ends.map(end => loose_end(end, strip.left, 1.0))
-    + ends.map(end => loose_end(end, strip.right, -1.0))
+  vine_count = min(ends.size, most_vines)
+  for end in ends[vine_count..] { carry_across(edit strip, end, edit rng) }
+
+  var loose = ends[..vine_count].map(end => loose_end(end, strip.left, 1.0))
+    + ends[..vine_count].map(end => loose_end(end, strip.right, -1.0))
   rng.shuffle(edit loose)
   while loose.pop() is some(end) {
     vine = best_vine(end, loose, strip, edit rng)
@@ -42,6 +48,12 @@ fn loose_end(end: LineEnd, x: F64, inward: F64) -> Loose {
   slope = (F64(end.fall) / F64(cloth.column_width)).clamp(-2.5, 2.5)
   heading = Vector { x: inward, y: slope * inward }.unit()
   Loose { ink: end.ink, at: Vector { x, y: F64(end.y) }, heading }
+}
+
+fn carry_across(edit strip: Strip, end: LineEnd, edit rng: Rng) {
+  (from, to) = (loose_end(end, strip.left, 1.0), loose_end(end, strip.right, -1.0))
+  path = join(from, to, strip, edit rng)
+  strip.add([Stroke.through(end.ink, path)])
 }
 
 // Sketches a few vines, and keeps the one that tangles least. A join is worth some tangling.

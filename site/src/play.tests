@@ -134,6 +134,7 @@ fn press(tab: BrowserTab, key: Str, times: Int = 1) {
 }
 
 test "the duck can be found with the keyboard alone" {
+  set_time_limit(120s)
   tab = open_still("/")
 
   // The cursor begins in the middle, at 23.

@@ -1,0 +1,65 @@
+import ./drawing { nearest_on_cloth }
+
+type Coordinate = Int where 0 <= it <= 2400
+data Stamp { shape: Shape, ink: Ink, from: (Coordinate, Coordinate), to: (Coordinate, Coordinate) }
+
+fn drawing_of(stamps: [Stamp]) -> Drawing {
+  var drawing = Drawing.blank()
+  for stamp in stamps {
+    points = [stamp.from, stamp.to].map(((x, y)) => nearest_on_cloth(Point { x, y }))
+    _ = drawing.add(Mark { shape: stamp.shape, ink: stamp.ink, points })
+  }
+
+  drawing
+}
+
+fn code_of(numbers: [Int]) -> Text {
+  var code = ""
+  put(edit code, numbers)
+  code
+}
+
+test "a secret comes back from its code, but not if that's cut short or added to" (
+  title: Title,
+  stamps: List<Stamp>,
+  pleat_count: PleatCount,
+  seed: Seed,
+  cut: u16,
+) {
+  secret = Secret { title, drawing: drawing_of(stamps), pleat_count, seed }
+  code = secret.code()
+  expect Secret.from_code(code) == secret
+  expect Secret.from_code(code[..Int(cut) % code.size]) is none
+  expect Secret.from_code(code + "A") is none
+}
+
+test "a damaged code is refused, or else opens without a panic" (
+  stamps: List<Stamp>,
+  at: u16,
+  byte: u8,
+) {
+  set_time_limit(120s)
+  var bytes = Secret { drawing: drawing_of(stamps[..min(stamps.size, 3)]) }.code().into_bytes()
+  bytes[Int(at) % bytes.size] = letters[byte % 64]
+  secret = Secret.from_code(bytes.utf8_lossy()) else return
+  if secret.recipe().puzzle() is some(puzzle) { expect puzzle.judge(puzzle.solution) == :solved }
+}
+
+test "a code is refused if it goes off the cloth, or uses too much ink" {
+  expect Secret.from_code(code_of([1, 4, 0, 0, 0, 1, 0, 0, 0, 1, 2390, 50])) is not none
+  expect Secret.from_code(code_of([1, 4, 0, 0, 0, 1, 0, 0, 0, 1, 2391, 50])) is none
+
+  // Each of these lines takes 2440 of the 200,000 threads of ink.
+  long_line: List<Int> = [0, 0, 0, 2, 10, 10, 2390, 10]
+  for (count, is_accepted) in [(81, true), (82, false)] {
+    code = code_of([1, 4, 0, 0, 0, count]) + code_of(long_line).repeat(count)
+    expect (Secret.from_code(code) is not none) == is_accepted
+  }
+}
+
+// If this changes, the links that people have already sent will break.
+test "a code keeps its form" {
+  stamp = Stamp { shape: :fish, ink: :coral, from: (64, 65), to: (130, 10) }
+  secret = Secret { title: "Hi", drawing: drawing_of([stamp]), pleat_count: 3, seed: 4095 }
+  expect secret.code() == "ABAD__ACBIBpAAABADADAAACBABBCCAK"
+}
