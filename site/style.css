@@ -48,8 +48,8 @@ body {
 .tile:hover, .top .tool:hover { background: #ffffff3a }
 .tile:has(canvas) { background: var(--cream) }
 .tile canvas { width: 88%; height: 36px }
-.tile[aria-current] { box-shadow: 0 0 0 3px var(--gold) }
-.top .tool { display: flex; align-items: center; gap: 8px; height: 42px; padding: 0 11px; border-radius: 8px; color: var(--cream) }
+.top [aria-current] { box-shadow: 0 0 0 3px var(--gold) }
+.top .tool { display: flex; align-items: center; gap: 8px; height: 42px; padding: 0 11px; border-radius: 8px; color: var(--cream); text-decoration: none }
 .top .tool svg { width: 20px; height: 20px }
 .top :is(.tile, .tool):focus-visible { outline: 2px solid var(--cream); outline-offset: 3px }
 
@@ -85,3 +85,38 @@ body {
 .widths div { display: block; width: 68px; padding: 6px 0; text-align: center }
 .widths dt { font-size: 0.75rem; color: var(--deep) }
 .widths dd { margin: 0; font-size: 1.4rem; font-weight: 700; line-height: 1.1 }
+
+/* The studio. */
+
+.studio {
+  display: grid;
+  grid-template-columns: minmax(0, 1fr) minmax(0, 1fr);
+  align-content: start;
+  gap: 24px 40px;
+  padding: 20px max(24px, 50vw - 660px);
+  overflow-y: auto;
+}
+
+.studio section { display: grid; grid-template-columns: minmax(0, 1fr); align-content: start; gap: 12px }
+.studio header, .tools { display: flex; flex-wrap: wrap; align-items: center; justify-content: space-between; gap: 8px }
+.studio h2 { margin: 0; font-size: 1.4rem; font-style: italic; color: var(--deep) }
+.studio p { margin: 0 }
+.tools svg { width: 20px; height: 20px }
+
+.inks { display: flex; gap: 10px; padding: 4px }
+.ink { width: 30px; height: 30px; border-radius: 50% }
+.ink[aria-pressed="true"] { box-shadow: 0 0 0 2px var(--cream), 0 0 0 5px var(--deep) }
+
+.cloth { position: relative; border-radius: var(--radius); background: #fff; box-shadow: 0 0 0 2px #e6dac0 }
+
+.cloth p {
+  position: absolute;
+  inset: 0;
+  display: grid;
+  place-items: center;
+  font: italic 1.3rem var(--font-heading);
+  color: #7d7560;
+  pointer-events: none;
+}
+
+.easel { display: block; width: 100%; aspect-ratio: 6 / 5; cursor: crosshair; touch-action: none }

@@ -1,19 +1,25 @@
-// Chooses a screen by the address's fragment, which works on any host and in any folder.
 import icons { Icon }
 import router
+import widgets/tooltips
 import ./header { Header }
 import ./levels { Level }
 import ./play { Play }
 import ./progress
+import ./screen { Screen }
+import ./studio { Studio }
 
 // This is chosen once, or solving the curtain would whisk it away.
 var home = progress.next_unsolved() else Level.duck
 
-live level = Level.all.first_where(level => "{level.number()}" == router.fragment()) else @home
+live screen = Screen.from_fragment(router.fragment()) else :level(@home)
 
 view Page() {
-  <Header current={@level}/>
-  <LevelScreen key={@level} level={@level}/>
+  <Header current={@screen}/>
+  match @screen {
+    :level(level) => <LevelScreen key={level} level={level}/>
+    :studio => <Studio/>
+  }
+  <tooltips.Tooltips/>
 }
 
 view LevelScreen(level: Level) {
@@ -30,6 +36,8 @@ view LevelScreen(level: Level) {
       <a class="button primary" href="#{next.number()}">
         "Next curtain"<Icon name={icons.arrow_right}/>
       </a>
+    } else {
+      <a class="button primary" href="#draw"><Icon name={icons.pencil}/>"Hide your own"</a>
     }
   </Play>
 }

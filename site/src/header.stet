@@ -5,15 +5,19 @@ import ./help { Help }
 import ./levels { Level }
 import ./paint/picture { paint_thumbnail }
 import ./progress
+import ./screen { Screen }
 
-pub view Header(current: Level?) {
+pub view Header(current: Screen) {
   var is_helping = false
 
   <header class="top">
     <h1>"Pleat the Shower Curtain"</h1>
     <nav aria-label="Curtains">
-      for level in Level.all { <Tile level={level} is_current={current == level}/> }
+      for level in Level.all { <Tile level={level} is_current={current == :level(level)}/> }
     </nav>
+    <a class="tool" href="#draw" aria-current={if current == :studio { "page" }}>
+      <Icon name={icons.pencil}/><span>"Draw your own"</span>
+    </a>
     <button class="plain tool" aria-label="How to play" on.click={@is_helping = true}>
       <Icon name={icons.circle_question_mark}/>
     </button>

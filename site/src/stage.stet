@@ -5,11 +5,11 @@ import ./aim
 import ./cloth { Stroke }
 import ./game { Game }
 import ./grip { Hold }
-import ./paint/pen { pixel_size }
 import ./paint/room
 import ./keys
 import ./paint/frame { paint_frame }
 import ./scene { Scene }
+import ./surface { Surface }
 import ./vector { Vector }
 
 // A press that strays fewer pixels than this is a click.
@@ -78,18 +78,17 @@ pub view Stage(edit game: Game, picture: [Stroke]) {
     @hovered = none
   }
 
-  // Only paints when something has changed, so a curtain at rest costs next to nothing.
   fn animate(canvas: HTMLCanvasElement) {
-    var scene = copy @target, painted_size = Vector {}, last_frame = await Window.next_frame()
+    var scene = copy @target, surface = Surface<Scene>(), last_frame = await Window.next_frame()
     loop {
       now = await Window.next_frame()
-      if scene != @target or painted_size != pixel_size(canvas) {
+      if Window.matches_media("(prefers-reduced-motion: reduce)") {
+        scene = copy @target
+      } else {
         scene.advance(@target, (now - last_frame) / 1000.0)
-        if Window.matches_media("(prefers-reduced-motion: reduce)") { scene = copy @target }
-        paint_frame(canvas, @game.puzzle, picture, scene)
-        painted_size = pixel_size(canvas)
       }
 
+      if surface.is_stale(canvas, scene) { paint_frame(canvas, @game.puzzle, picture, scene) }
       last_frame = now
     }
   }

@@ -1,0 +1,71 @@
+// The screen on which people draw their own secret.
+import icons { Icon }
+import storage
+import widgets/shortcuts { Command }
+import ./easel { Easel }
+import ./secret { Secret }
+import ./sketch { Sketch }
+
+type Action = undo | redo
+
+const studio_keys: List<Command<Action>> = [
+  Command { id: :undo, label: "Undo", keys: "mod+z" },
+  Command { id: :redo, label: "Redo", keys: "mod+shift+z" },
+]
+
+// Another tab's work replaces the sketch and its history, so that Undo here can't erase it.
+live saved = storage.slot("secret", "", on.outside_change: { @sketch = Sketch(@secret.drawing) })
+live secret: Secret = Secret.from_code(@saved.value) else Secret {}
+
+var sketch: Sketch = Sketch(@secret.drawing)
+
+task save_drawing {
+  restart on @sketch.drawing
+
+  if @sketch.drawing != @secret.drawing { save(Secret { ..@secret, drawing: @sketch.drawing }) }
+}
+
+fn save(changed: Secret) { @saved.set(changed.code()) }
+
+pub view Studio() {
+  var listener = shortcuts.Listener()
+
+  fn press_key(event: KeyEvent) {
+    match @listener.press(event, studio_keys) {
+      some(:undo) => @sketch.undo()
+      some(:redo) => @sketch.redo()
+      none => {}
+    }
+  }
+
+  <main class="studio" on.keydown={press_key(event)}>
+    <section>
+      <header>
+        <h2>"Draw a secret"</h2>
+        <History/>
+      </header>
+      <Easel sketch={edit @sketch}/>
+      <p class="muted" role="status">
+        if @sketch.is_out_of_ink {
+          "The ink has run out. Erase something to get some back."
+        } else {
+          "Long lines make good clues. Stamp some seaweed and bubbles too, so that it blends in."
+        }
+      </p>
+    </section>
+  </main>
+}
+
+view History() {
+  <div class="buttons">
+    <button class="ghost" disabled={not @sketch.can_undo()} on.click={@sketch.undo()}>
+      <Icon name={icons.undo_2}/>"Undo"
+    </button>
+    <button class="ghost" disabled={not @sketch.can_redo()} on.click={@sketch.redo()}>
+      <Icon name={icons.redo_2}/>"Redo"
+    </button>
+    <button class="ghost" disabled={@sketch.drawing.marks.is_empty()} on.click={@sketch.clear()}>
+      <Icon name={icons.trash_2}/>"Clear"
+    </button>
+  </div>
+}
