@@ -120,3 +120,9 @@ body {
 }
 
 .easel { display: block; width: 100%; aspect-ratio: 6 / 5; cursor: crosshair; touch-action: none }
+
+.preview { aspect-ratio: 16 / 9; overflow: hidden; border-radius: var(--radius); background: var(--tile) }
+.preview canvas { display: block; width: 100%; height: 100% }
+.settings { display: grid; grid-template-columns: 1fr auto; align-items: end; gap: 24px }
+
+.torn { display: grid; place-content: center; justify-items: center; gap: 12px; padding: 24px; text-align: center }

@@ -1,11 +1,13 @@
 import icons { Icon }
 import router
+import widgets/toasts
 import widgets/tooltips
 import ./header { Header }
 import ./levels { Level }
 import ./play { Play }
 import ./progress
 import ./screen { Screen }
+import ./secret { Secret }
 import ./studio { Studio }
 
 // This is chosen once, or solving the curtain would whisk it away.
@@ -18,7 +20,9 @@ view Page() {
   match @screen {
     :level(level) => <LevelScreen key={level} level={level}/>
     :studio => <Studio/>
+    :shared(code) => <SharedScreen key={code} code={code}/>
   }
+  <toasts.ToastList/>
   <tooltips.Tooltips/>
 }
 
@@ -40,4 +44,21 @@ view LevelScreen(level: Level) {
       <a class="button primary" href="#draw"><Icon name={icons.pencil}/>"Hide your own"</a>
     }
   </Play>
+}
+
+view SharedScreen(code: Str) {
+  live recipe = Secret.from_code(code)?.recipe()
+  live puzzle = @recipe?.puzzle()
+
+  if @recipe is some(recipe) and @puzzle is some(puzzle) {
+    <Play recipe={recipe} puzzle={puzzle}>
+      <a class="button primary" href="#draw"><Icon name={icons.pencil}/>"Hide your own"</a>
+    </Play>
+  } else {
+    <main class="torn">
+      <h2>"This curtain is torn"</h2>
+      <p>"Part of its link may have been lost on the way. Ask for it again, and copy all of it."</p>
+      <a class="button primary" href="#1">"Play another curtain"</a>
+    </main>
+  }
 }

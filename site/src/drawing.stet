@@ -23,7 +23,9 @@ pub type Shape = line | bubble | seaweed | fish
 pub data Mark { shape: Shape, ink: Ink, points: List<Point> }
   where points.size > 0 and points.all(point => is_on_cloth(point))
 
-pub fn is_on_cloth(point: Point) -> Bool { margin <= point.x <= last_x and margin <= point.y <= last_y }
+pub fn is_on_cloth(point: Point) -> Bool {
+  margin <= point.x <= last_x and margin <= point.y <= last_y
+}
 
 pub fn nearest_on_cloth(point: Point) -> Point {
   claim is_on_cloth(result)
@@ -40,10 +42,15 @@ pub fn Mark.strokes(self) -> List<Stroke> {
   strokes: List<Stroke> = match @shape {
     :line => [Stroke.through(@ink, curves.smoothed(@points.map(point => point.vector())))]
     :bubble => motifs.bubble(@ink, from, if is_click { 95.0 } else { drag.length() })
-    :seaweed => motifs.seaweed(@ink, from, from + (if is_click { Vector { y: -650.0 } } else { drag }))
+    :seaweed =>
+      motifs.seaweed(@ink, from, from + (if is_click { Vector { y: -650.0 } } else { drag }))
     :fish => motifs.fish(@ink, from, if is_click { Vector { x: 125.0 } } else { drag })
   }
-  strokes.map(stroke => Stroke { ink: stroke.ink, points: stroke.points.map(point => nearest_on_cloth(point)) })
+
+  strokes.map(stroke => Stroke {
+    ink: stroke.ink,
+    points: stroke.points.map(point => nearest_on_cloth(point)),
+  })
 }
 
 fn Mark.ink_needed(self) -> Int {

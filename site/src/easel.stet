@@ -9,12 +9,12 @@ import ./sketch { Sketch, Tool }
 import ./surface { Surface }
 
 // Choosing a stamp also picks the ink that suits it.
-table Brush | label: Str | icon: icons.Drawing | shape: Shape? | ink: Ink? {
-  pen | "Pen" | icons.pencil | some(:line) | none
-  bubble | "Bubble" | icons.bubbles | some(:bubble) | some(:sky)
-  seaweed | "Seaweed" | icons.sprout | some(:seaweed) | some(:kelp)
-  fish | "Fish" | icons.fish | some(:fish) | some(:gold)
-  eraser | "Eraser" | icons.eraser | none | none
+table Brush | label: Str | icon: icons.Drawing | shape: Shape?  | ink: Ink? {
+  pen       | "Pen"      | icons.pencil        | some(:line)    | none
+  bubble    | "Bubble"   | icons.bubbles       | some(:bubble)  | some(:sky)
+  seaweed   | "Seaweed"  | icons.sprout        | some(:seaweed) | some(:kelp)
+  fish      | "Fish"     | icons.fish          | some(:fish)    | some(:gold)
+  eraser    | "Eraser"   | icons.eraser        | none           | none
 }
 
 pub view Easel(edit sketch: Sketch) {
@@ -63,7 +63,9 @@ pub view Easel(edit sketch: Sketch) {
           data-tip={choice.label}
           aria-pressed={@brush == choice}
           on.click={choose_brush(choice)}
-        ><Icon name={choice.icon}/></button>
+        >
+          <Icon name={choice.icon}/>
+        </button>
       }
     </div>
     <div class="inks" role="group" aria-label="Ink">

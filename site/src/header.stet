@@ -13,7 +13,9 @@ pub view Header(current: Screen) {
   <header class="top">
     <h1>"Pleat the Shower Curtain"</h1>
     <nav aria-label="Curtains">
-      for level in Level.all { <Tile level={level} is_current={current == :level(level)}/> }
+      for level in Level.all {
+        <Tile level={level} is_current={current == :level(level)}/>
+      }
     </nav>
     <a class="tool" href="#draw" aria-current={if current == :studio { "page" }}>
       <Icon name={icons.pencil}/><span>"Draw your own"</span>

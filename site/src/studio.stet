@@ -4,6 +4,7 @@ import storage
 import widgets/shortcuts { Command }
 import ./easel { Easel }
 import ./secret { Secret }
+import ./sharing { Sharing }
 import ./sketch { Sketch }
 
 type Action = undo | redo
@@ -53,6 +54,7 @@ pub view Studio() {
         }
       </p>
     </section>
+    <Sharing secret={@secret} on.revise={save(value)}/>
   </main>
 }
 

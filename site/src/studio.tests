@@ -1,5 +1,5 @@
-import test_tabs { BrowserTab, TestColor, css, open_blank_tab, wait }
-import ./hands { open_still }
+import test_tabs { BrowserTab, TestColor, css, open_blank_tab, open_tab, wait }
+import ./hands { drag, open_still, status, width }
 
 with test_tabs
 
@@ -72,4 +72,77 @@ test "an interrupted touch leaves no mark" {
   expect marks(tab) == "0 marks"
   tab.tap(css(".easel"))
   expect marks(tab) == "1 mark"
+}
+
+fn summary(tab: BrowserTab) -> Text { tab.texts(css(".summary")).join("") }
+
+test "there's nothing to share until a line crosses a crease" {
+  tab = open_still("/#draw")
+  expect summary(tab) == "Your curtain will appear here as you draw." and tab.is_disabled("Try it")
+  draw(tab, [(1150, 300), (1150, 1500)])
+  expect summary(tab).starts_with("Draw something wider") and tab.is_disabled("Copy a link")
+  draw(tab, [(1150, 300), (1250, 300)])
+  expect summary(tab)
+    == "1 pleat hides 8 of its 32 columns. A wider drawing would have room for more."
+  expect tab.is_enabled("Try it") and tab.is_enabled("Copy a link")
+}
+
+// The drawing crosses only crease 12, so that's where the strip has to begin.
+test "a friend can open the link, and learns the name by solving it" {
+  tab = open_still("/#draw")
+  draw(tab, [(1150, 300), (1250, 400)])
+  tab.type("What is it?", "A very small slide 🛝")
+  tab.click("Copy a link")
+  expect tab.is_visible("Link copied. Send it to a friend.")
+  (_, fragment) = (tab.copied() else "").cut('#')
+
+  friend = open_tab("/#{fragment else ""}", browser: "friend")
+  expect width(friend) == 32 and not friend.screen().contains("slide")
+  drag(friend, 12, 20)
+  expect status(friend) == "A very small slide 🛝!"
+  expect friend.count(css(".tile canvas")) == 0
+}
+
+test "the preview follows the settings, and Try it plays the same curtain" {
+  tab = open_still("/#draw")
+  draw(tab, [(100, 300), (2300, 1500)])
+  tab.type("Pleats", "6")
+  expect summary(tab) == "6 pleats hide 30 of its 54 columns."
+  tab.click("Try it")
+  expect width(tab) == 54 and status(tab).starts_with("6 pleats will show")
+  first_link = tab.address()
+  tab.back()
+  expect marks(tab) == "1 mark" and tab.is_enabled("Undo")
+  tab.click("New doodles")
+  tab.click("Try it")
+  expect tab.address() != first_link
+}
+
+test "the preview marks the hidden strip when it's asked to" {
+  tab = open_still("/#draw")
+  draw(tab, [(1150, 300), (1250, 400)])
+  preview = tab.bounding_box(css(".preview canvas"))
+  for is_marked in [false, true] {
+    wait(50ms)
+
+    // The strip is in the middle of the cloth, and this spot is on the hem below it.
+    hem = tab.color_at(css(".preview canvas"), preview.width * 0.505, preview.height * 0.82)
+    expect (hem.b < 230) == is_marked
+    tab.click("Mark the hidden strips")
+  }
+}
+
+test "a secret can still be made and played if the browser can't save it" {
+  tab = open_still("/#draw")
+  tab.set_storage_full(true)
+  draw(tab, [(1150, 300), (1250, 400)])
+  tab.click("Try it")
+  expect width(tab) == 32
+}
+
+test "a link that's been cut short says so" {
+  tab = open_still("/#secret=ABAEAAAAAAAB")
+  expect tab.is_visible("This curtain is torn")
+  tab.click("Play another curtain")
+  expect width(tab) == 46
 }

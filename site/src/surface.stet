@@ -8,9 +8,11 @@ pub type Surface<T> { painted: T? = none, size: Vector = Vector {} }
 pub fn Surface.new<T>() -> Surface<T> { Surface {} }
 
 // If this returns true, the caller has to paint `content`.
-pub fn Surface.is_stale<T: Equal + Copy + Owned>(edit self, canvas: HTMLCanvasElement, content: T) -> Bool {
- 
-
+pub fn Surface.is_stale<T: Equal + Copy + Owned>(
+  edit self,
+  canvas: HTMLCanvasElement,
+  content: T,
+) -> Bool {
   if @painted == content and @size == pixel_size(canvas) { return false }
   @painted = content
   @size = pixel_size(canvas)

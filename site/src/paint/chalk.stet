@@ -2,6 +2,7 @@
 import browser
 import ../drape { Drape, print_height }
 import ../hint { Hint }
+import ../pleating { Pleat }
 import ../vector { Vector }
 import ./curtain { bottom_at, top_at, trace_band }
 import ./pen { Pen, circle, fill, line, outline }
@@ -11,11 +12,8 @@ const chalk = "#d2442c"
 pub fn paint_hint(pen: Pen, hint: Hint, drape: Drape) {
   match hint {
     :pinch(pleat) => {
-      trace_band(pen, drape, pleat.start, pleat.end())
-      fill(pen, "rgb(255 197 51 / 0.2)")
+      mark_strip(pen, pleat, drape)
       (left, right) = (drape.crease_x(pleat.start), drape.crease_x(pleat.end()))
-      dash_crease(pen, left)
-      dash_crease(pen, right)
       if right - left > 250.0 { paint_arrow(pen, left + 50.0, right - 50.0) }
     }
     :let_out(pleat) => {
@@ -25,6 +23,13 @@ pub fn paint_hint(pen: Pen, hint: Hint, drape: Drape) {
       outline(pen, chalk, 18.0)
     }
   }
+}
+
+pub fn mark_strip(pen: Pen, pleat: Pleat, drape: Drape) {
+  trace_band(pen, drape, pleat.start, pleat.end())
+  fill(pen, "rgb(255 197 51 / 0.2)")
+  dash_crease(pen, drape.crease_x(pleat.start))
+  dash_crease(pen, drape.crease_x(pleat.end()))
 }
 
 fn dash_crease(pen: Pen, x: F64) {

@@ -1,7 +1,8 @@
 // Paints a whole frame of the game, from the back to the front.
 import browser
 import ../cloth { Stroke }
-import ../drape { column_width }
+import ../drape { Drape, column_width }
+import ../pleating { Pleating }
 import ../puzzle { Puzzle }
 import ../scene { Scene }
 import ../seam { Seam }
@@ -14,9 +15,7 @@ import ./shower
 
 pub fn paint_frame(canvas: HTMLCanvasElement, puzzle: Puzzle, picture: [Stroke], scene: Scene) {
   pen = fresh_pen(canvas, room.frame(scene.span)) else return
-  room.paint_room(pen)
-  curtain.paint_cloth(pen, scene.drape)
-  curtain.paint_print(pen, puzzle.cloth, scene.drape)
+  paint_dry_curtain(pen, puzzle, scene.drape)
   if scene.shower > 0.0 { shower.soak(pen, picture, scene.drape, scene.shower) }
   folds.shade_closing_columns(pen, scene.drape)
   room.paint_rail(pen)
@@ -28,6 +27,24 @@ pub fn paint_frame(canvas: HTMLCanvasElement, puzzle: Puzzle, picture: [Stroke],
   if scene.hint is some(hint) { chalk.paint_hint(pen, hint, scene.drape) }
   paint_pleats(pen, puzzle, scene)
   if 0.0 < scene.shower < 1.0 { shower.paint_spray(pen, scene.shower) }
+}
+
+// The flat curtain, as the studio shows it.
+pub fn paint_preview(canvas: HTMLCanvasElement, puzzle: Puzzle, shows_strips: Bool) {
+  pen = fresh_pen(canvas, room.frame(F64(puzzle.cloth.size))) else return
+  drape = Drape.of(Pleating.flat(puzzle.cloth.size))
+  paint_dry_curtain(pen, puzzle, drape)
+  room.paint_rail(pen)
+  curtain.paint_rings(pen, drape)
+  if shows_strips {
+    for pleat in puzzle.solution.pleats { chalk.mark_strip(pen, pleat, drape) }
+  }
+}
+
+fn paint_dry_curtain(pen: Pen, puzzle: Puzzle, drape: Drape) {
+  room.paint_room(pen)
+  curtain.paint_cloth(pen, drape)
+  curtain.paint_print(pen, puzzle.cloth, drape)
 }
 
 fn paint_pleats(pen: Pen, puzzle: Puzzle, scene: Scene) {
