@@ -47,7 +47,7 @@ body {
 
 .tile:hover, .top .tool:hover { background: #ffffff3a }
 .tile:has(canvas) { background: var(--cream) }
-.tile canvas { width: 88%; height: 36px }
+.tile canvas { width: 88%; height: 36px; object-fit: contain }
 .top [aria-current] { box-shadow: 0 0 0 3px var(--gold) }
 .top .tool { display: flex; align-items: center; gap: 8px; height: 42px; padding: 0 11px; border-radius: 8px; color: var(--cream); text-decoration: none }
 .top .tool svg { width: 20px; height: 20px }
@@ -59,7 +59,7 @@ body {
 
 /* The game. The bar's height is fixed, so that a longer message can't move the cloth mid-drag. */
 
-.play { display: grid; grid-template: minmax(0, 1fr) 88px / minmax(0, 1fr) }
+.play { position: relative; display: grid; grid-template: minmax(0, 1fr) 88px / minmax(0, 1fr) }
 
 .stage {
   display: block;
@@ -71,6 +71,7 @@ body {
   -webkit-user-select: none;
 }
 
+.turn-tip { display: none }
 .stage:focus-visible { outline: none }
 .stage.on-crease { cursor: ew-resize }
 .stage.on-peg { cursor: grab }
@@ -99,7 +100,7 @@ body {
 
 .studio section { display: grid; grid-template-columns: minmax(0, 1fr); align-content: start; gap: 12px }
 .studio header, .tools { display: flex; flex-wrap: wrap; align-items: center; justify-content: space-between; gap: 8px }
-.studio h2 { margin: 0; font-size: 1.4rem; font-style: italic; color: var(--deep) }
+.studio h2 { margin: 0; font: italic 700 1.5rem var(--font-heading); color: var(--deep) }
 .studio p { margin: 0 }
 .tools svg { width: 20px; height: 20px }
 
@@ -126,3 +127,59 @@ body {
 .settings { display: grid; grid-template-columns: 1fr auto; align-items: end; gap: 24px }
 
 .torn { display: grid; place-content: center; justify-items: center; gap: 12px; padding: 24px; text-align: center }
+
+/* Small screens. */
+
+@media (max-width: 980px) {
+  .top { gap: 8px; padding: 8px 12px }
+  .top h1 { font-size: 1.15rem }
+  .top .tool span { position: absolute; width: 1px; overflow: hidden; clip-path: inset(50%); white-space: nowrap }
+  .bar { gap: 12px; padding: 0 12px }
+  .bar p { font-size: 0.92rem }
+  .bar p.solved { font-size: 1.3rem }
+}
+
+@media (max-width: 780px) {
+  .top nav { order: 1; width: 100% }
+  .tile { flex: 1; min-width: 0 }
+
+  .play { grid-template-rows: minmax(0, 1fr) 140px }
+  .bar { display: grid; grid-template: 80px auto / auto minmax(0, 1fr); align-content: start; row-gap: 0 }
+  .bar .buttons { grid-column: span 2 }
+  .bar .buttons > * { flex: auto }
+  .widths div { width: 54px }
+
+  .studio { grid-template-columns: minmax(0, 1fr); padding: 16px }
+}
+
+@media (max-width: 500px) and (orientation: portrait) and (pointer: coarse) {
+  .turn-tip {
+    display: block;
+    position: absolute;
+    inset: 12px 0 auto;
+    width: fit-content;
+    margin: 0 auto;
+    padding: 2px 12px;
+    border-radius: 1rem;
+    background: var(--cream);
+    font-size: 0.8rem;
+    pointer-events: none;
+  }
+
+  .play:has(.fits) .turn-tip { display: none }
+}
+
+/* A phone on its side, where the curtain needs all the height that it can get. */
+@media (max-height: 480px) and (min-width: 600px) {
+  .top { flex-wrap: nowrap; padding-block: 4px }
+  .top h1 { font-size: 1rem }
+  .top nav { order: 0; width: auto }
+  .tile, .top .tool { flex: none; height: 32px }
+  .tile { width: 36px }
+  .tile canvas { height: 28px }
+
+  .play { grid-template-rows: minmax(0, 1fr) 56px }
+  .bar { display: flex }
+  .bar p { font-size: 0.8rem }
+  .widths div { padding: 0 }
+}

@@ -4,13 +4,15 @@ import ./grip { Hold }
 import ./pleating { Pleating }
 import ./vector { Vector }
 
-// A finger is much wider than a peg, so a press counts from this many threads away.
-const peg_reach = 150.0
+// A press counts as being on a peg from this many threads away. A finger needs more room.
+const mouse_reach = 130.0
+const finger_reach = 300.0
 const peg_bottom = 60.0
 const hem_reach = 300.0
 
 // Above the print, a peg comes before the cloth that it's on.
-pub fn hold_at(point: Vector, pleating: Pleating) -> Hold? {
+pub fn hold_at(point: Vector, pleating: Pleating, is_finger: Bool) -> Hold? {
+  peg_reach = if is_finger { finger_reach } else { mouse_reach }
   drape = Drape.of(pleating)
   if point.y < peg_bottom {
     nearest =

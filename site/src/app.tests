@@ -39,3 +39,13 @@ test "the help opens and closes" {
   tab.click("Got it")
   expect tab.count(role(:dialog)) == 0
 }
+
+test "each screen fits a phone, upright or on its side" {
+  tab = open_still(each("/", "/#draw"))
+  for (across, down) in [(360, 640), (740, 360)] {
+    tab.resize(across, down)
+    expect not tab.overflows_horizontally(css("html"))
+      and not tab.overflows_horizontally(css("main"))
+    expect tab.bounding_box(css("main")).height > F64(down) * 0.75
+  }
+}

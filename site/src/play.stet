@@ -44,6 +44,7 @@ pub view Play(
 
   <main class="play" on.keydown={press_key(event)}>
     <Stage game={edit @game} picture={recipe.picture}/>
+    <p class="turn-tip">"Turn your phone sideways for a closer look."</p>
     <footer class="bar">
       <dl class="widths" class.fits={@width == puzzle.rail_width()}>
         <div><dt>"Curtain"</dt><dd>"{@width}"</dd></div>

@@ -177,3 +177,17 @@ test "Escape drops a drag, and so does leaving the curtain with Tab" {
   press(tab, "tab")
   expect width(tab) == 46 and tab.is_disabled("Undo")
 }
+
+test "on a phone, a finger that lands near a peg slides it" {
+  tab = open_blank_tab()
+  tab.add_touch_screen()
+  tab.set_reduced_motion(true)
+  tab.resize(390, 800)
+  tab.visit("/")
+  drag(tab, 8, 14)
+  (x, y) = pixel(tab, 40, 10.0, peg_y)
+  (far, _) = pixel(tab, 40, 8.0, peg_y)
+  tab.finger_down(css(".stage"), x, y)
+  tab.finger_move(css(".stage"), far, y)
+  expect status(tab) == "3 deep, hiding 6 columns: all 5 lines meet."
+}

@@ -35,9 +35,13 @@ pub view Stage(edit game: Game, picture: [Stroke]) {
     room.frame(F64(@game.pleating.width())).point_under(event)
   }
 
+  fn hold_under(event: PointerEvent) -> Hold? {
+    aim.hold_at(point_under(event), @game.pleating, event.touch)
+  }
+
   fn press(event: PointerEvent) {
     if event.button != 0 or @drag is not none { return }
-    @hovered = aim.hold_at(point_under(event), @game.pleating)
+    @hovered = hold_under(event)
     @game.cancel()
     @game.grab(@hovered else return)
     @drag = Drag { pointer: event.id, from: point_under(event), from_pixel: event.x }
@@ -45,7 +49,7 @@ pub view Stage(edit game: Game, picture: [Stroke]) {
 
   fn move(event: PointerEvent) {
     begun = @drag else {
-      @hovered = aim.hold_at(point_under(event), @game.pleating)
+      @hovered = hold_under(event)
       return
     }
 

@@ -22,12 +22,13 @@ pub fn frame(columns: F64) -> Frame {
 
 pub fn paint_room(pen: Pen) {
   paint_wall(pen)
-  paint_towel(pen, Vector { x: -2150.0, y: 650.0 })
-  paint_porthole(pen, Vector { x: 2150.0, y: 640.0 })
+  paint_floor(pen)
+  paint_towel(pen, Vector { x: -2000.0, y: 650.0 })
+  paint_porthole(pen, Vector { x: 1930.0, y: 640.0 })
   paint_tub(pen)
 }
 
-// The wall and the floor reach the edges of a canvas of any shape.
+// The wall reaches the edges of a canvas of any shape.
 fn paint_wall(pen: Pen) {
   (corner, size) = area_in_view(pen)
   pen.fill_style = "#e9f6f2"
@@ -37,9 +38,17 @@ fn paint_wall(pen: Pen) {
   for row in 1..=rows {
     for column in -columns..columns { paint_tile(pen, row, column) }
   }
+}
 
+// Only a tall canvas shows much of the floor.
+fn paint_floor(pen: Pen) {
+  (corner, size) = area_in_view(pen)
   pen.fill_style = "#2f6670"
   pen.fill_rect(corner.x, floor_y - 50.0, size.x, size.y)
+  box(pen, Vector { x: -1050.0, y: floor_y + 200.0 }, 2100.0, 460.0, 230.0)
+  fill(pen, "#f08f7c")
+  box(pen, Vector { x: -960.0, y: floor_y + 280.0 }, 1920.0, 300.0, 150.0)
+  outline(pen, "#fffaf0", 30.0)
 }
 
 // Rows are counted up from the floor. Glazed tiles never quite match, so each has its own shade.
