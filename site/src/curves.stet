@@ -33,16 +33,20 @@ pub fn length(path: [Vector]) -> F64 {
 }
 
 // Rounds off a path's corners, and leaves its ends where they are.
-pub fn smoothed(path: [Vector]) -> List<Vector> { cut_corners(cut_corners(path)) }
-
-fn cut_corners(path: [Vector]) -> List<Vector> {
+pub fn smoothed(path: [Vector]) -> List<Vector> {
   if path.size < 3 { return path }
-  var cut: List<Vector> = [path[0]]
+  var smooth: List<Vector> = [path[0]]
   for i in 1..path.size - 1 {
-    cut += [path[i].toward(path[i - 1], 0.25), path[i].toward(path[i + 1], 0.25)]
+    (from, corner, to) =
+      (path[i].toward(path[i - 1], 0.5), path[i], path[i].toward(path[i + 1], 0.5))
+    steps = (from.distance_to(to) / step_length).ceil().to_int_clamped(2, 40)
+    for step in 0..steps {
+      t = F64(step) / F64(steps)
+      smooth.push(from.toward(corner, t).toward(corner.toward(to, t), t))
+    }
   }
 
-  cut + [path[path.size - 1]]
+  smooth + [path[path.size - 1]]
 }
 
 pub fn passes_near(path: [Vector], spot: Vector, reach: F64) -> Bool {

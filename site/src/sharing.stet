@@ -3,7 +3,10 @@ import browser
 import icons { Icon }
 import router
 import widgets/toasts
+import ./cloth { Column }
+import ./disguise { rail_width }
 import ./paint/frame { paint_preview }
+import ./pleating { Pleat }
 import ./puzzle { Puzzle }
 import ./secret { Secret, Title, most_title_bytes, seed_count }
 import ./surface { Surface }
@@ -38,9 +41,7 @@ pub view Sharing(secret: Secret, on.revise: Secret) {
         <Icon name={icons.shuffle}/>"New doodles"
       </button>
     </header>
-    <div class="preview">
-      if @puzzle is some(puzzle) { <Preview puzzle={puzzle} shows_strips={@shows_strips}/> }
-    </div>
+    <Preview puzzle={@puzzle} shows_strips={@shows_strips}/>
     <p class="summary" role="status">{summary(secret, @puzzle)}</p>
     <div class="settings">
       <label>
@@ -95,16 +96,20 @@ fn summary(secret: Secret, puzzle: Puzzle?) -> Text {
   "{count.with_noun("pleat hides", "pleats hide")} {hidden} of its {solution.cloth_width} columns.{shortfall}"
 }
 
-view Preview(puzzle: Puzzle, shows_strips: Bool) {
+// Until there's a puzzle, this shows plain cloth.
+view Preview(puzzle: Puzzle?, shows_strips: Bool) {
+  live cloth = puzzle?.cloth else List.filled(rail_width, Column {})
+  live strips: List<Pleat> = if shows_strips { puzzle?.solution.pleats else [] } else { [] }
+
   fn paint(canvas: HTMLCanvasElement) {
-    var surface = Surface<(Puzzle, Bool)>()
+    var surface = Surface<(List<Column>, List<Pleat>)>()
     loop {
       _ = await Window.next_frame()
-      if surface.is_stale(canvas, (puzzle, shows_strips)) {
-        paint_preview(canvas, puzzle, shows_strips)
-      }
+      if surface.is_stale(canvas, (@cloth, @strips)) { paint_preview(canvas, @cloth, @strips) }
     }
   }
 
-  <canvas role="img" aria-label="Your curtain" on.mount={await paint(element)}></canvas>
+  <div class="preview">
+    <canvas role="img" aria-label="Your curtain" on.mount={await paint(element)}></canvas>
+  </div>
 }

@@ -15,6 +15,17 @@ test "a line drops jitter, and stays on the cloth" {
     == [[(100, 100), (500, 100), (2390, 10)]]
 }
 
+test "a line's corners are rounded, however fast it was drawn" {
+  var sketch = Sketch(Drawing.blank())
+  sketch.drag(pen, [at(100, 100), at(900, 100), at(900, 900)])
+  path = sketch.drawing.picture()[0].path()
+  expect path.first() == at(100, 100) and path.last() == at(900, 900)
+  expect curves.passes_near(path, at(800, 200), 2.0)
+  for i in 2..path.size {
+    expect (path[i] - path[i - 1]).unit().distance_to((path[i - 1] - path[i - 2]).unit()) < 0.25
+  }
+}
+
 test "a stamp takes its size from where the drag ends, and is squashed at the edge" {
   var sketch = Sketch(Drawing.blank())
   sketch.drag(:draw(:bubble, :sky), [at(1000, 100), at(1900, 100), at(1300, 100)])

@@ -1,8 +1,8 @@
 // Paints a whole frame of the game, from the back to the front.
 import browser
-import ../cloth { Stroke }
+import ../cloth { Column, Stroke }
 import ../drape { Drape, column_width }
-import ../pleating { Pleating }
+import ../pleating { Pleat, Pleating }
 import ../puzzle { Puzzle }
 import ../scene { Scene }
 import ../seam { Seam }
@@ -15,7 +15,7 @@ import ./shower
 
 pub fn paint_frame(canvas: HTMLCanvasElement, puzzle: Puzzle, picture: [Stroke], scene: Scene) {
   pen = fresh_pen(canvas, room.frame(scene.span)) else return
-  paint_dry_curtain(pen, puzzle, scene.drape)
+  paint_dry_curtain(pen, puzzle.cloth, scene.drape)
   if scene.shower > 0.0 { shower.soak(pen, picture, scene.drape, scene.shower) }
   folds.shade_closing_columns(pen, scene.drape)
   room.paint_rail(pen)
@@ -29,22 +29,20 @@ pub fn paint_frame(canvas: HTMLCanvasElement, puzzle: Puzzle, picture: [Stroke],
   if 0.0 < scene.shower < 1.0 { shower.paint_spray(pen, scene.shower) }
 }
 
-// The flat curtain, as the studio shows it.
-pub fn paint_preview(canvas: HTMLCanvasElement, puzzle: Puzzle, shows_strips: Bool) {
-  pen = fresh_pen(canvas, room.frame(F64(puzzle.cloth.size))) else return
-  drape = Drape.of(Pleating.flat(puzzle.cloth.size))
-  paint_dry_curtain(pen, puzzle, drape)
+// A flat curtain, as the studio shows it, with some strips marked.
+pub fn paint_preview(canvas: HTMLCanvasElement, cloth: [Column], strips: [Pleat]) {
+  pen = fresh_pen(canvas, room.frame(F64(cloth.size))) else return
+  drape = Drape.of(Pleating.flat(cloth.size))
+  paint_dry_curtain(pen, cloth, drape)
   room.paint_rail(pen)
   curtain.paint_rings(pen, drape)
-  if shows_strips {
-    for pleat in puzzle.solution.pleats { chalk.mark_strip(pen, pleat, drape) }
-  }
+  for pleat in strips { chalk.mark_strip(pen, pleat, drape) }
 }
 
-fn paint_dry_curtain(pen: Pen, puzzle: Puzzle, drape: Drape) {
+fn paint_dry_curtain(pen: Pen, cloth: [Column], drape: Drape) {
   room.paint_room(pen)
   curtain.paint_cloth(pen, drape)
-  curtain.paint_print(pen, puzzle.cloth, drape)
+  curtain.paint_print(pen, cloth, drape)
 }
 
 fn paint_pleats(pen: Pen, puzzle: Puzzle, scene: Scene) {
