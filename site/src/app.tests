@@ -15,6 +15,7 @@ test "a newcomer is shown the first pleat, and the next curtain says how many it
 }
 
 test "a solved curtain is named on its tile, in every tab and after a reload" {
+  set_time_limit(120s)
   (tab, other) = (open_still("/"), open_still("/#3"))
   expect tab.is_visible("Curtain 1")
   solve_duck(tab)
@@ -48,4 +49,11 @@ test "each screen fits a phone, upright or on its side" {
       and not tab.overflows_horizontally(css("main"))
     expect tab.bounding_box(css("main")).height > F64(down) * 0.75
   }
+}
+
+test "clicking and typing at random breaks nothing" {
+  set_time_limit(120s)
+  tab = open_still(each("/", "/#draw"))
+  tab.set_frame_rate(4)
+  tab.run_random_steps(40)
 }

@@ -5,9 +5,9 @@ import ./aim
 import ./cloth { Stroke }
 import ./game { Game }
 import ./grip { Hold }
-import ./paint/room
 import ./keys
 import ./paint/frame { paint_frame }
+import ./paint/room
 import ./scene { Scene }
 import ./surface { Surface }
 import ./vector { Vector }

@@ -31,6 +31,9 @@ fn save(changed: Secret) { @saved.set(changed.code()) }
 pub view Studio() {
   var listener = shortcuts.Listener()
 
+  // Leaving the studio in the middle of a drag would have left it unfinished.
+  task drop_old_drag { @sketch.cancel() }
+
   fn press_key(event: KeyEvent) {
     match @listener.press(event, studio_keys) {
       some(:undo) => @sketch.undo()

@@ -146,3 +146,15 @@ test "a link that's been cut short says so" {
   tab.click("Play another curtain")
   expect width(tab) == 46
 }
+
+test "a drag that's left by going back leaves no ink" {
+  tab = open_still("/")
+  tab.click("Draw your own")
+  tab.point_at(css(".easel"), 100.0, 100.0)
+  tab.pointer_down()
+  expect not tab.is_visible("Draw something big and bold here")
+  tab.back()
+  tab.pointer_up()
+  tab.forward()
+  expect tab.is_visible("Draw something big and bold here")
+}

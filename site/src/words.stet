@@ -4,24 +4,36 @@ import ./grip { Attempt, Grip }
 import ./puzzle { Puzzle }
 import ./seam { Seam }
 
+const follow_the_chalk = "Drag from one dashed crease to the other, and watch the lines meet."
+
 pub fn status(game: Game, title: Str) -> Text {
   if game.grip is not none { return describe_attempt(game.attempt(), game.puzzle) }
+  if game.pleating.pleats.is_empty() { return invitation(game) }
   match game.hint {
-    some(:pinch(_)) if game.pleating.pleats.is_empty() => return "A picture is hiding here. Drag from one dashed crease to the other, and watch the lines meet."
-    some(:pinch(_)) => return "Drag from one dashed crease to the other, and watch the lines meet."
-    some(:let_out(_)) =>
-      return "The ringed pleat isn't right. Slide it, or click its peg to let it out."
-    none => {}
+    some(:pinch(_)) => follow_the_chalk
+    some(:let_out(_)) => "The ringed pleat isn't right. Slide it, or click its peg to let it out."
+    none => describe_verdict(game, title)
   }
+}
 
+fn invitation(game: Game) -> Text {
+  if game.hint is not none { return "A picture is hiding here. {follow_the_chalk}" }
+  pleats = game.puzzle.solution.pleats.size.with_noun("pleat", "pleats")
+  "{pleats} will show the picture. Drag sideways from one crease to another to pinch one."
+}
+
+fn describe_verdict(game: Game, title: Str) -> Text {
+  is_tidy = game.pleating.pleats.all(pleat => Seam.across(pleat, game.puzzle.cloth).is_whole())
   match game.verdict() {
-    :too_wide(_) if game.pleating.pleats.is_empty() => "{game.puzzle.solution.pleats.size.with_noun("pleat", "pleats")} will show the picture. Drag sideways from one crease to another to pinch one."
     :too_wide(extra) =>
       "{extra} columns too wide. Drag a peg to slide its pleat, or click it to let the pleat out."
     :too_narrow(gap) =>
       "{gap} columns too narrow, so the floor will get wet. Click a peg to let its pleat out."
+    :wrong_picture if is_tidy =>
+      "It fits, and every line meets, but a pleat is hiding part of the picture."
     :wrong_picture =>
       "It fits the rail, but that isn't the picture. Look for lines that don't meet."
+    :solved if [".", "!", "?"].any(mark => title.ends_with(mark)) => title
     :solved => "{title}!"
   }
 }
