@@ -1,4 +1,5 @@
-import test_tabs { css, role }
+import test_tabs { BrowserTab, css, role }
+import ./levels { Level }
 import ./hands { drag, open_still, solve_duck, status, width }
 
 with test_tabs
@@ -56,4 +57,23 @@ test "clicking and typing at random breaks nothing" {
   tab = open_still(each("/", "/#draw"))
   tab.set_frame_rate(4)
   tab.run_random_steps(40)
+}
+
+// Going from right to left leaves each strip's place the same as its column.
+fn solve(tab: BrowserTab, level: Level) {
+  puzzle = level.recipe().puzzle() else panic("it makes no puzzle")
+  for pleat in reverse puzzle.solution.pleats { drag(tab, pleat.start, pleat.end()) }
+}
+
+test "every curtain can be solved in turn, and the last leads to the studio" {
+  set_time_limit(180s)
+  tab = open_still("/#3")
+  tab.set_frame_rate(4)
+  for level in Level.all[2..] + Level.all[..2] {
+    solve(tab, level)
+    expect status(tab) == "{level.title}!"
+    tab.click(if level == :whale { "Hide your own" } else { "Next curtain" })
+  }
+
+  expect tab.address() == "/#draw" and tab.count(css(".tile canvas")) == 8
 }

@@ -20,6 +20,7 @@ pub type PleatCount = Int where 1 <= it <= 6
 // makes no puzzle, since there'd be no lines to match.
 pub fn disguise(picture: [Stroke], pleat_count: PleatCount, seed: Int) -> Puzzle? {
   claim if result is some(puzzle) { puzzle.rail_width() == rail_width }
+  claim if result is some(puzzle) { puzzle.secret == cloth.cut_into_columns(picture, rail_width) }
 
   var rng = random.new(seed)
   secret = cloth.cut_into_columns(picture, rail_width)
