@@ -100,7 +100,7 @@ body {
 
 .studio section { display: grid; grid-template-columns: minmax(0, 1fr); align-content: start; gap: 12px }
 .studio header, .tools { display: flex; flex-wrap: wrap; align-items: center; justify-content: space-between; gap: 8px }
-.studio h2 { margin: 0; font: italic 700 1.5rem var(--font-heading); color: var(--deep) }
+.studio h2, .torn h2 { margin: 0; font: italic 700 1.5rem var(--font-heading); color: var(--deep) }
 .studio p { margin: 0 }
 .tools svg { width: 20px; height: 20px }
 

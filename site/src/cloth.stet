@@ -6,12 +6,12 @@ pub const column_width = 100
 pub const height = 2000
 
 // Inks are printed in this order, so the later ones lie on top.
-pub table Ink | label: Str    | color: Literal {
-  kelp        | "Kelp green"  | "#1f8a62"
-  sky         | "Bubble blue" | "#3f9fd8"
-  gold        | "Duck yellow" | "#eba417"
-  coral       | "Coral red"   | "#e5573f"
-  navy        | "Deep navy"   | "#24406e"
+pub table Ink | label: Str    | color: Literal | wash: Str {
+  kelp        | "Kelp green"  | "#1f8a62"      | "#b5e0c4"
+  sky         | "Bubble blue" | "#3f9fd8"      | "#cdeafa"
+  gold        | "Duck yellow" | "#eba417"      | "#ffe59a"
+  coral       | "Coral red"   | "#e5573f"      | "#fcc6b8"
+  navy        | "Deep navy"   | "#24406e"      | "#b9cbec"
 }
 
 // The inks only show their colors when they're wet. On a dry curtain, all but the blue look like

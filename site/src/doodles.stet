@@ -22,6 +22,12 @@ data Vine { stalk: List<Vector>, curl: List<Vector> = [], partner: Int? = none }
 
 fn Vine.stroke(self, ink: Ink) -> Stroke { Stroke.through(ink, @stalk + @curl) }
 
+// The stalk is left bare just before a curl, which a leaf would grow into.
+fn Vine.leaves(self, ink: Ink) -> List<Stroke> {
+  bare_points = if @curl.is_empty() { 0 } else { 8 }
+  motifs.leaves_along(ink, @stalk[..@stalk.size - bare_points])
+}
+
 // `left` and `right` are the strip's edges, and `ends` are the lines that arrive at both of them.
 pub fn fill_strip(left: Int, right: Int, ends: [LineEnd], edit rng: Rng) -> List<Stroke> {
   var strip = Strip(left, right)
@@ -35,7 +41,7 @@ pub fn fill_strip(left: Int, right: Int, ends: [LineEnd], edit rng: Rng) -> List
     vine = best_vine(end, loose, strip, edit rng)
     if vine.partner is some(partner) { _ = loose.swap_remove(partner) }
     has_leaves = end.ink == :kelp and rng.chance(0.85)
-    leaves = if has_leaves { motifs.leaves_along(end.ink, vine.stalk) } else { [] }
+    leaves = if has_leaves { vine.leaves(end.ink) } else { [] }
     strip.add_plant(vine.stroke(end.ink), leaves)
   }
 

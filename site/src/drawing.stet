@@ -5,7 +5,7 @@ import ./disguise
 import ./motifs
 import ./vector { Vector }
 
-// This is about eight times what the page's own pictures use. It keeps a link short enough to send,
+// This is several times what the page's own pictures use. It keeps a link short enough to send,
 // and a stranger's link quick to open.
 pub const most_ink = 200000
 

@@ -1,4 +1,6 @@
 import test_tabs { BrowserTab, TestColor, css, open_blank_tab, open_tab, wait }
+import ./cloth { Point }
+import ./drawing { Drawing, Mark }
 import ./hands { drag, open_still, status, width }
 
 with test_tabs
@@ -157,4 +159,18 @@ test "a drag that's left by going back leaves no ink" {
   tab.pointer_up()
   tab.forward()
   expect tab.is_visible("Draw something big and bold here")
+}
+
+// Lines across the whole cloth make the most work for their ink.
+test "a link with as much ink as is allowed opens, and can be pleated" {
+  set_time_limit(120s)
+  var drawing = Drawing.blank()
+  for i in 0..81 {
+    points = [Point { x: 10, y: 20 + 24 * i }, Point { x: 2390, y: 20 + 24 * i }]
+    expect drawing.add(Mark { shape: :line, ink: :navy, points })
+  }
+
+  tab = open_still("/#secret={Secret { drawing, pleat_count: 6 }.code()}")
+  drag(tab, 0, 2)
+  expect width(tab) == 52
 }

@@ -2,6 +2,7 @@
 import browser
 import ../camera { Frame }
 import ../cloth { Stroke }
+import ../curves
 import ../disguise
 import ../drape { column_width, print_height }
 import ../vector { Vector }
@@ -11,17 +12,16 @@ const size = Vector { x: F64(disguise.rail_width) * column_width, y: print_heigh
 
 pub const picture_frame = Frame { center: size / 2.0, size }
 
-// Each loop gets a wash of its own ink.
+// Each loop gets a wash of its own ink. The longest go first, so that a face doesn't cover its
+// eyes.
 pub fn paint_wet_picture(pen: Pen, picture: [Stroke], line_width: F64 = ink_width) {
-  pen.global_alpha = 0.3
-  for stroke in picture {
-    if not stroke.is_loop() { continue }
+  loops = picture.filter(stroke => stroke.is_loop())
+  for stroke in loops.sorted_by(stroke => -curves.length(stroke.path()).to_int_clamped(0)) {
     pen.begin_path()
     follow(pen, stroke)
-    fill(pen, stroke.ink.color)
+    fill(pen, stroke.ink.wash)
   }
 
-  pen.global_alpha = 1.0
   print_inks(pen, true, line_width, ink => {
     for stroke in picture {
       if stroke.ink == ink { follow(pen, stroke) }
