@@ -191,3 +191,20 @@ test "on a phone, a finger that lands near a peg slides it" {
   tab.finger_move(css(".stage"), far, y)
   expect status(tab) == "3 deep, hiding 6 columns: all 5 lines meet."
 }
+
+// The wave under the duck crosses crease 6 at a height of 1864.
+test "the side that's held follows the hand, and a bead marks a line that meets" {
+  (from, to) = each((6, 12), (12, 6))
+  tab = open_still("/")
+  hold(tab, from, to)
+  wait(100ms)
+  (x, y) = pixel(tab, 46, F64(to), 1864.0)
+  expect tab.color_at(css(".stage"), x, y) == TestColor { r: 0xff, g: 0xb4, b: 0, a: 255 }
+}
+
+test "a loose end gets a red dot" {
+  tab = open_still("/")
+  drag(tab, 6, 20)
+  wait(100ms)
+  expect color(tab, 5.88, 1864.0) == TestColor { r: 0xe0, g: 0x40, b: 0x2a, a: 255 }
+}
