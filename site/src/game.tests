@@ -44,3 +44,13 @@ test "undoing a pleat that's in hand lets go of it" {
   game.release()
   expect game.pleating.pleats.is_empty()
 }
+
+test "a hint outlasts a drag that does nothing, but not an undo" {
+  var game = duck()
+  game.drag(3, 1)
+  game.ask_for_hint()
+  game.drag(9, 0)
+  expect game.hint == :let_out(Pleat { start: 3, depth: 1 })
+  game.undo()
+  expect game.hint is none
+}

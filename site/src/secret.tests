@@ -63,3 +63,10 @@ test "a code keeps its form" {
   secret = Secret { title: "Hi", drawing: drawing_of([stamp]), pleat_count: 3, seed: 4095 }
   expect secret.code() == "ABAD__ACBIBpAAABADADAAACBABBCCAK"
 }
+
+test "each seed gives the same secret other doodles" {
+  drawing = drawing_of([Stamp { shape: :bubble, ink: :sky, from: (1200, 1000), to: (2000, 1000) }])
+  [first, second] =
+    [0, 1].filter_map(seed => Secret { drawing, seed }.recipe().puzzle()) else panic("no puzzle")
+  expect first.secret == second.secret and first.cloth != second.cloth
+}
