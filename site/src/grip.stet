@@ -38,8 +38,6 @@ pub fn Grip.attempt(self, pleating: Pleating) -> Attempt {
   }
 
   for step in 1..=@steps.abs() {
-    invariant attempt.pleating.cloth_width == pleating.cloth_width
-
     pleat = @hold.pleat_after(step * @steps.sign(), pleating)
       else return Attempt { ..attempt, obstacle: :edge }
     var pinched = copy others

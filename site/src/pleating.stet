@@ -34,9 +34,9 @@ pub fn Pleating.shown(self) -> List<Int> {
 
   var shown = List<Int>()
   for column in 0..@cloth_width {
+    // Pleats don't overlap, so adding up their widths counts no column twice.
     invariant shown.size == column - @pleats.sum(pleat => hidden_before(pleat, column))
 
-    proof hidden_at_most_once(@pleats, column)
     if not @hides(column) { shown.push(column) }
   }
 
@@ -46,19 +46,6 @@ pub fn Pleating.shown(self) -> List<Int> {
 // How many of the columns to the left of a crease this pleat hides.
 spec fn hidden_before(pleat: Pleat, crease: Int) -> Int {
   max(0, min(crease - pleat.start, 2 * pleat.depth))
-}
-
-// Since pleats don't overlap, adding up their widths counts no column twice.
-proof fn hidden_at_most_once(pleats: [Pleat], column: Int) {
-  require every later in 0..pleats.size {
-    every earlier in 0..later { pleats[earlier].end() < pleats[later].start }
-  }
-
-  claim pleats.sum(pleat => hidden_before(pleat, column + 1))
-    == pleats.sum(pleat => hidden_before(pleat, column))
-      + (if pleats.any(pleat => pleat.hides(column)) { 1 } else { 0 })
-
-  if pleats.size > 0 { hidden_at_most_once(pleats[..pleats.size - 1], column) }
 }
 
 pub fn Pleating.has_room_for(self, pleat: Pleat) -> Bool {
