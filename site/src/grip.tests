@@ -39,3 +39,35 @@ test "a peg slides its pleat, but not through another" {
   blocked = slide(0, 11, [(1, 1), (6, 1)])
   expect blocked.pleat == Pleat { start: 4, depth: 2 } and blocked.obstacle == :another_pleat
 }
+
+type Spot = Int where 0 <= it <= 13
+type Depth = Int where 1 <= it <= 3
+type Pull = Int where -8 <= it <= 8
+
+fn messy(pleats: [(Spot, Depth)]) -> Pleating {
+  var pleating = Pleating.flat(14)
+  for (start, depth) in pleats { pleating.pinch(Pleat { start, depth }) }
+  pleating
+}
+
+// This model only knows the row of columns that show, and not the pleats.
+test "a pinch takes pairs of columns out of the row, until it comes to a fold or an end" (
+  pleats: List<(Spot, Depth)>,
+  steps: Pull,
+) {
+  pleating = messy(pleats)
+  for place in 0..=pleating.width() {
+    row = pleating.shown()
+    var from = place, to = place
+    for _ in 0..steps.abs() {
+      (left, right) = if steps > 0 { (from, to + 2) } else { (from - 2, to) }
+      if left < 0 or right > row.size or row[right - 1] - row[left] != right - 1 - left { break }
+      (from, to) = (left, right)
+    }
+
+    attempt = Grip { hold: :crease(place), steps }.attempt(pleating)
+    expect attempt.pleating.shown() == row[..from] + row[to..]
+    expect (attempt.obstacle is none) == (to - from == 2 * steps.abs())
+    if attempt.pleat is some(made) { expect pleat_at(from, attempt.pleating) == made }
+  }
+}

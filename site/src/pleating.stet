@@ -8,6 +8,14 @@ pub fn Pleat.width(self) -> Int { 2 * @depth }
 pub fn Pleat.end(self) -> Int { @start + @width() }
 pub fn Pleat.hides(self, column: Int) -> Bool { @start <= column < @end() }
 
+pub spec fn Pleat.contains(self, other: Pleat) -> Bool {
+  @start <= other.start and other.end() <= @end()
+}
+
+pub spec fn Pleat.touches(self, other: Pleat) -> Bool {
+  @end() == other.start or other.end() == @start
+}
+
 // The pleats in one curtain, from left to right.
 pub type Pleating { pub readonly cloth_width: Size, pub readonly pleats: List<Pleat> }
   claim every pleat in @pleats { pleat.end() <= @cloth_width }
@@ -25,11 +33,32 @@ pub fn Pleating.flat(cloth_width: Size) -> Pleating {
 pub fn Pleating.hides(self, column: Int) -> Bool { @pleats.any(pleat => pleat.hides(column)) }
 
 // How many columns wide the curtain hangs.
-pub fn Pleating.width(self) -> Int { @cloth_width - @pleats.sum(pleat => pleat.width()) }
+pub fn Pleating.width(self) -> Int {
+  claim never panics
+  claim 0 <= result <= @cloth_width
+
+  proof pleats_fit(@pleats, @cloth_width)
+  @cloth_width - @pleats.sum(pleat => pleat.width())
+}
+
+proof fn pleats_fit(pleats: [Pleat], room: Int) {
+  require room >= 0, every pleat in pleats { pleat.end() <= room }
+  require every later in 0..pleats.size {
+    every earlier in 0..later { pleats[earlier].end() < pleats[later].start }
+  }
+
+  claim pleats.sum(pleat => pleat.width()) <= room
+
+  if pleats.last() is some(last) { pleats_fit(pleats[..pleats.size - 1], last.start) }
+}
 
 // The columns that can be seen, in order.
+pub spec fn Pleating.in_view(self) -> [Int] {
+  range_list(0, @cloth_width).filter(column => not @hides(column))
+}
+
 pub fn Pleating.shown(self) -> List<Int> {
-  claim result == range_list(0, @cloth_width).filter(column => not @hides(column))
+  claim result == @in_view()
   claim result.size == @cloth_width - @pleats.sum(pleat => 2 * pleat.depth)
 
   var shown = List<Int>()
@@ -73,6 +102,16 @@ pub fn Pleating.pinch(edit self, pleat: Pleat) -> ignorable Bool {
   claim if result {
     every column: Int {
       @hides(column) == ((old self).hides(column) or pleat.hides(column))
+    }
+  }
+
+  // The other pleats stay as they were, apart from any that it joins.
+  claim every other in old @pleats { other.touches(pleat) or @pleats.has(other) }
+  claim if result {
+    any joined in @pleats {
+      joined.contains(pleat) and every other in old @pleats {
+        if other.touches(pleat) { joined.contains(other) }
+      }
     }
   }
 
