@@ -1,5 +1,6 @@
 // Works out what a pointer is on.
 import ./drape { Drape, column_width, print_height }
+import ./game { Game }
 import ./grip { Hold }
 import ./pleating { Pleating }
 import ./vector { Vector }
@@ -10,8 +11,17 @@ const finger_reach = 300.0
 const peg_bottom = 60.0
 const hem_reach = 300.0
 
+// Takes hold of whatever is at a point, and lets go of anything else.
+pub fn grab_at(edit game: Game, point: Vector, is_finger: Bool) -> Hold? {
+  hold = hold_at(point, game.pleating, is_finger)
+  if hold is some(found) { game.grab(found) } else { game.cancel() }
+  hold
+}
+
 // Above the print, a peg comes before the cloth that it's on.
 pub fn hold_at(point: Vector, pleating: Pleating, is_finger: Bool) -> Hold? {
+  claim if result is some(hold) { hold.is_on(pleating) }
+
   peg_reach = if is_finger { finger_reach } else { mouse_reach }
   drape = Drape.of(pleating)
   if point.y < peg_bottom {

@@ -1,24 +1,31 @@
 // One go at a puzzle.
-import extra/undo
 import ./grip { Attempt, Grip, Hold }
 import ./hint { Hint, next_hint }
 import ./pleating { Pleat, Pleating }
 import ./puzzle { Puzzle, Verdict }
 
-// A grip is on the pleating as it was, so every other change lets go of it. A hint lasts until the
-// pleating changes.
+// `earlier` has the pleatings that Undo goes back to, with the latest at its end.
 pub type Game {
   pub readonly puzzle: Puzzle,
   pub readonly pleating: Pleating,
   pub readonly grip: Grip? = none,
   pub readonly hint: Hint? = none,
-  history: undo.History<Pleating>,
+  earlier: List<Pleating> = [],
 }
+  // The pleats are always in this puzzle's cloth, however far back they're undone.
+  claim @pleating.cloth_width == @puzzle.cloth.size
+  claim every pleating in @earlier { pleating.cloth_width == @puzzle.cloth.size }
+  // A grip or a hint is never left over from before the pleats changed.
+  claim if @grip is some(held) { held.hold.is_on(@pleating) }
+  claim @hint is none or @hint == next_hint(@puzzle, @pleating)
 
 pub fn Game.new(take puzzle: Puzzle, begins_with_hint: Bool = false) -> Game {
+  claim result.puzzle == puzzle and result.pleating.pleats.is_empty()
+  claim result.grip is none and not result.can_undo()
+
   pleating = Pleating.flat(puzzle.cloth.size)
   hint = if begins_with_hint { next_hint(puzzle, pleating) } else { none }
-  Game { puzzle, pleating, hint, history: undo.History<Pleating>.new() }
+  Game { puzzle, pleating, hint }
 }
 
 // A pleat that's still in hand doesn't count.
@@ -26,38 +33,93 @@ pub fn Game.verdict(self) -> Verdict { @puzzle.judge(@pleating) }
 
 // The curtain as it looks now, with any pleat that's in hand.
 pub fn Game.attempt(self) -> Attempt {
+  claim result
+    == if @grip is some(held) { held.attempt(@pleating) } else { Attempt { pleating: @pleating } }
+
   @grip?.attempt(@pleating) else Attempt { pleating: @pleating }
 }
 
-pub fn Game.grab(edit self, hold: Hold) { @grip = Grip { hold } }
+pub fn Game.grab(edit self, hold: Hold) {
+  proved require hold.is_on(@pleating)
+  claim identical(self, Game { ..old self, grip: Grip { hold, steps: 0 } })
+
+  @grip = Grip { hold }
+}
 
 pub fn Game.pull(edit self, steps: Int) {
+  claim identical(self, Game { ..old self, grip: @grip })
+  claim @grip == (old @grip).map(held => Grip { hold: held.hold, steps })
+
   if edit @grip is some(held) { held.steps = steps }
 }
 
-pub fn Game.release(edit self) { @change_to(@attempt().pleating) }
-pub fn Game.cancel(edit self) { @grip = none }
+pub fn Game.release(edit self) {
+  claim @is_one_move_after(old self) and @pleating == (old self).attempt().pleating
+
+  @change_to(@attempt().pleating)
+}
+
+pub fn Game.cancel(edit self) {
+  claim identical(self, Game { ..old self, grip: none })
+
+  @grip = none
+}
 
 pub fn Game.let_out(edit self, pleat: Pleat) {
+  claim @is_one_move_after(old self)
+  claim every other: Pleat {
+    @pleating.pleats.has(other) == ((old @pleating).pleats.has(other) and other != pleat)
+  }
+
   var looser = copy @pleating
   looser.let_out(pleat)
   @change_to(looser)
 }
 
-pub fn Game.let_all_out(edit self) { @change_to(Pleating.flat(@pleating.cloth_width)) }
+pub fn Game.let_all_out(edit self) {
+  claim @is_one_move_after(old self) and @pleating.pleats.is_empty()
+
+  @change_to(Pleating.flat(@pleating.cloth_width))
+}
+
+// A move keeps the puzzle and lets go of the cloth. It's one step to undo, if it changed anything.
+spec fn Game.is_one_move_after(self, before: Game) -> Bool {
+  @puzzle == before.puzzle
+    and @grip is none
+    and @earlier
+      == if @pleating == before.pleating {
+        before.earlier
+      } else {
+        before.earlier + [before.pleating]
+      }
+}
 
 fn Game.change_to(edit self, take pleating: Pleating) {
+  proved require pleating.cloth_width == @puzzle.cloth.size
+
   @cancel()
   if pleating == @pleating { return }
-  @history.record(replace(edit @pleating, pleating))
+  @earlier.push(replace(edit @pleating, pleating))
   @hint = none
 }
 
-pub fn Game.ask_for_hint(edit self) { @hint = next_hint(@puzzle, @pleating) }
+pub fn Game.ask_for_hint(edit self) {
+  claim identical(self, Game { ..old self, hint: next_hint(@puzzle, @pleating) })
 
-pub fn Game.can_undo(self) -> Bool { @history.can_undo() }
+  @hint = next_hint(@puzzle, @pleating)
+}
+
+pub fn Game.can_undo(self) -> Bool { not @earlier.is_empty() }
 
 pub fn Game.undo(edit self) {
+  claim @puzzle == old @puzzle and @grip is none
+  claim if (old self).can_undo() {
+    @earlier + [@pleating] == old @earlier
+  } else {
+    @pleating == old @pleating and not @can_undo()
+  }
+
   @cancel()
-  if @history.undo(edit @pleating) { @hint = none }
+  @pleating = @earlier.pop() else return
+  @hint = none
 }

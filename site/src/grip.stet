@@ -21,6 +21,8 @@ pub data Attempt {
 
 // The place of a pleat's fold.
 pub fn place_of(pleat: Pleat, pleating: Pleating) -> Int {
+  claim 0 <= result <= pleating.width()
+
   pleating.shown().count(column => column < pleat.start)
 }
 
@@ -33,12 +35,10 @@ pub fn Hold.stride(self) -> Int {
   if self is :crease(_) { 2 } else { 1 }
 }
 
-// Whether there's such a thing to take hold of.
-pub fn Hold.is_on(self, pleating: Pleating) -> Bool {
-  match self {
-    :crease(place) => 0 <= place <= pleating.width()
-    :peg(pleat) => pleating.pleats.has(pleat)
-  }
+// A peg has to be one of the curtain's own. Any place will do, since one that's off the cloth just
+// has nothing to pinch.
+pub spec fn Hold.is_on(self, pleating: Pleating) -> Bool {
+  if self is :peg(pleat) { pleating.pleats.has(pleat) } else { true }
 }
 
 // The columns that a hand has hold of after some steps, from the first to just past the last. At
@@ -79,7 +79,7 @@ spec fn Attempt.keeps(self, other: Pleat) -> Bool {
 
 // Goes step by step, so that a hand can't jump over whatever is in its way.
 pub fn Grip.attempt(self, pleating: Pleating) -> Attempt {
-  require @hold.is_on(pleating)
+  proved require @hold.is_on(pleating)
   spec after = result.pleating
   claim after.cloth_width == pleating.cloth_width
 
@@ -104,7 +104,7 @@ pub fn Grip.attempt(self, pleating: Pleating) -> Attempt {
   claim if result.pleat is some(held) { after.pleats.has(held) }
   claim every other in pleating.pleats { @hold == :peg(other) or result.keeps(other) }
 
-  claim if result.steps == 0 { after == pleating }
+  claim if result.steps == 0 { after == pleating } else { result.pleat is not none }
 
   var others = pleating, attempt = Attempt { pleating }
   if @hold is :peg(pleat) {

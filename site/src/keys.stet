@@ -17,6 +17,12 @@ pub const cloth_keys: List<Command<Key>> = [
 
 // Returns the place that the cursor goes to.
 pub fn press_key(edit game: Game, key: Key, place: Int) -> Int {
+  claim game.puzzle == old game.puzzle
+  claim if 0 <= place <= old game.pleating.width() { 0 <= result <= game.pleating.width() }
+
+  // Only Space and Backspace can change how wide the curtain is.
+  claim key is :pinch | :let_out or game.pleating.width() == old game.pleating.width()
+
   if game.grip is not none { return press_while_holding(edit game, key, place) }
   fold = pleat_at(place, game.pleating)
   match key {
@@ -56,6 +62,13 @@ fn press_while_holding(edit game: Game, key: Key, place: Int) -> Int {
 
 // Returns the place of the fold that was made, if there was one.
 fn release(edit game: Game) -> Int? {
+  claim game.puzzle == old game.puzzle and game.pleating == (old game).attempt().pleating
+  claim if result is some(place) {
+    0 <= place <= game.pleating.width()
+  } else {
+    game.pleating == old game.pleating
+  }
+
   made = game.attempt().pleat
   game.release()
   place_of(try made, game.pleating)

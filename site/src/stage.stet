@@ -35,21 +35,17 @@ pub view Stage(edit game: Game, picture: [Stroke]) {
     room.frame(F64(@game.pleating.width())).point_under(event)
   }
 
-  fn hold_under(event: PointerEvent) -> Hold? {
-    aim.hold_at(point_under(event), @game.pleating, event.touch)
-  }
-
   fn press(event: PointerEvent) {
     if event.button != 0 or @drag is not none { return }
-    @hovered = hold_under(event)
-    @game.cancel()
-    @game.grab(@hovered else return)
-    @drag = Drag { pointer: event.id, from: point_under(event), from_pixel: event.x }
+    point = point_under(event)
+    @hovered = aim.grab_at(edit @game, point, event.touch)
+    if @hovered is none { return }
+    @drag = Drag { pointer: event.id, from: point, from_pixel: event.x }
   }
 
   fn move(event: PointerEvent) {
     begun = @drag else {
-      @hovered = hold_under(event)
+      @hovered = aim.hold_at(point_under(event), @game.pleating, event.touch)
       return
     }
 
