@@ -1,8 +1,10 @@
 // One go at a puzzle.
-import ./grip { Attempt, Grip, Hold }
-import ./hint { Hint, next_hint }
+import ./grip { Attempt, Grip, Hold, place_of }
+import ./hint { Hint, has_only_right_pleats, next_hint }
 import ./pleating { Pleat, Pleating }
 import ./puzzle { Puzzle, Verdict }
+
+part proofs/game
 
 // `earlier` has the pleatings that Undo goes back to, with the latest at its end.
 pub type Game {

@@ -1,4 +1,7 @@
+import ./cloth { Ink, Point }
+import ./drawing { Drawing, Shape }
 import ./pleating { Pleat, Pleating }
+import ./sketch { Sketch }
 
 // A pleating from each pleat's start and depth.
 pub fn pleated(cloth_width: Size, pleats: [(Int, Int)]) -> Pleating {
@@ -9,3 +12,28 @@ pub fn pleated(cloth_width: Size, pleats: [(Int, Int)]) -> Pleating {
 
   pleating
 }
+
+// A spot on the easel or a little off it. Generated numbers are mostly small, so a spot is made of
+// a crease, a row, and a small offset that often leaves it on or beside the crease.
+pub type Crease = Int where -1 <= it <= 25
+pub type Row = Int where -1 <= it <= 21
+pub type Offset = Int where -50 <= it <= 50
+pub data Spot { crease: Crease, row: Row, right: Offset, down: Offset }
+
+// One press of the pen or a stamp. If it goes nowhere, it's a click.
+pub data Press { shape: Shape, ink: Ink, from: Spot, path: List<Spot> } where path.size <= 6
+pub type Presses = List<Press> where it.size <= 8
+
+// What the studio makes of these presses.
+pub fn drawn(presses: [Press]) -> Drawing {
+  var sketch = Sketch(Drawing.blank())
+  for press in presses {
+    sketch.begin(:draw(press.shape, press.ink), press.from.point().vector())
+    for spot in press.path { sketch.move_to(spot.point().vector()) }
+    sketch.finish()
+  }
+
+  sketch.drawing
+}
+
+fn Spot.point(self) -> Point { Point { x: 100 * @crease + @right, y: 100 * @row + @down } }

@@ -1,5 +1,6 @@
 // The rules of pleating. Columns are counted from 0 at the cloth's left edge, and crease n runs
 // down the left side of column n.
+part proofs/pleating
 
 // The cloth goes back `depth` columns and comes forward as many again, so both layers are hidden.
 pub data Pleat { start: Size, depth: Size } where depth >= 1
@@ -39,17 +40,6 @@ pub fn Pleating.width(self) -> Int {
 
   proof pleats_fit(@pleats, @cloth_width)
   @cloth_width - @pleats.sum(pleat => pleat.width())
-}
-
-proof fn pleats_fit(pleats: [Pleat], room: Int) {
-  require room >= 0, every pleat in pleats { pleat.end() <= room }
-  require every later in 0..pleats.size {
-    every earlier in 0..later { pleats[earlier].end() < pleats[later].start }
-  }
-
-  claim pleats.sum(pleat => pleat.width()) <= room
-
-  if pleats.last() is some(last) { pleats_fit(pleats[..pleats.size - 1], last.start) }
 }
 
 // The columns that can be seen, in order.
@@ -150,6 +140,7 @@ pub fn Pleating.let_out(edit self, pleat: Pleat) {
     @pleats.has(other) == ((old @pleats).has(other) and other != pleat)
   }
 
+  claim @pleats.size == old @pleats.size - (if (old @pleats).has(pleat) { 1 } else { 0 })
   claim @width() == old @width() + (if (old @pleats).has(pleat) { 2 * pleat.depth } else { 0 })
 
   if @pleats.find(pleat) is some(at) { _ = @pleats.remove(at) }
