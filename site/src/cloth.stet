@@ -1,6 +1,12 @@
 // What's printed on the cloth. Lengths are in threads, which are whole, so that two columns can be
 // compared exactly.
+import ./tracing {
+  Line, Spot, ends_at, has_ends_of, has_ink_of, heights, joins, line_between, lines_in, lines_of,
+  parts_in,
+}
 import ./vector { Vector }
+
+part proofs/cloth
 
 pub const column_width = 100
 pub const height = 2000
@@ -55,33 +61,81 @@ pub data Column {
 // Cuts a drawing into columns, and drops whatever lies to either side of them.
 pub fn cut_into_columns(strokes: [Stroke], count: Size) -> List<Column> {
   claim result.size == count
+  claim every place, column in result { has_ink_of(column, place, lines_in(strokes, 0)) }
+  claim every place, column in result { has_ends_of(column, place, lines_in(strokes, 0)) }
 
   var columns = List.filled(count, Column {})
-  for stroke in strokes { print_stroke(edit columns, stroke) }
+  for done, stroke in strokes {
+    invariant columns.size == count
+    invariant every place, column in columns {
+      has_ink_of(column, place, lines_in(strokes[..done], 0))
+    }
+
+    invariant every place, column in columns {
+      has_ends_of(column, place, lines_in(strokes[..done], 0))
+    }
+
+    print_stroke(edit columns, stroke)
+  }
+
   columns
 }
 
 fn print_stroke(edit columns: [Column], stroke: Stroke) {
-  var last = stroke.points.first() else return
-  var column = column_of(last), piece: List<Point> = [last]
-  for point in stroke.points[1..] {
-    while column != column_of(point) {
-      next = if column < column_of(point) { column + 1 } else { column - 1 }
-      crease = max(column, next)
-      end = crossing(stroke.ink.dry(), last, point, crease * column_width)
-      add_ends(edit columns, crease, end)
+  claim has_gained(old columns, nothing_pending(), columns, nothing_pending(), lines_of(stroke, 0))
 
-      on_crease = Point { x: crease * column_width, y: end.y }
-      add_piece(edit columns, column, stroke.ink, piece + [on_crease])
-      piece = [on_crease]
-      column = next
-    }
+  (ink, points) = (stroke.ink, stroke.points)
+  var last = points.first() else return
+  var piece: List<Point> = [last]
+  for at in 1..points.size {
+    invariant last == points[at - 1] and piece.last() == last and (piece.size == 1) == (at == 1)
+    invariant has_gained(
+      old columns,
+      nothing_pending(),
+      columns,
+      pending(ink, piece, last),
+      joins(ink, points[..at], 0),
+    )
 
-    piece.push(point)
-    last = point
+    print_line(edit columns, edit piece, ink, last, points[at])
+    last = points[at]
   }
 
-  add_piece(edit columns, column, stroke.ink, piece)
+  add_piece(edit columns, column_of(last), ink, piece)
+}
+
+// Carries a stroke on to its next point. `piece` is its part in the column that it has got to.
+fn print_line(edit columns: [Column], edit piece: List<Point>, ink: Ink, from: Point, to: Point) {
+  proved require piece.last() == from
+  spec line = line_between(ink, from, to, 0)
+  spec was = pending(ink, old piece, from)
+  claim piece.size > 1 and piece.last() == to
+  claim has_gained(old columns, was, columns, pending(ink, piece, to), [line])
+
+  var column = column_of(from)
+  while column != column_of(to) {
+    invariant was.column <= column <= column_of(to) or column_of(to) <= column <= was.column
+    invariant if column == was.column {
+      piece == old piece
+    } else {
+      is_entry(piece, line, was.column, column)
+    }
+
+    invariant has_ink_up_to(old columns, was, columns, line, column)
+    invariant has_ends_between(old columns, columns, line, was.column, column)
+
+    next = if column < column_of(to) { column + 1 } else { column - 1 }
+    crease = max(column, next)
+    end = crossing(ink.dry(), from, to, crease * column_width)
+    add_ends(edit columns, crease, end)
+
+    on_crease = Point { x: crease * column_width, y: end.y }
+    add_piece(edit columns, column, ink, piece + [on_crease])
+    piece = [on_crease]
+    column = next
+  }
+
+  piece.push(to)
 }
 
 // A point that's exactly on a crease belongs to the column on its right.
@@ -98,7 +152,10 @@ fn add_ends(edit columns: [Column], crease: Int, end: LineEnd) {
 }
 
 fn add_piece(edit columns: [Column], column: Int, ink: Ink, piece: [Point]) {
+  claim has_added(old columns, columns, column, lines_of(Stroke { ink, points: piece }, 0))
+
   if not (0 <= column < columns.size) { return }
   points = piece.map(point => Point { x: point.x - column * column_width, y: point.y })
+  proof joins_moved(ink, points, piece, column * column_width)
   columns[column].strokes.push(Stroke { ink, points })
 }

@@ -1,4 +1,7 @@
 import test_tabs { BrowserTab, TestColor, css, open_blank_tab, open_tab, wait }
+import ./curves
+import ./levels { Level }
+import ./vector { Vector }
 import ./hands { drag, hold, open_still, pixel, solve_duck, status, width }
 
 with test_tabs
@@ -103,6 +106,34 @@ test "the print moves with the pleats, and shows its colors only while it's solv
   tab.click("Undo")
   wait(1s)
   expect color(tab, 17.5, 1680.0) == kelp
+}
+
+// The wet picture is painted over the cloth, so only the dry curtain shows what's really on it. The
+// last pleat is kept in hand, which holds off the shower. The left side then stays where it was.
+test "the pleated cloth has ink just where the picture does, before the shower covers it" {
+  set_time_limit(120s)
+  tab = open_still("/")
+  drag(tab, 32, 40)
+  drag(tab, 26, 18)
+  hold(tab, 12, 6)
+  wait(100ms)
+  expect width(tab) == 24 and status(tab).starts_with("3 deep")
+
+  paths = Level.duck.recipe().picture.map(stroke => stroke.path())
+  inked = paths.flat_map(path => path.chunks(25).map(run => run[0]))
+  bare = List
+    .filled_by(96, i => Vector { x: F64(25 * i + 12), y: F64(i * 370 % 2000) })
+    .filter(spot => not paths.any(path => curves.passes_near(path, spot, 40.0)))
+  expect inked.size > 50 and bare.size > 50
+
+  // Beads cover the ink at the fold that's in hand.
+  for spot in inked.filter(spot => not spot.x.is_near(600.0, 45.0)) { expect is_inked(tab, spot) }
+  for spot in bare { expect not is_inked(tab, spot) }
+}
+
+fn is_inked(tab: BrowserTab, spot: Vector) -> Bool {
+  (x, y) = pixel(tab, 30, spot.x / 100.0, spot.y)
+  tab.color_at(css(".stage"), x, y).r < 150
 }
 
 test "a peg is gold if every line meets, and red if not" {
