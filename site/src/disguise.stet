@@ -4,6 +4,7 @@ import ./cloth { Column, Stroke, column_width }
 import ./doodles
 import ./pleating { Pleat, Pleating }
 import ./puzzle { Puzzle }
+import ./tracing { lines_in }
 
 // Every secret is this many columns wide, and so is the rail.
 pub const rail_width = 24
@@ -19,19 +20,39 @@ pub type PleatCount = Int where 1 <= it <= 6
 // A picture that crosses few creases gets fewer pleats than were asked for. One that crosses none
 // makes no puzzle, since there'd be no lines to match.
 pub fn disguise(picture: [Stroke], pleat_count: PleatCount, seed: Int) -> Puzzle? {
+  claim (result is not none) == any crease in 1..rail_width { is_crossed(picture, crease) }
   claim if result is some(puzzle) { puzzle.rail_width() == rail_width }
   claim if result is some(puzzle) { puzzle.secret == cloth.cut_into_columns(picture, rail_width) }
+
+  // There's always something to do, and never more cloth than a small screen can take.
+  claim if result is some(puzzle) {
+    1 <= puzzle.solution.pleats.size <= pleat_count
+      and puzzle.solution.pleats.all(pleat => 2 <= pleat.depth <= 4)
+      and rail_width < puzzle.cloth.size <= rail_width + 2 * most_total_depth
+  }
 
   var rng = random.new(seed)
   secret = cloth.cut_into_columns(picture, rail_width)
   cuts = choose_cuts(secret, pleat_count, edit rng)
+  prove every crease in 1..rail_width {
+    secret[crease].left_ends.is_empty() != is_crossed(picture, crease)
+  } by {
+    tracing.ends_where_crossed(lines_in(picture, 0), crease)
+  }
+
   if cuts.is_empty() { return none }
 
   depths = choose_depths(cuts.size, edit rng)
   var solution = Pleating.flat(rail_width + 2 * depths.sum()), strokes = List<Stroke>()
   for i, cut in cuts {
+    invariant solution.cloth_width == rail_width + 2 * depths.sum()
+    invariant solution.width() == solution.cloth_width - 2 * depths[..i].sum()
+    invariant solution.pleats.size == i and solution.pleats.all(pleat => 2 <= pleat.depth <= 4)
+    invariant every pleat in solution.pleats { pleat.end() <= cuts[i - 1] + 2 * depths[..i].sum() }
+
     pleat = Pleat { start: cut + 2 * depths[..i].sum(), depth: depths[i] }
-    solution.pinch(pleat)
+    is_accepted = solution.pinch(pleat)
+    prove is_accepted
     (left, right) = (pleat.start * column_width, pleat.end() * column_width)
     strokes += doodles.fill_strip(left, right, secret[cut].left_ends, edit rng)
   }
@@ -39,14 +60,46 @@ pub fn disguise(picture: [Stroke], pleat_count: PleatCount, seed: Int) -> Puzzle
   Puzzle(secret, solution, cloth.cut_into_columns(strokes, solution.cloth_width))
 }
 
+spec fn is_crossed(picture: [Stroke], crease: Int) -> Bool {
+  any line in lines_in(picture, 0) { line.crosses(crease) }
+}
+
+spec fn has_lines(secret: [Column], crease: Int) -> Bool {
+  1 <= crease < secret.size and not secret[crease].left_ends.is_empty()
+}
+
+spec fn are_apart(a: Int, b: Int) -> Bool { (a - b).abs() >= 2 }
+
+spec fn can_cut(secret: [Column], cuts: [Int], crease: Int) -> Bool {
+  has_lines(secret, crease) and cuts.all(cut => are_apart(cut, crease))
+}
+
 // Picks creases that are well apart, from left to right. About six lines crossing is best, since
 // fewer give the player too little to go on, and more make a knot.
-fn choose_cuts(secret: [Column], count: Int, edit rng: Rng) -> List<Int> {
+fn choose_cuts(secret: [Column], count: PleatCount, edit rng: Rng) -> List<Int> {
+  claim result.all(cut => has_lines(secret, cut))
+  claim every i in 1..result.size { result[i - 1] + 2 <= result[i] }
+
+  // It only picks too few if there's nowhere left to cut.
+  claim result.size <= count
+  claim result.size == count
+    or every crease in 1..secret.size { not can_cut(secret, result, crease) }
+
   var cuts = List<Int>()
   for share in 1..=count {
+    invariant cuts.size == share - 1 and cuts.all(cut => has_lines(secret, cut))
+    invariant every later in 0..cuts.size {
+      every earlier in 0..later { are_apart(cuts[earlier], cuts[later]) }
+    }
+
     even_spot = edge_margin + (2 * share - 1) * (secret.size - 2 * edge_margin) / (2 * count)
     var choices = List<(Int, Int)>()
     for crease in 1..secret.size {
+      invariant choices.all(((_, choice)) => can_cut(secret, cuts, choice))
+      invariant if choices.is_empty() {
+        every passed in 1..crease { not can_cut(secret, cuts, passed) }
+      }
+
       lines = secret[crease].left_ends.size
       if lines == 0 or cuts.any(cut => (cut - crease).abs() < 2) { continue }
       appeal = -(lines - 6).abs() - 3 * (crease - even_spot).abs() + rng.below(4)
@@ -61,7 +114,10 @@ fn choose_cuts(secret: [Column], count: Int, edit rng: Rng) -> List<Int> {
 }
 
 // Each pleat is from two to four columns deep. A shallower one has no room for doodles.
-fn choose_depths(count: Size, edit rng: Rng) -> List<Int> {
+fn choose_depths(count: PleatCount, edit rng: Rng) -> List<Int> {
+  claim result.size == count and result.all(depth => 2 <= depth <= 4)
+  claim result.sum() <= most_total_depth
+
   var depths = List.filled(count, 2)
   for _ in 0..min(count + 2, most_total_depth - 2 * count) {
     at = rng.below(count)

@@ -1,4 +1,6 @@
 import ./cloth { Ink, Point }
+import ./drawing { Shape }
+import ./helpers { Press, Presses, Spot, drawn }
 import ./outline { read_outline }
 import ./seam { Seam }
 
@@ -26,11 +28,56 @@ test "no line is broken on the flat curtain, and every line meets across the sol
 
   expect puzzle.secret == cloth.cut_into_columns(picture_of(segments), 24)
   expect 1 <= puzzle.solution.pleats.size <= pleat_count and puzzle.cloth.size <= 54
+  expect_unbroken(puzzle)
+}
+
+fn expect_unbroken(puzzle: Puzzle) {
   expect puzzle.solution.pleats.all(pleat => Seam.across(pleat, puzzle.cloth).is_whole())
   for crease in 1..puzzle.cloth.size {
     arriving = puzzle.cloth[crease - 1].right_ends.map(end => (Int(end.ink), end.y))
     leaving = puzzle.cloth[crease].left_ends.map(end => (Int(end.ink), end.y))
     expect arriving.sorted() == leaving.sorted()
+  }
+}
+
+// A stroke crosses a crease just when its points aren't all in one column.
+fn expect_fair_disguise(picture: [Stroke], pleat_count: PleatCount, seed: Int) {
+  is_narrow = picture.all(stroke => Set.of(stroke.points.map(point => point.x / 100)).size == 1)
+  made = disguise(picture, pleat_count, seed)
+  expect (made is none) == is_narrow
+  puzzle = made else return
+  expect_unbroken(puzzle)
+
+  // A blank column would give its strip away.
+  for column, print in puzzle.cloth {
+    if puzzle.solution.hides(column) { expect not print.strokes.is_empty() }
+  }
+}
+
+test "whatever the pen and the stamps draw across a crease gets a puzzle with no broken line" (
+  presses: Presses,
+  pleat_count: PleatCount,
+  seed: u16,
+) {
+  set_time_limit(120s)
+  expect_fair_disguise(drawn(presses).picture(), pleat_count, seed)
+}
+
+// A shape that runs off the cloth is squashed flat along its edge.
+test "so does each tool at the cloth's edges and corners, clicked or dragged right across" {
+  set_time_limit(120s)
+  shape = each(Shape.all)
+  spots = [(0, 0), (24, 0), (0, 20), (24, 20), (12, 0), (12, 20), (1, 10), (23, 10)].map(
+    ((crease, row)) => Spot { crease, row, right: 0, down: 0 }
+  )
+  for seed, from in spots {
+    for to in [from, spots[(seed + 3) % spots.size]] {
+      expect_fair_disguise(
+        drawn([Press { shape, ink: :navy, from, path: [to] }]).picture(),
+        6,
+        seed,
+      )
+    }
   }
 }
 

@@ -97,6 +97,10 @@ pub fn Pleating.pinch(edit self, pleat: Pleat) -> ignorable Bool {
 
   // The other pleats stay as they were, apart from any that it joins.
   claim every other in old @pleats { other.touches(pleat) or @pleats.has(other) }
+  claim if result and every other in old @pleats { not other.touches(pleat) } {
+    is_permutation(@pleats, old @pleats + [pleat])
+  }
+
   claim if result {
     any joined in @pleats {
       joined.contains(pleat) and every other in old @pleats {
@@ -117,7 +121,12 @@ pub fn Pleating.pinch(edit self, pleat: Pleat) -> ignorable Bool {
     @let_out(right)
   }
 
+  prove joined.contains(pleat) and every other in old @pleats {
+    if other.touches(pleat) { joined.contains(other) }
+  }
+
   @insert(joined)
+  prove @pleats.has(joined)
   true
 }
 
@@ -125,6 +134,7 @@ fn Pleating.insert(edit self, pleat: Pleat) {
   proved require pleat.end() <= @cloth_width
   proved require every other in @pleats { other.end() < pleat.start or pleat.end() < other.start }
   claim @cloth_width == old @cloth_width and @width() == old @width() - pleat.width()
+  claim is_permutation(@pleats, old @pleats + [pleat])
   claim every other: Pleat {
     @pleats.has(other) == ((old @pleats).has(other) or other == pleat)
   }

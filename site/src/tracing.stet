@@ -106,3 +106,7 @@ pub spec fn has_ends_of(column: Column, place: Int, lines: [Line]) -> Bool {
   heights(column.left_ends) == ends_at(lines, place)
     and heights(column.right_ends) == ends_at(lines, place + 1)
 }
+
+pub proof fn ends_where_crossed(lines: [Line], crease: Int) {
+  claim (ends_at(lines, crease).size > 0) == any line in lines { line.crosses(crease) }
+}
