@@ -34,7 +34,7 @@ view LevelScreen(level: Level) {
     recipe={@recipe}
     puzzle={@puzzle}
     begins_with_hint={level == :duck and not progress.is_solved(level)}
-    on.solve={progress.record(level)}
+    on.solve={progress.record(level, value)}
   >
     if progress.next_unsolved(start: level.number()) is some(next) {
       <a class="button primary" href="#{next.number()}">

@@ -1,6 +1,6 @@
 import test_tabs { BrowserTab, css, role }
 import ./levels { Level }
-import ./hands { drag, open_still, solve_duck, status, width }
+import ./hands { drag, hold, open_still, solve_duck, status, width }
 
 with test_tabs
 
@@ -24,6 +24,24 @@ test "a solved curtain is named on its tile, in every tab and after a reload" {
   tab.reload()
   expect tab.count(css(".tile canvas")) == 1
   expect tab.texts(css(".tile[aria-current]")) == ["2"]
+}
+
+fn has_kept_the_secret(tab: BrowserTab) -> Bool {
+  not tab.screen().contains("duck") and tab.count(css(".tile canvas")) == 0
+}
+
+test "nothing is named or recorded while a curtain only fits, or its last pleat is in hand" {
+  set_time_limit(120s)
+  (tab, other) = (open_still("/"), open_still("/#3"))
+  drag(tab, 2, 24)
+  expect width(tab) == 24 and has_kept_the_secret(tab) and has_kept_the_secret(other)
+  tab.click("Undo")
+  drag(tab, 32, 40)
+  drag(tab, 18, 26)
+  hold(tab, 6, 12)
+  expect width(tab) == 24 and has_kept_the_secret(tab) and has_kept_the_secret(other)
+  tab.pointer_up()
+  expect tab.screen().contains("duck") and other.screen().contains("duck")
 }
 
 test "each curtain starts flat, and an address that means nothing opens the first" {

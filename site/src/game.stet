@@ -33,6 +33,9 @@ pub fn Game.new(take puzzle: Puzzle, begins_with_hint: Bool = false) -> Game {
 // A pleat that's still in hand doesn't count.
 pub fn Game.verdict(self) -> Verdict { @puzzle.judge(@pleating) }
 
+// A curtain isn't won while the player still has hold of it.
+pub fn Game.is_won(self) -> Bool { @verdict() == :solved and @grip is none }
+
 // The curtain as it looks now, with any pleat that's in hand.
 pub fn Game.attempt(self) -> Attempt {
   claim result

@@ -29,21 +29,21 @@ pub view Header(current: Screen) {
 
 // A tile keeps its secret until the curtain is solved.
 view Tile(level: Level, is_current: Bool) {
-  live is_solved = progress.is_solved(level)
+  live title = progress.title_of(level)
 
   <a
     class="tile"
     href="#{level.number()}"
     aria-current={if is_current { "page" }}
     aria-label={
-      if @is_solved {
-        "Curtain {level.number()}: {level.title}"
+      if @title is some(title) {
+        "Curtain {level.number()}: {title}"
       } else {
         "Curtain {level.number()}"
       }
     }
   >
-    if @is_solved {
+    if @title is not none {
       <canvas
         aria-hidden="true"
         on.mount={paint_thumbnail(element, level.recipe().picture)}

@@ -1,6 +1,6 @@
 // The curtains that come with the page, from the easiest to the hardest.
-import ./cloth { Stroke }
-import ./disguise { PleatCount }
+import ./cloth { Column, Stroke }
+import ./disguise { PleatCount, rail_width }
 import ./outline
 import ./pictures
 import ./puzzle { Puzzle }
@@ -8,7 +8,13 @@ import ./puzzle { Puzzle }
 // All that's needed to make a curtain. The same recipe always gives the same one.
 pub data Recipe { title: Text, picture: List<Stroke>, pleat_count: PleatCount, seed: Int }
 
-pub fn Recipe.puzzle(self) -> Puzzle? { disguise.disguise(@picture, @pleat_count, @seed) }
+pub fn Recipe.puzzle(self) -> Puzzle? {
+  claim if result is some(puzzle) { puzzle.secret == @secret() }
+
+  disguise.disguise(@picture, @pleat_count, @seed)
+}
+
+pub fn Recipe.secret(self) -> List<Column> { cloth.cut_into_columns(@picture, rail_width) }
 
 pub table Level | title: Str           | outline: Str        | pleat_count: PleatCount | seed: Int {
   duck          | "A rubber duck"      | pictures.duck       | 3                       | 2

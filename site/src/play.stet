@@ -20,18 +20,18 @@ pub view Play(
   recipe: Recipe,
   puzzle: Puzzle,
   begins_with_hint: Bool = false,
-  on.solve,
+  on.solve: Game,
   children: view(),
 ) {
   var game = Game(puzzle, begins_with_hint: begins_with_hint)
   var listener = shortcuts.Listener()
-  live is_solved = @game.verdict() == :solved and @game.grip is none
+  live is_solved = @game.is_won()
   live width = @game.attempt().pleating.width()
 
   task report_win {
     run while @is_solved
 
-    on.solve()
+    on.solve(@game)
   }
 
   fn press_key(event: KeyEvent) {

@@ -13,7 +13,7 @@ pub type Puzzle {
   claim showing(@cloth, @solution) == @secret
 
 // What a pleating leaves in view.
-fn showing(cloth: [Column], pleating: Pleating) -> List<Column> {
+pub fn showing(cloth: [Column], pleating: Pleating) -> List<Column> {
   require pleating.cloth_width == cloth.size
 
   pleating.shown().map(column => cloth[column])

@@ -3,6 +3,7 @@ import ./drape { Drape, column_width, ease }
 import ./game { Game }
 import ./hint { Hint }
 import ./pleating { Pleat }
+import ./puzzle { showing }
 
 // How much of the gap to the game is left after a second.
 const lag = 0.000002
@@ -21,6 +22,11 @@ pub data Scene {
 }
 
 pub fn Scene.of(game: Game, place: Int?) -> Scene {
+  // The wet picture is only painted over a curtain that already shows the same columns.
+  claim (result.shower > 0.0)
+    == (showing(game.puzzle.cloth, game.pleating) == game.puzzle.secret
+      and result.pleats == game.pleating.pleats)
+
   attempt = game.attempt()
   var drape = Drape.of(attempt.pleating)
 
@@ -42,6 +48,8 @@ pub fn Scene.of(game: Game, place: Int?) -> Scene {
 }
 
 pub fn Scene.advance(edit self, target: Scene, seconds: F64) {
+  claim if target.shower == 0.0 { not (@shower > 0.0) }
+
   share = 1.0 - lag.pow(seconds)
   @drape.approach(target.drape, share)
 

@@ -1,7 +1,7 @@
 // What the page says about a game.
 import ./game { Game }
 import ./grip { Attempt, Grip }
-import ./puzzle { Puzzle }
+import ./puzzle { Puzzle, showing }
 import ./seam { Seam }
 
 const follow_the_chalk = "Drag from one dashed crease to the other, and watch the lines meet."
@@ -14,6 +14,20 @@ pub fn status(game: Game, title: Str) -> Text {
     some(:let_out(_)) => "The ringed pleat isn't right. Slide it, or click its peg to let it out."
     none => describe_verdict(game, title)
   }
+}
+
+// Until a curtain is won, what's said of it is the same whatever it's called.
+pub proof fn name_is_kept_back(game: Game, title: Str, other_title: Str) {
+  require showing(game.puzzle.cloth, game.pleating) != game.puzzle.secret or game.grip is not none
+
+  claim status(game, title) == status(game, other_title)
+}
+
+pub proof fn name_is_told(game: Game, title: Str) {
+  require showing(game.puzzle.cloth, game.pleating) == game.puzzle.secret and game.grip is none
+  require not game.pleating.pleats.is_empty()
+
+  claim status(game, title).starts_with(title)
 }
 
 fn invitation(game: Game) -> Text {
