@@ -28,13 +28,23 @@ pub fn Ink.dry(self) -> Ink {
 
 pub data Point { x: Int, y: Int }
 
+// No stroke goes further than this, which is far off any cloth, so that sums can't overflow.
+const reach = 1000000
+
+pub fn Point.is_in_reach(self) -> Bool { -reach <= @x <= reach and -reach <= @y <= reach }
+
 pub fn Point.near(vector: Vector) -> Point {
-  Point { x: vector.x.round().to_int_clamped(), y: vector.y.round().to_int_clamped() }
+  claim result.is_in_reach()
+
+  Point {
+    x: vector.x.round().to_int_clamped(-reach, reach),
+    y: vector.y.round().to_int_clamped(-reach, reach),
+  }
 }
 
 pub fn Point.vector(self) -> Vector { Vector { x: F64(@x), y: F64(@y) } }
 
-pub data Stroke { ink: Ink, points: List<Point> }
+pub data Stroke { ink: Ink, points: List<Point> } where points.all(point => point.is_in_reach())
 
 pub fn Stroke.through(ink: Ink, path: [Vector]) -> Stroke {
   Stroke { ink, points: path.map(vector => Point.near(vector)) }
@@ -60,6 +70,8 @@ pub data Column {
 
 // Cuts a drawing into columns, and drops whatever lies to either side of them.
 pub fn cut_into_columns(strokes: [Stroke], count: Size) -> List<Column> {
+  claim never panics
+  claim terminates
   claim result.size == count
   claim every place, column in result { has_ink_of(column, place, lines_in(strokes, 0)) }
   claim every place, column in result { has_ends_of(column, place, lines_in(strokes, 0)) }
@@ -82,6 +94,7 @@ pub fn cut_into_columns(strokes: [Stroke], count: Size) -> List<Column> {
 }
 
 fn print_stroke(edit columns: [Column], stroke: Stroke) {
+  claim never panics
   claim has_gained(old columns, nothing_pending(), columns, nothing_pending(), lines_of(stroke, 0))
 
   (ink, points) = (stroke.ink, stroke.points)
@@ -89,6 +102,7 @@ fn print_stroke(edit columns: [Column], stroke: Stroke) {
   var piece: List<Point> = [last]
   for at in 1..points.size {
     invariant last == points[at - 1] and piece.last() == last and (piece.size == 1) == (at == 1)
+    invariant is_piece_in(piece, column_of(last))
     invariant has_gained(
       old columns,
       nothing_pending(),
@@ -106,14 +120,17 @@ fn print_stroke(edit columns: [Column], stroke: Stroke) {
 
 // Carries a stroke on to its next point. `piece` is its part in the column that it has got to.
 fn print_line(edit columns: [Column], edit piece: List<Point>, ink: Ink, from: Point, to: Point) {
-  proved require piece.last() == from
+  proved require piece.last() == from and to.is_in_reach()
+  proved require is_piece_in(piece, column_of(from))
   spec line = line_between(ink, from, to, 0)
   spec was = pending(ink, old piece, from)
-  claim piece.size > 1 and piece.last() == to
+  claim never panics
+  claim piece.size > 1 and piece.last() == to and is_piece_in(piece, column_of(to))
   claim has_gained(old columns, was, columns, pending(ink, piece, to), [line])
 
   var column = column_of(from)
   while column != column_of(to) {
+    decreases (column_of(to) - column).abs()
     invariant was.column <= column <= column_of(to) or column_of(to) <= column <= was.column
     invariant if column == was.column {
       piece == old piece
@@ -121,6 +138,7 @@ fn print_line(edit columns: [Column], edit piece: List<Point>, ink: Ink, from: P
       is_entry(piece, line, was.column, column)
     }
 
+    invariant is_piece_in(piece, column)
     invariant has_ink_up_to(old columns, was, columns, line, column)
     invariant has_ends_between(old columns, columns, line, was.column, column)
 
@@ -142,6 +160,11 @@ fn print_line(edit columns: [Column], edit piece: List<Point>, ink: Ink, from: P
 fn column_of(point: Point) -> Int { point.x.floor_div(column_width) }
 
 fn crossing(ink: Ink, from: Point, to: Point, x: Int) -> LineEnd {
+  proved require from.is_in_reach() and to.is_in_reach()
+  proved require from.x != to.x and min(from.x, to.x) <= x <= max(from.x, to.x)
+  claim never panics
+  claim min(from.y, to.y) <= result.y <= max(from.y, to.y)
+
   (run, drop) = (to.x - from.x, to.y - from.y)
   LineEnd { ink, y: from.y + drop * (x - from.x) / run, fall: drop * column_width / run }
 }
@@ -152,6 +175,8 @@ fn add_ends(edit columns: [Column], crease: Int, end: LineEnd) {
 }
 
 fn add_piece(edit columns: [Column], column: Int, ink: Ink, piece: [Point]) {
+  proved require is_piece_in(piece, column)
+  claim never panics
   claim has_added(old columns, columns, column, lines_of(Stroke { ink, points: piece }, 0))
 
   if not (0 <= column < columns.size) { return }

@@ -5,11 +5,15 @@ const step_length = 22.0
 
 // Follows `point_at` from 0 to 1, in steps that suit a curve of about this length.
 pub fn trace_curve(length: F64, point_at: fn(F64) -> Vector) -> List<Vector> {
+  claim result.size > 8
+
   steps = (length / step_length).ceil().to_int_clamped(8, 400)
   List.filled_by(steps + 1, step => point_at(F64(step) / F64(steps)))
 }
 
 pub fn bezier(from: Vector, pull: Vector, push: Vector, to: Vector) -> List<Vector> {
+  claim result.size > 8
+
   trace_curve(length([from, pull, push, to]), t => {
     u = 1.0 - t
     from * (u * u * u) + pull * (3.0 * u * u * t) + push * (3.0 * u * t * t) + to * (t * t * t)

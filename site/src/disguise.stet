@@ -20,6 +20,8 @@ pub type PleatCount = Int where 1 <= it <= 6
 // A picture that crosses few creases gets fewer pleats than were asked for. One that crosses none
 // makes no puzzle, since there'd be no lines to match.
 pub fn disguise(picture: [Stroke], pleat_count: PleatCount, seed: Int) -> Puzzle? {
+  claim never panics
+  claim terminates
   claim (result is not none) == any crease in 1..rail_width { is_crossed(picture, crease) }
   claim if result is some(puzzle) { puzzle.rail_width() == rail_width }
   claim if result is some(puzzle) { puzzle.secret == cloth.cut_into_columns(picture, rail_width) }

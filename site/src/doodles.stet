@@ -14,18 +14,25 @@ const curl_radius = 75.0
 // A strip has no room for more vines than this on each side, and seeking it would be slow.
 const most_vines = 20
 
+// A stalk is left bare for this many points before a curl, which a leaf would grow into.
+const bare_points = 8
+
 // A cut line, where it comes into the strip.
 data Loose { ink: Ink, at: Vector, heading: Vector }
 
 // One way to lead a loose end on. It either joins a partner, or finishes in a curl.
 data Vine { stalk: List<Vector>, curl: List<Vector> = [], partner: Int? = none }
+  where stalk.size > bare_points
+
+spec fn Vine.is_for(self, others: [Loose]) -> Bool {
+  if @partner is some(partner) { 0 <= partner < others.size } else { true }
+}
 
 fn Vine.stroke(self, ink: Ink) -> Stroke { Stroke.through(ink, @stalk + @curl) }
 
-// The stalk is left bare just before a curl, which a leaf would grow into.
 fn Vine.leaves(self, ink: Ink) -> List<Stroke> {
-  bare_points = if @curl.is_empty() { 0 } else { 8 }
-  motifs.leaves_along(ink, @stalk[..@stalk.size - bare_points])
+  bare = if @curl.is_empty() { 0 } else { bare_points }
+  motifs.leaves_along(ink, @stalk[..@stalk.size - bare])
 }
 
 // `left` and `right` are the strip's edges, and `ends` are the lines that arrive at both of them.
@@ -64,14 +71,23 @@ fn carry_across(edit strip: Strip, end: LineEnd, edit rng: Rng) {
 
 // Sketches a few vines, and keeps the one that tangles least. A join is worth some tangling.
 fn best_vine(end: Loose, others: [Loose], strip: Strip, edit rng: Rng) -> Vine {
+  claim result.is_for(others)
+
   var vines = List<Vine>()
   for partner, other in others {
+    invariant vines.all(vine => vine.is_for(others))
+
     if vines.size < 4 and can_join(end, other, strip) {
       vines.push(Vine { stalk: join(end, other, strip, edit rng), partner })
     }
   }
 
-  for _ in 0..5 { vines.push(curl_off(end, strip, edit rng)) }
+  for _ in 0..5 {
+    invariant vines.all(vine => vine.is_for(others))
+
+    vines.push(curl_off(end, strip, edit rng))
+  }
+
   vines.min_by(vine => {
     cost = strip.crowding(vine.stroke(end.ink)) + (if vine.partner is none { 0.12 } else { 0.0 })
     (cost * 1000.0).to_int_clamped()

@@ -8,6 +8,10 @@ spec fn ink_at(columns: [Column], place: Int) -> [Line] {
   lines_in(columns[place].strokes, place * column_width)
 }
 
+spec fn is_piece_in(piece: [Point], column: Int) -> Bool {
+  piece.all(point => point.is_in_reach() and 0 <= point.x - column * column_width <= column_width)
+}
+
 // The column that the pen is in, and the lines that it hasn't yet added to that column.
 spec data Pending { column: Int, lines: [Line] }
 
