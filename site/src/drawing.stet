@@ -33,7 +33,15 @@ pub fn nearest_on_cloth(point: Point) -> Point {
   Point { x: point.x.clamp(margin, last_x), y: point.y.clamp(margin, last_y) }
 }
 
+pub spec fn is_all_on_cloth(strokes: [Stroke]) -> Bool {
+  every stroke in strokes { stroke.points.all(point => is_on_cloth(point)) }
+}
+
 pub fn Mark.strokes(self) -> List<Stroke> {
+  claim never panics
+  claim terminates
+  claim is_all_on_cloth(result)
+
   from = @points[0].vector()
   drag = @points[@points.size - 1].vector() - from
 
@@ -64,13 +72,26 @@ fn Mark.is_near(self, spots: [Vector], reach: F64) -> Bool {
 }
 
 pub type Drawing { pub readonly marks: List<Mark> = [], ink_used: Int = 0 }
+  claim @ink_used == @marks.sum(mark => mark.ink_needed())
+  claim 0 <= @ink_used <= most_ink
 
 pub fn Drawing.blank() -> Drawing { Drawing {} }
 
-pub fn Drawing.picture(self) -> List<Stroke> { @marks.flat_map(mark => mark.strokes()) }
+pub fn Drawing.picture(self) -> List<Stroke> {
+  claim never panics
+  claim terminates
+
+  // The cutting would drop any ink that was off the cloth.
+  claim is_all_on_cloth(result)
+
+  @marks.flat_map(mark => mark.strokes())
+}
 
 // Returns false, and adds nothing, if there isn't enough ink left.
 pub fn Drawing.add(edit self, take mark: Mark) -> Bool {
+  claim result == ((old @marks).sum(it => it.ink_needed()) + mark.ink_needed() <= most_ink)
+  claim @marks == if result { old @marks + [mark] } else { old @marks }
+
   needed = mark.ink_needed()
   if @ink_used + needed > most_ink { return false }
   @ink_used += needed

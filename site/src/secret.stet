@@ -22,6 +22,8 @@ pub data Secret {
 }
 
 pub fn Secret.recipe(self) -> Recipe {
+  claim never panics
+
   title: Text = if @title.is_blank() { "You found it" } else { @title.trim() }
   Recipe { title, picture: @drawing.picture(), pleat_count: @pleat_count, seed: @seed }
 }
@@ -52,6 +54,9 @@ fn put_size(edit code: Text, size: Int) { put(edit code, [size / 4096, size % 40
 
 // Anyone can write a link, so this refuses whatever the studio couldn't have drawn.
 pub fn Secret.from_code(code: Str) -> Secret? {
+  claim never panics
+  claim terminates
+
   var reader = Reader { rest: code.bytes }
   if reader.number() != version { return none }
   pleat_count = try PleatCount.of(try reader.number())
