@@ -14,22 +14,27 @@ fn Progress.has(self, level: Level) -> Bool { @solved.has(level.name) }
 // It's given the game itself, so that no slip in a view can record a curtain that wasn't won.
 fn Progress.record(edit self, level: Level, game: Game) {
   spec secret = level.recipe().secret()
-  claim if @has(level) and not (old self).has(level) {
-    showing(game.puzzle.cloth, game.pleating) == secret and game.grip is none
+  spec is_showing = showing(game.puzzle.cloth, game.pleating) == secret
+  claim every name in @solved {
+    (old @solved).has(name) or (name == level.name and is_showing and game.grip is none)
   }
 
-  claim if game.puzzle.secret == secret and game.is_won() { @has(level) }
+  claim if game.puzzle.secret == secret and is_showing and game.grip is none {
+    @solved.has(level.name)
+  }
 
   // Nothing is forgotten, even of a curtain that this version of the page doesn't have.
   claim every name in old @solved { @solved.has(name) }
-  claim every other: Level { other == level or @has(other) == (old self).has(other) }
+  claim every other: Level {
+    other == level or @solved.has(other.name) == (old @solved).has(other.name)
+  }
 
   if @has(level) or not game.is_won() or game.puzzle.secret != level.recipe().secret() { return }
   @solved.push(level.name)
 }
 
 fn Progress.title_of(self, level: Level) -> Text? {
-  claim result == if @has(level) { level.title } else { none }
+  claim result == if @solved.has(level.name) { level.title } else { none }
 
   if @has(level) { level.title } else { none }
 }
