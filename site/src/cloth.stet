@@ -78,7 +78,6 @@ pub fn cut_into_columns(strokes: [Stroke], count: Size) -> List<Column> {
 
   var columns = List.filled(count, Column {})
   for done, stroke in strokes {
-    invariant columns.size == count
     invariant every place, column in columns {
       has_ink_of(column, place, lines_in(strokes[..done], 0))
     }

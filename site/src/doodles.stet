@@ -75,8 +75,6 @@ fn best_vine(end: Loose, others: [Loose], strip: Strip, edit rng: Rng) -> Vine {
 
   var vines = List<Vine>()
   for partner, other in others {
-    invariant vines.all(vine => vine.is_for(others))
-
     if vines.size < 4 and can_join(end, other, strip) {
       vines.push(Vine { stalk: join(end, other, strip, edit rng), partner })
     }

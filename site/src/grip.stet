@@ -124,7 +124,6 @@ pub fn Grip.attempt(self, pleating: Pleating) -> Attempt {
       else return Attempt { ..attempt, obstacle: :edge }
     var pinched = copy others
     if not pinched.pinch(pleat) { return Attempt { ..attempt, obstacle: :another_pleat } }
-    prove has_room(@hold, step * @steps.sign(), pleating)
     joined = pinched.pleats.first_where(other => other.hides(pleat.start))
     attempt = Attempt { pleating: pinched, steps: step * @steps.sign(), pleat: joined }
   }

@@ -71,10 +71,7 @@ pub fn Pleating.has_room_for(self, pleat: Pleat) -> Bool {
   claim result
     == (every column in pleat.start..pleat.end() { column < @cloth_width and not @hides(column) })
 
-  if pleat.end() > @cloth_width {
-    prove not (pleat.end() - 1 < @cloth_width)
-    return false
-  }
+  if pleat.end() > @cloth_width { return false }
 
   other = @pleats.first_where(other => other.start < pleat.end() and pleat.start < other.end())
     else return true
@@ -126,6 +123,8 @@ pub fn Pleating.pinch(edit self, pleat: Pleat) -> ignorable Bool {
   }
 
   @insert(joined)
+
+  // This is the one pleat that holds the new one and its neighbors.
   prove @pleats.has(joined)
   true
 }

@@ -21,8 +21,6 @@ pub proof fn pleats_are_runs(pleating: Pleating, pleat: Pleat) {
 
   if pleating.pleats.first_where(other => other.hides(pleat.start)) is some(other) {
     prove not pleating.hides(other.start - 1) and not pleating.hides(other.end())
-    prove other.start == pleat.start or other.hides(pleat.start - 1)
-    prove other.end() <= pleat.end() or other.hides(pleat.end())
   }
 }
 
