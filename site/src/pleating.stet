@@ -37,6 +37,7 @@ pub fn Pleating.hides(self, column: Int) -> Bool { @pleats.any(pleat => pleat.hi
 pub fn Pleating.width(self) -> Int {
   claim never panics
   claim 0 <= result <= @cloth_width
+  claim result == @shown().size
 
   proof pleats_fit(@pleats, @cloth_width)
   @cloth_width - @pleats.sum(pleat => pleat.width())
