@@ -59,6 +59,10 @@ pub fn disguise(picture: [Stroke], pleat_count: PleatCount, seed: Int) -> Puzzle
     strokes += doodles.fill_strip(left, right, secret[cut].left_ends, edit rng)
   }
 
+  // It has fewer pleats than were asked for only if there was nowhere left to cut.
+  prove solution.pleats.size == pleat_count
+    or every crease in 1..rail_width { not can_cut(secret, cuts, crease) }
+
   Puzzle(secret, solution, cloth.cut_into_columns(strokes, solution.cloth_width))
 }
 
