@@ -1,4 +1,5 @@
 import ./cloth { Ink, Point }
+import ./curves
 import ./drawing { Shape }
 import ./helpers { Press, Presses, Spot, drawn }
 import ./outline { read_outline }
@@ -113,4 +114,27 @@ test "a dense scribble is carried across the strip, with none of its lines lost"
   [pleat] = puzzle.solution.pleats else panic("only one crease is crossed")
   expect puzzle.cloth[pleat.start].left_ends.size == 1800
   expect Seam.across(pleat, puzzle.cloth).summary() == "all 1800 lines meet"
+}
+
+// This goes by where the dry ink lies, as a player does, and not by the points that make it up.
+fn look_alike(a: Column, b: Column) -> Bool { lies_on(a, b) and lies_on(b, a) }
+
+fn lies_on(upper: Column, lower: Column) -> Bool {
+  upper.strokes.all(stroke => {
+    paths = lower.strokes.filter(it => it.ink.dry() == stroke.ink.dry()).map(it => it.path())
+    stroke.path().all(spot => paths.any(path => curves.passes_near(path, spot, 10.0)))
+  })
+}
+
+// With this seed, a vine runs dead level through a column that no other doodle reaches.
+test "a pleat that's slid along a level line is accepted, or else looks wrong" {
+  line = Segment { ink: :sky, from: (10, 1865), to: (2390, 1865) }
+  puzzle = disguise(picture_of([line]), 4, 1294) else panic("no puzzle")
+  pleat = each(puzzle.solution.pleats)
+  var slid = copy puzzle.solution
+  slid.let_out(pleat)
+  expect slid.pinch(Pleat { start: pleat.start + each(-1, 1), depth: pleat.depth })
+  shown = slid.shown().map(column => puzzle.cloth[column])
+  looks_right = every place in 0..24 { look_alike(shown[place], puzzle.secret[place]) }
+  expect (puzzle.judge(slid) == :solved) == looks_right
 }
