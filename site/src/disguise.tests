@@ -138,3 +138,31 @@ test "a pleat that's slid along a level line is accepted, or else looks wrong" {
   looks_right = every place in 0..24 { look_alike(shown[place], puzzle.secret[place]) }
   expect (puzzle.judge(slid) == :solved) == looks_right
 }
+
+// A column's print, moved to the cloth's first column and kept clear of its crease.
+fn forged(column: Column) -> List<Stroke> {
+  column.strokes.map(stroke => {
+    Stroke { ..stroke, points: stroke.points.map(point => Point { ..point, x: min(point.x, 99) }) }
+  })
+}
+
+// Any other pleating that fits the rail shows some hidden column, and so it looks wrong. A match by
+// chance is rare, so this copies a doodle into the picture, where it can't change the doodling.
+test "no hidden column looks like one of the picture's, whatever is drawn" (
+  presses: Presses,
+  pleat_count: PleatCount,
+  seed: u16,
+  choice: u8,
+) {
+  set_time_limit(120s)
+  picture = drawn(presses).picture().filter(stroke => stroke.points.all(point => point.x >= 100))
+  doodled = hidden_columns(disguise(picture, pleat_count, seed) else return)
+  forgery = forged(doodled[Int(choice) % doodled.size])
+  puzzle = disguise(picture + forgery, pleat_count, seed) else panic("no puzzle")
+  expect hidden_columns(puzzle).count(hidden => puzzle.secret.any(it => look_alike(hidden, it)))
+    == 0
+}
+
+fn hidden_columns(puzzle: Puzzle) -> List<Column> {
+  puzzle.solution.pleats.flat_map(pleat => puzzle.cloth[pleat.start..pleat.end()].list())
+}
