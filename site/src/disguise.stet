@@ -63,7 +63,12 @@ pub fn disguise(picture: [Stroke], pleat_count: PleatCount, seed: Int) -> Puzzle
   prove solution.pleats.size == pleat_count
     or every crease in 1..rail_width { not can_cut(secret, cuts, crease) }
 
-  Puzzle(secret, solution, cloth.cut_into_columns(strokes, solution.cloth_width))
+  var doodled = cloth.cut_into_columns(strokes, solution.cloth_width)
+  for column in 0..solution.cloth_width {
+    if solution.hides(column) { doodles.set_apart(edit doodled[column], secret, edit rng) }
+  }
+
+  Puzzle(secret, solution, doodled)
 }
 
 spec fn is_crossed(picture: [Stroke], crease: Int) -> Bool {

@@ -2,7 +2,7 @@
 // that nothing on the flat curtain shows where the strip begins or ends.
 import math { tau }
 import random { Rng }
-import ./cloth { Ink, LineEnd, Stroke }
+import ./cloth { Column, Ink, LineEnd, Stroke }
 import ./curves
 import ./motifs
 import ./strip { Strip, between }
@@ -55,6 +55,16 @@ pub fn fill_strip(left: Int, right: Int, ends: [LineEnd], edit rng: Rng) -> List
   plant_seaweed(edit strip, edit rng)
   fill_gaps(edit strip, edit rng)
   strip.strokes
+}
+
+// Adds a bubble to a column of doodles that could pass for one of the secret's. Otherwise a
+// pleating that showed it would look right, and still be refused.
+pub fn set_apart(edit column: Column, secret: [Column], edit rng: Rng) {
+  var strip = Strip(0, cloth.column_width)
+  strip.add(column.strokes)
+  if not secret.any(other => strip.lies_along(other.strokes)) { return }
+  spot = strip.quiet_spot(0.0, cloth_height, strip.width() / 2.0, edit rng)
+  column.strokes += motifs.bubble(:sky, spot, 35.0)
 }
 
 fn loose_end(end: LineEnd, x: F64, inward: F64) -> Loose {

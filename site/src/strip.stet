@@ -2,6 +2,7 @@
 // in the gaps.
 import random { Rng }
 import ./cloth { Point, Stroke }
+import ./curves
 import ./vector { Vector }
 
 // Keeps a line's thickness from spilling onto the secret.
@@ -48,6 +49,16 @@ fn Strip.is_near_ink(self, point: Point) -> Bool {
     x: point.x + dx,
     y: point.y + dy,
   }))))
+}
+
+// Whether all of its ink runs over or beside these strokes.
+pub fn Strip.lies_along(self, strokes: [Stroke]) -> Bool {
+  paths = strokes.map(stroke => stroke.path())
+  for cell in @inked_cells {
+    if not paths.any(path => curves.passes_near(path, cell.vector(), 40.0)) { return false }
+  }
+
+  true
 }
 
 // The middle of the grid's cell that holds a point.
