@@ -62,3 +62,10 @@ test "a line stops when the ink runs out, and erasing gets the ink back" {
   sketch.drag(pen, [at(0, 0), at(2400, 2000)])
   expect not sketch.is_out_of_ink and sketch.drawing.marks.map(mark => mark.points.size) == [2]
 }
+
+test "an eraser that goes round outside the cloth leaves what's drawn at its edge" {
+  var sketch = Sketch(Drawing.blank())
+  sketch.drag(pen, [at(300, 600), at(2380, 600)])
+  sketch.drag(:erase, [at(2000, 1400), at(3200, 1400), at(3200, 200)])
+  expect sketch.drawing.marks.size == 1
+}
