@@ -20,6 +20,9 @@ pub type Row = Int where -1 <= it <= 21
 pub type Offset = Int where -50 <= it <= 50
 pub data Spot { crease: Crease, row: Row, right: Offset, down: Offset }
 
+// Where a hand goes while it's pressed.
+pub type Swipe = List<Spot> where 1 <= it.size <= 6
+
 // One press of the pen or a stamp. If it goes nowhere, it's a click.
 pub data Press { shape: Shape, ink: Ink, from: Spot, path: List<Spot> } where path.size <= 6
 pub type Presses = List<Press> where it.size <= 8
@@ -36,4 +39,4 @@ pub fn drawn(presses: [Press]) -> Drawing {
   sketch.drawing
 }
 
-fn Spot.point(self) -> Point { Point { x: 100 * @crease + @right, y: 100 * @row + @down } }
+pub fn Spot.point(self) -> Point { Point { x: 100 * @crease + @right, y: 100 * @row + @down } }

@@ -1,3 +1,5 @@
+import ./helpers { Presses, Swipe, drawn }
+
 fn at(x: Int, y: Int) -> Vector { Point { x, y }.vector() }
 
 fn Sketch.drag(edit self, tool: Tool, path: [Vector]) {
@@ -68,4 +70,32 @@ test "an eraser that goes round outside the cloth leaves what's drawn at its edg
   sketch.drag(pen, [at(300, 600), at(2380, 600)])
   sketch.drag(:erase, [at(2000, 1400), at(3200, 1400), at(3200, 200)])
   expect sketch.drawing.marks.size == 1
+}
+
+// Whether a mark's ink, looked at every five threads, comes this near to a hand's path.
+fn comes_near(mark: Mark, hand: [Vector], reach: F64) -> Bool {
+  mark.strokes().map(stroke => stroke.path()).any(path => any i in 0..path.size {
+    (from, to) = (path[max(i - 1, 0)], path[i])
+    steps = (from.distance_to(to) / 5.0).ceil().to_int_clamped(1)
+    any step in 0..=steps {
+      curves.passes_near(hand, from.toward(to, F64(step) / F64(steps)), reach)
+    }
+  })
+}
+
+test "the eraser takes the marks that the hand passes over, and no others" (
+  presses: Presses,
+  swipe: Swipe,
+) {
+  set_time_limit(120s)
+  (before, hand) = (drawn(presses), swipe.map(spot => spot.point().vector()))
+  var sketch = Sketch(before)
+  sketch.drag(:erase, hand)
+  for mark in before.marks {
+    if sketch.drawing.marks.has(mark) {
+      expect not comes_near(mark, hand, 50.0)
+    } else {
+      expect comes_near(mark, hand, 60.0)
+    }
+  }
 }
