@@ -36,7 +36,8 @@ pub fn Sketch.begin(edit self, tool: Tool, at: Vector) {
 
 pub fn Sketch.move_to(edit self, at: Vector) {
   if edit @gesture is some(gesture) {
-    point = nearest_on_cloth(Point.near(at))
+    // Ink has to stay on the cloth, but the eraser goes wherever the hand does.
+    point = if gesture.tool == :erase { Point.near(at) } else { nearest_on_cloth(Point.near(at)) }
     if not gesture.extend(point, @drawing) { @is_out_of_ink = true }
   }
 }
