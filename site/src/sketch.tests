@@ -99,3 +99,10 @@ test "the eraser takes the marks that the hand passes over, and no others" (
     }
   }
 }
+
+test "a line keeps its last few threads, and a short dash isn't a dot" {
+  var sketch = Sketch(Drawing.blank())
+  sketch.drag(pen, [at(300, 600), at(1000, 600), at(1032, 600)])
+  sketch.drag(pen, [at(1185, 900), at(1200, 900), at(1215, 900)])
+  expect sketch.drawing.picture().map(stroke => stroke.points.last()?.x else 0) == [1032, 1215]
+}
