@@ -1,4 +1,4 @@
-import ./helpers { Presses, Swipe, drawn }
+import ./helpers { Offset, Presses, Swipe, drawn }
 
 fn at(x: Int, y: Int) -> Vector { Point { x, y }.vector() }
 
@@ -105,4 +105,24 @@ test "a line keeps its last few threads, and a short dash isn't a dot" {
   sketch.drag(pen, [at(300, 600), at(1000, 600), at(1032, 600)])
   sketch.drag(pen, [at(1185, 900), at(1200, 900), at(1215, 900)])
   expect sketch.drawing.picture().map(stroke => stroke.points.last()?.x else 0) == [1032, 1215]
+}
+
+test "a mark runs from where the hand pressed to where it let go" (
+  shape: Shape,
+  swipe: Swipe,
+  right: Offset,
+  down: Offset,
+) {
+  var hand = swipe.map(spot => spot.point().vector())
+  hand.push(hand[hand.size - 1] + at(right, down))
+  var sketch = Sketch(Drawing.blank())
+  sketch.drag(:draw(shape, :navy), hand)
+  on_cloth =
+    hand.map(spot => Vector { x: spot.x.clamp(10.0, 2390.0), y: spot.y.clamp(10.0, 1990.0) })
+  kept = sketch.drawing.marks[0].points.map(point => point.vector())
+  expect kept.first() == on_cloth.first()
+  expect kept.last() == on_cloth.last()
+  if shape == :line {
+    expect on_cloth.all(spot => curves.passes_near(kept, spot, 35.0))
+  }
 }
