@@ -54,15 +54,14 @@ fn Gesture.extend(edit self, point: Point, before: Drawing) -> Bool {
     return true
   }
 
-  if shape == :line and not @points.is_empty() and last.distance_to(here) < point_spacing {
-    return true
-  }
-
-  points = (if shape == :line { @points[..] } else { @points[..min(@points.size, 1)] }) + [point]
+  points: List<Point> = if @points.last() == point { @points } else { @points + [point] }
   var result = before
   if not result.add(Mark { shape, ink, points }) { return false }
-  @points = points
   @result = result
+
+  // A mark always ends at the hand, but that point only stays once a line has gone far enough.
+  is_kept = @points.is_empty() or (shape == :line and last.distance_to(here) >= point_spacing)
+  if is_kept { @points = points }
   true
 }
 
