@@ -126,3 +126,34 @@ test "a mark runs from where the hand pressed to where it let go" (
     expect on_cloth.all(spot => curves.passes_near(kept, spot, 35.0))
   }
 }
+
+// Lines along the top edge have taken all but 2360 of its threads of ink.
+fn nearly_dry() -> Sketch {
+  var drawing = Drawing.blank()
+  points = [Point { x: 10, y: 10 }, Point { x: 2390, y: 10 }]
+  for _ in 0..81 {
+    expect drawing.add(Mark { shape: :line, ink: :navy, points })
+  }
+
+  Sketch(drawing)
+}
+
+test "a line that has run out of ink doesn't jump to where the hand comes back" {
+  var sketch = nearly_dry()
+  sketch.drag(pen, [at(100, 500), at(1800, 500), at(1800, 1900), at(1400, 900)])
+  expect sketch.drawing.marks[81].points.map(point => point.vector())
+    == [at(100, 500), at(1800, 500)]
+}
+
+test "the ink hasn't run out once a stamp is pulled back, or Redo gets some back" {
+  var sketch = nearly_dry()
+  sketch.drag(:draw(:bubble, :sky), [at(1000, 1000), at(1900, 1000), at(1100, 1000)])
+  expect not sketch.is_out_of_ink
+  sketch.clear()
+  sketch.undo()
+  sketch.begin(pen, at(0, 0))
+  sketch.move_to(at(2400, 2000))
+  expect sketch.is_out_of_ink
+  sketch.redo()
+  expect not sketch.is_out_of_ink and sketch.drawing.marks.is_empty()
+}
