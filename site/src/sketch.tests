@@ -157,3 +157,17 @@ test "the ink hasn't run out once a stamp is pulled back, or Redo gets some back
   sketch.redo()
   expect not sketch.is_out_of_ink and sketch.drawing.marks.is_empty()
 }
+
+test "with little ink, a line is the start of the whole one, and a mark is whole unless it says so" (
+  shape: Shape,
+  swipe: Swipe,
+) {
+  set_time_limit(120s)
+  var short = nearly_dry(), full = Sketch(Drawing.blank())
+  hand = swipe.map(spot => spot.point().vector())
+  short.drag(:draw(shape, :navy), hand)
+  full.drag(:draw(shape, :navy), hand)
+  (made, whole) = (short.drawing.marks[81].points, full.drawing.marks[0].points)
+  if shape == :line { expect made[..made.size - 1] == whole[..made.size - 1] }
+  expect short.is_out_of_ink == (made != whole)
+}
