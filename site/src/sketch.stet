@@ -36,9 +36,12 @@ pub fn Sketch.begin(edit self, tool: Tool, at: Vector) {
 
 pub fn Sketch.move_to(edit self, at: Vector) {
   if edit @gesture is some(gesture) {
+    // A line can't go on from where it ran dry, but a stamp can still be made smaller.
+    if @is_out_of_ink and gesture.tool is :draw(:line, _) { return }
+
     // Ink has to stay on the cloth, but the eraser goes wherever the hand does.
     point = if gesture.tool == :erase { Point.near(at) } else { nearest_on_cloth(Point.near(at)) }
-    if not gesture.extend(point, @drawing) { @is_out_of_ink = true }
+    @is_out_of_ink = not gesture.extend(point, @drawing)
   }
 }
 
@@ -89,5 +92,6 @@ pub fn Sketch.undo(edit self) {
 
 pub fn Sketch.redo(edit self) {
   @cancel()
+  @is_out_of_ink = false
   @history.redo(edit @drawing)
 }
