@@ -64,6 +64,16 @@ test "the drawing outlasts a reload, and two tabs add to the same one" {
   expect marks(tab) == "2 marks"
 }
 
+test "a cleared drawing can still be brought back after another tab renames it" {
+  (tab, other) = (open_still("/#draw"), open_still("/#draw"))
+  draw(tab, [(300, 600), (2000, 600)])
+  tab.click("Clear")
+  other.type("What is it?", "A line")
+  expect tab.is_enabled("Undo")
+  tab.click("Undo")
+  expect marks(other) == "1 mark" and other.value("What is it?") == "A line"
+}
+
 test "an interrupted touch leaves no mark" {
   tab = open_blank_tab()
   tab.add_touch_screen()
