@@ -74,6 +74,34 @@ test "a cleared drawing can still be brought back after another tab renames it" 
   expect marks(other) == "1 mark" and other.value("What is it?") == "A line"
 }
 
+type Edit = name | pleats | doodles | drawing
+
+fn make_edit(tab: BrowserTab, change: Edit) {
+  match change {
+    :name => tab.type("What is it?", "A line")
+    :pleats => tab.type("Pleats", "2")
+    :doodles => tab.click("New doodles")
+    :drawing => draw(tab, [(300, 900), (2000, 900)])
+  }
+}
+
+fn stored_secret(tab: BrowserTab) -> Secret {
+  code = tab.stored(:local, "secret")?.replace("\"", "") else panic("nothing is saved")
+  Secret.from_code(code) else panic("what's saved can't be read")
+}
+
+test "whatever another tab changes, Undo keeps that, and works unless the other tab drew" {
+  set_time_limit(120s)
+  change = each(Edit.all)
+  (tab, other) = (open_still("/#draw"), open_still("/#draw"))
+  draw(tab, [(300, 600), (2000, 600)])
+  make_edit(other, change)
+  var expected = stored_secret(other)
+  if change != :drawing { expected.drawing = Drawing.blank() }
+  tab.press("ctrl+z")
+  expect stored_secret(tab).code() == expected.code()
+}
+
 test "an interrupted touch leaves no mark" {
   tab = open_blank_tab()
   tab.add_touch_screen()
