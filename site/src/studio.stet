@@ -14,8 +14,7 @@ const studio_keys: List<Command<Action>> = [
   Command { id: :redo, label: "Redo", keys: "mod+shift+z" },
 ]
 
-// Another tab's work replaces the sketch and its history, so that Undo here can't erase it.
-live saved = storage.slot("secret", "", on.outside_change: { @sketch = Sketch(@secret.drawing) })
+live saved = storage.slot("secret", "", on.outside_change: follow_other_tab())
 live secret: Secret = Secret.from_code(@saved.value) else Secret {}
 
 var sketch: Sketch = Sketch(@secret.drawing)
@@ -27,6 +26,11 @@ task save_drawing {
 }
 
 fn save(changed: Secret) { @saved.set(changed.code()) }
+
+// Another tab's drawing replaces the sketch and its history, so that Undo here can't erase it.
+fn follow_other_tab() {
+  if @sketch.drawing != @secret.drawing { @sketch = Sketch(@secret.drawing) }
+}
 
 pub view Studio() {
   var listener = shortcuts.Listener()
