@@ -180,6 +180,15 @@ test "a secret can still be made and played if the browser can't save it" {
   expect width(tab) == 32
 }
 
+test "a drawing that a later version of the page saved isn't written over" {
+  tab = open_still("/#draw")
+  later = `"ACAEAAAAAAABAAAEAAACEsJYlMJY"`
+  tab.store(:local, "secret", later)
+  tab.reload()
+  tab.type("Pleats", "6")
+  expect tab.stored(:local, "secret.unread") == later
+}
+
 test "a link that's been cut short says so" {
   tab = open_still("/#secret=ABAEAAAAAAAB")
   expect tab.is_visible("This curtain is torn")
