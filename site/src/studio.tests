@@ -189,6 +189,24 @@ test "a drawing that a later version of the page saved isn't written over" {
   expect tab.stored(:local, "secret.unread") == later
 }
 
+test "whatever is saved, the studio opens it, or else says so and sets it aside" (
+  at: u8,
+  letter: u8,
+  change: Edit,
+) {
+  set_time_limit(120s)
+  var bytes = Text("ABAEAAAAAAABAAAEAAACEsJYlMJY").into_bytes()
+  bytes[Int(at) % bytes.size] = "_A!B".bytes[letter % 4]
+  code = bytes.utf8_lossy()
+  tab = open_still("/#draw")
+  tab.store(:local, "secret", "\"{code}\"")
+  is_readable = Secret.from_code(code) is not none
+  expect tab.screen().contains("couldn't be read") != is_readable
+  expect marks(tab) == if is_readable { "1 mark" } else { "0 marks" }
+  make_edit(tab, if change == :doodles and tab.is_disabled("New doodles") { :name } else { change })
+  expect tab.stored(:local, "secret.unread") == if is_readable { none } else { "\"{code}\"" }
+}
+
 test "a link that's been cut short says so" {
   tab = open_still("/#secret=ABAEAAAAAAAB")
   expect tab.is_visible("This curtain is torn")
