@@ -1,5 +1,6 @@
 // The screen on which people draw their own secret.
 import icons { Icon }
+import json
 import storage
 import widgets/shortcuts { Command }
 import ./easel { Easel }
@@ -14,7 +15,9 @@ const studio_keys: List<Command<Action>> = [
   Command { id: :redo, label: "Redo", keys: "mod+shift+z" },
 ]
 
-live saved = storage.slot("secret", "", on.outside_change: follow_other_tab())
+live saved =
+  storage.slot("secret", "", from_text: readable_code, on.outside_change: follow_other_tab())
+
 live secret: Secret = Secret.from_code(@saved.value) else Secret {}
 
 var sketch: Sketch = Sketch(@secret.drawing)
@@ -23,6 +26,12 @@ task save_drawing {
   restart on @sketch.drawing
 
   if @sketch.drawing != @secret.drawing { save(Secret { ..@secret, drawing: @sketch.drawing }) }
+}
+
+// The slot keeps a copy of whatever this refuses, before it saves over it.
+fn readable_code(stored: Str) -> Text? {
+  code = try json.try_decode<Text>(stored)
+  if Secret.from_code(code) is none { none } else { code }
 }
 
 fn save(changed: Secret) { @saved.set(changed.code()) }
@@ -56,6 +65,8 @@ pub view Studio() {
       <p class="muted" role="status">
         if @sketch.is_out_of_ink {
           "The ink has run out. Erase something to get some back."
+        } else if @saved.is_unreadable {
+          "The drawing that was saved here couldn't be read, so this is a new one."
         } else {
           "Long lines make good clues. Stamp some seaweed and bubbles too, so that it blends in."
         }
