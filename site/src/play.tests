@@ -223,6 +223,18 @@ test "on a phone, a finger that lands near a peg slides it" {
   expect status(tab) == "3 deep, hiding 6 columns: all 5 lines meet."
 }
 
+test "on a phone, a tap on the wall far above a peg leaves its pleat in" {
+  tab = open_blank_tab()
+  tab.add_touch_screen()
+  tab.set_reduced_motion(true)
+  tab.resize(390, 800)
+  tab.visit("/")
+  drag(tab, 20, 26)
+  tab.finger_down(css(".stage"), 195.0, 22.0)
+  tab.finger_up()
+  expect width(tab) == 40
+}
+
 // The wave under the duck crosses crease 6 at a height of 1864.
 test "the side that's held follows the hand, and a bead marks a line that meets" {
   (from, to) = each((6, 12), (12, 6))
