@@ -8,6 +8,7 @@ import ./vector { Vector }
 // A press counts as being on a peg from this many threads away. A finger needs more room.
 const mouse_reach = 130.0
 const finger_reach = 300.0
+const peg_head = -270.0
 const peg_bottom = 60.0
 const hem_reach = 300.0
 
@@ -24,7 +25,7 @@ pub fn hold_at(point: Vector, pleating: Pleating, is_finger: Bool) -> Hold? {
 
   peg_reach = if is_finger { finger_reach } else { mouse_reach }
   drape = Drape.of(pleating)
-  if point.y < peg_bottom {
+  if peg_head - peg_reach < point.y < peg_bottom {
     nearest =
       pleating.pleats.min_by(pleat => (drape.fold_x(pleat) - point.x).abs().to_int_clamped())
     if nearest is some(pleat) and drape.fold_x(pleat).is_near(point.x, peg_reach) {
