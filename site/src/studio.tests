@@ -143,6 +143,22 @@ test "a friend can open the link, and learns the name by solving it" {
   expect friend.count(css(".tile canvas")) == 0
 }
 
+test "a long name doesn't push the buttons off a phone" {
+  tab = open_still("/#draw")
+  draw(tab, [(1150, 300), (1250, 400)])
+  tab.type("What is it?", "#HappyFortiethBirthdayToTheBestMumEver")
+  tab.click("Try it")
+  drag(tab, 12, 20)
+  tab.resize(740, 360)
+  expect not tab.overflows_horizontally(css("html"))
+}
+
+test "the whole easel can be seen on a phone that's on its side" {
+  tab = open_still("/#draw")
+  tab.resize(740, 360)
+  expect tab.bounding_box(css(".easel")).height < tab.bounding_box(css("main")).height
+}
+
 test "the preview follows the settings, and Try it plays the same curtain" {
   tab = open_still("/#draw")
   draw(tab, [(100, 300), (2300, 1500)])
