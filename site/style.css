@@ -78,7 +78,17 @@ body {
 
 .bar { display: flex; align-items: center; gap: 24px; padding: 0 24px }
 .bar p { flex: 1; margin: 0; font-size: 1.05rem; line-height: 1.3 }
-.bar p.solved { font: italic 700 1.7rem/1.1 var(--font-heading); color: var(--deep) }
+
+/* A player chose this name, so it may be long and have no spaces. */
+.bar p.solved {
+  max-height: 100%;
+  padding-block: 4px;
+  overflow: hidden auto;
+  overflow-wrap: anywhere;
+  font: italic 700 1.7rem/1.1 var(--font-heading);
+  color: var(--deep);
+}
+
 .buttons { display: flex; gap: 8px }
 
 .widths { display: flex; margin: 0; border-radius: var(--radius); background: #f1e8d4 }
@@ -108,7 +118,16 @@ body {
 .ink { width: 30px; height: 30px; border-radius: 50% }
 .ink[aria-pressed="true"] { box-shadow: 0 0 0 2px var(--cream), 0 0 0 5px var(--deep) }
 
-.cloth { position: relative; border-radius: var(--radius); background: #fff; box-shadow: 0 0 0 2px #e6dac0 }
+/* A finger on the easel draws and can't scroll, so the easel must never fill the screen. */
+.cloth {
+  position: relative;
+  justify-self: center;
+  width: min(100%, (100svh - 150px) * 6 / 5);
+  min-width: 200px;
+  border-radius: var(--radius);
+  background: #fff;
+  box-shadow: 0 0 0 2px #e6dac0;
+}
 
 .cloth p {
   position: absolute;
@@ -152,6 +171,10 @@ body {
   .studio { grid-template-columns: minmax(0, 1fr); padding: 16px }
 }
 
+@media (max-width: 359px) {
+  .bar .buttons svg { display: none }
+}
+
 @media (max-width: 500px) and (orientation: portrait) and (pointer: coarse) {
   .turn-tip {
     display: block;
@@ -181,5 +204,8 @@ body {
   .play { grid-template-rows: minmax(0, 1fr) 56px }
   .bar { display: flex }
   .bar p { font-size: 0.8rem }
+  .bar p.solved { font-size: 1.05rem }
   .widths div { padding: 0 }
+
+  .cloth { width: min(100%, (100svh - 100px) * 6 / 5) }
 }
