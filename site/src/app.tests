@@ -60,6 +60,14 @@ test "the help opens and closes" {
   expect tab.count(role(:dialog)) == 0
 }
 
+test "the Hint key works straight after reading about it" {
+  tab = open_still("/#2")
+  tab.click("How to play")
+  tab.click("Got it")
+  tab.press("h")
+  expect status(tab).contains("dashed crease")
+}
+
 test "each screen fits a phone, upright or on its side" {
   tab = open_still(each("/", "/#draw"))
   for (across, down) in [(360, 640), (740, 360)] {
