@@ -68,6 +68,23 @@ test "the Hint key works straight after reading about it" {
   expect status(tab).contains("dashed crease")
 }
 
+test "the Undo key works wherever the focus is, or if nothing has it" {
+  set_time_limit(120s)
+  (address, canvas) = each(("/#2", ".stage"), ("/#draw", ".easel"))
+  tab = open_still(address)
+  tab.set_frame_rate(4)
+  for control in ["Undo", "Curtain 5", "Draw your own", "How to play", ""] {
+    tab.point_at(css(canvas), 300.0, 300.0)
+    tab.pointer_down()
+    tab.point_at(css(canvas), 400.0, 300.0)
+    tab.pointer_up()
+    expect tab.is_enabled("Undo")
+    if control.is_empty() { tab.click(css("h1")) } else { tab.focus(control) }
+    tab.press("ctrl+z")
+    expect tab.is_disabled("Undo")
+  }
+}
+
 test "each screen fits a phone, upright or on its side" {
   tab = open_still(each("/", "/#draw"))
   for (across, down) in [(360, 640), (740, 360)] {
