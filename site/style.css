@@ -11,12 +11,13 @@
   --gold: #ffc533;
 }
 
-body {
+body { background: var(--cream) }
+
+.layout {
   display: grid;
   grid-template: auto minmax(0, 1fr) / minmax(0, 1fr);
   height: 100dvh;
   min-height: 340px;
-  background: var(--cream);
 }
 
 .top {

@@ -2,7 +2,7 @@ import icons { Icon }
 import router
 import widgets/toasts
 import widgets/tooltips
-import ./header { Header }
+import ./header { Layout }
 import ./levels { Level }
 import ./play { Play }
 import ./progress
@@ -16,7 +16,6 @@ var home = progress.next_unsolved() else Level.duck
 live screen = Screen.from_fragment(router.fragment()) else :level(@home)
 
 view Page() {
-  <Header current={@screen}/>
   match @screen {
     :level(level) => <LevelScreen key={level} level={level}/>
     :studio => <Studio/>
@@ -31,6 +30,7 @@ view LevelScreen(level: Level) {
   live puzzle = @recipe.puzzle() else panic("each level's picture makes a puzzle")
 
   <Play
+    screen={:level(level)}
     recipe={@recipe}
     puzzle={@puzzle}
     begins_with_hint={level == :duck and not progress.is_solved(level)}
@@ -51,14 +51,18 @@ view SharedScreen(code: Str) {
   live puzzle = @recipe?.puzzle()
 
   if @recipe is some(recipe) and @puzzle is some(puzzle) {
-    <Play recipe={recipe} puzzle={puzzle}>
+    <Play screen={:shared(code)} recipe={recipe} puzzle={puzzle}>
       <a class="button primary" href="#draw"><Icon name={icons.pencil}/>"Hide your own"</a>
     </Play>
   } else {
-    <main class="torn">
-      <h2>"This curtain is torn"</h2>
-      <p>"Part of its link may have been lost on the way. Ask for it again, and copy all of it."</p>
-      <a class="button primary" href="#1">"Play another curtain"</a>
-    </main>
+    <Layout screen={:shared(code)}>
+      <main class="torn">
+        <h2>"This curtain is torn"</h2>
+        <p>
+          "Part of its link may have been lost on the way. Ask for it again, and copy all of it."
+        </p>
+        <a class="button primary" href="#1">"Play another curtain"</a>
+      </main>
+    </Layout>
   }
 }

@@ -7,7 +7,15 @@ import ./paint/picture { paint_thumbnail }
 import ./progress
 import ./screen { Screen }
 
-pub view Header(current: Screen) {
+// Each screen draws the bar inside its own outermost element, so that its shortcuts work from there.
+pub view Layout(screen: Screen, children: view(), ...div) {
+  <div class="layout" ...>
+    <Header current={screen}/>
+    children()
+  </div>
+}
+
+view Header(current: Screen) {
   var is_helping = false
 
   <header class="top">

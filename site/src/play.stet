@@ -2,8 +2,10 @@
 import icons { Icon }
 import widgets/shortcuts { Command }
 import ./game { Game }
+import ./header { Layout }
 import ./levels { Recipe }
 import ./puzzle { Puzzle }
+import ./screen { Screen }
 import ./stage { Stage }
 import ./words
 
@@ -17,6 +19,7 @@ pub const game_keys: List<Command<Action>> = [
 // Give this a new key for each puzzle, since it keeps the one that it began with.
 // `children` say where to go next, and show once it's solved.
 pub view Play(
+  screen: Screen,
   recipe: Recipe,
   puzzle: Puzzle,
   begins_with_hint: Bool = false,
@@ -42,27 +45,29 @@ pub view Play(
     }
   }
 
-  <main class="play" on.keydown={press_key(event)}>
-    <Stage game={edit @game} picture={recipe.picture}/>
-    <p class="turn-tip">"Turn your phone sideways for a closer look."</p>
-    <footer class="bar">
-      <dl class="widths" class.fits={@width == puzzle.rail_width()}>
-        <div><dt>"Curtain"</dt><dd>"{@width}"</dd></div>
-        <div><dt>"Rail"</dt><dd>"{puzzle.rail_width()}"</dd></div>
-      </dl>
-      <p role="status" class.solved={@is_solved}>{words.status(@game, recipe.title)}</p>
-      <div class="buttons">
-        if not @is_solved {
-          <button on.click={@game.ask_for_hint()}><Icon name={icons.lightbulb}/>"Hint"</button>
-        }
-        <button disabled={not @game.can_undo()} on.click={@game.undo()}>
-          <Icon name={icons.undo_2}/>"Undo"
-        </button>
-        <button disabled={@game.pleating.pleats.is_empty()} on.click={@game.let_all_out()}>
-          <Icon name={icons.unfold_horizontal}/>"Shake out"
-        </button>
-        if @is_solved { children() }
-      </div>
-    </footer>
-  </main>
+  <Layout screen={screen} on.keydown={press_key(event)}>
+    <main class="play">
+      <Stage game={edit @game} picture={recipe.picture}/>
+      <p class="turn-tip">"Turn your phone sideways for a closer look."</p>
+      <footer class="bar">
+        <dl class="widths" class.fits={@width == puzzle.rail_width()}>
+          <div><dt>"Curtain"</dt><dd>"{@width}"</dd></div>
+          <div><dt>"Rail"</dt><dd>"{puzzle.rail_width()}"</dd></div>
+        </dl>
+        <p role="status" class.solved={@is_solved}>{words.status(@game, recipe.title)}</p>
+        <div class="buttons">
+          if not @is_solved {
+            <button on.click={@game.ask_for_hint()}><Icon name={icons.lightbulb}/>"Hint"</button>
+          }
+          <button disabled={not @game.can_undo()} on.click={@game.undo()}>
+            <Icon name={icons.undo_2}/>"Undo"
+          </button>
+          <button disabled={@game.pleating.pleats.is_empty()} on.click={@game.let_all_out()}>
+            <Icon name={icons.unfold_horizontal}/>"Shake out"
+          </button>
+          if @is_solved { children() }
+        </div>
+      </footer>
+    </main>
+  </Layout>
 }

@@ -4,6 +4,7 @@ import json
 import storage
 import widgets/shortcuts { Command }
 import ./easel { Easel }
+import ./header { Layout }
 import ./secret { Secret }
 import ./sharing { Sharing }
 import ./sketch { Sketch }
@@ -55,25 +56,27 @@ pub view Studio() {
     }
   }
 
-  <main class="studio" on.keydown={press_key(event)}>
-    <section>
-      <header>
-        <h2>"Draw a secret"</h2>
-        <History/>
-      </header>
-      <Easel sketch={edit @sketch}/>
-      <p class="muted" role="status">
-        if @sketch.is_out_of_ink {
-          "The ink has run out. Erase something to get some back."
-        } else if @saved.is_unreadable {
-          "The drawing that was saved here couldn't be read, so this is a new one."
-        } else {
-          "Long lines make good clues. Stamp some seaweed and bubbles too, so that it blends in."
-        }
-      </p>
-    </section>
-    <Sharing secret={@secret} on.revise={save(value)}/>
-  </main>
+  <Layout screen={:studio} on.keydown={press_key(event)}>
+    <main class="studio">
+      <section>
+        <header>
+          <h2>"Draw a secret"</h2>
+          <History/>
+        </header>
+        <Easel sketch={edit @sketch}/>
+        <p class="muted" role="status">
+          if @sketch.is_out_of_ink {
+            "The ink has run out. Erase something to get some back."
+          } else if @saved.is_unreadable {
+            "The drawing that was saved here couldn't be read, so this is a new one."
+          } else {
+            "Long lines make good clues. Stamp some seaweed and bubbles too, so that it blends in."
+          }
+        </p>
+      </section>
+      <Sharing secret={@secret} on.revise={save(value)}/>
+    </main>
+  </Layout>
 }
 
 view History() {
