@@ -1,5 +1,6 @@
 // Plays the page as a person would.
 import test_tabs { BrowserTab, css, open_tab }
+import ./secret { Secret }
 
 // Opens the page without its animations, which are slow to paint in a test.
 pub fn open_still(address: Str) -> BrowserTab {
@@ -13,6 +14,11 @@ pub fn status(tab: BrowserTab) -> Text { tab.texts(css(".bar [role=status]")).jo
 // How wide the page says that the curtain is.
 pub fn width(tab: BrowserTab) -> Int {
   tab.texts(css(".widths dd"))[0].to_int() else panic("the width isn't a number")
+}
+
+pub fn stored_secret(tab: BrowserTab) -> Secret {
+  code = tab.stored(:local, "secret")?.replace("\"", "") else panic("nothing is saved")
+  Secret.from_code(code) else panic("what's saved can't be read")
 }
 
 // The pixel of the stage that's `place` columns from the left of a curtain at rest, and `y` threads

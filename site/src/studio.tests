@@ -1,7 +1,7 @@
 import test_tabs { BrowserTab, TestColor, css, open_blank_tab, open_tab, wait }
 import ./cloth { Point }
 import ./drawing { Drawing, Mark }
-import ./hands { drag, open_still, status, width }
+import ./hands { drag, open_still, status, stored_secret, width }
 
 with test_tabs
 
@@ -83,11 +83,6 @@ fn make_edit(tab: BrowserTab, change: Edit) {
     :doodles => tab.click("New doodles")
     :drawing => draw(tab, [(300, 900), (2000, 900)])
   }
-}
-
-fn stored_secret(tab: BrowserTab) -> Secret {
-  code = tab.stored(:local, "secret")?.replace("\"", "") else panic("nothing is saved")
-  Secret.from_code(code) else panic("what's saved can't be read")
 }
 
 test "whatever another tab changes, Undo keeps that, and works unless the other tab drew" {
