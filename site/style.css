@@ -142,6 +142,10 @@ body { background: var(--cream) }
 
 .easel { display: block; width: 100%; aspect-ratio: 6 / 5; cursor: crosshair; touch-action: none }
 
+/* Where the keys draw. */
+.cursor { display: none; position: absolute; width: 16px; height: 16px; margin: -8px; pointer-events: none }
+.easel:focus-visible + .cursor { display: block; border: 2px solid var(--deep); border-radius: 50%; box-shadow: 0 0 0 2px #fff }
+
 .preview { aspect-ratio: 16 / 9; overflow: hidden; border-radius: var(--radius); background: var(--tile) }
 .preview canvas { display: block; width: 100%; height: 100% }
 .settings { display: grid; grid-template-columns: 1fr auto; align-items: end; gap: 24px }

@@ -1,12 +1,14 @@
 // The canvas that a secret is drawn on, and its tools.
 import browser
 import icons { Icon }
+import widgets/shortcuts { Command }
 import ./cloth { Ink, Stroke }
 import ./drawing { Shape }
 import ./paint/pen { fresh_pen }
 import ./paint/picture { paint_wet_picture, picture_frame }
 import ./sketch { Sketch, Tool }
 import ./surface { Surface }
+import ./vector { Vector }
 
 // Choosing a stamp also picks the ink that suits it.
 table Brush | label: Str | icon: icons.Drawing | shape: Shape?  | ink: Ink? {
@@ -17,10 +19,27 @@ table Brush | label: Str | icon: icons.Drawing | shape: Shape?  | ink: Ink? {
   eraser    | "Eraser"   | icons.eraser        | none           | none
 }
 
+// An arrow key moves the cursor this many threads.
+const key_step = 50.0
+
+pub type EaselKey = step(Vector) | press | cancel
+
+pub const easel_keys: List<Command<EaselKey>> = [
+  Command { id: :step(Vector { x: -key_step }), label: "Move left", keys: "left" },
+  Command { id: :step(Vector { x: key_step }), label: "Move right", keys: "right" },
+  Command { id: :step(Vector { y: -key_step }), label: "Move up", keys: "up" },
+  Command { id: :step(Vector { y: key_step }), label: "Move down", keys: "down" },
+  Command { id: :press, label: "Put the tool down, or lift it", keys: "space" },
+  Command { id: :cancel, label: "Drop an unfinished mark", keys: "escape" },
+]
+
 pub view Easel(edit sketch: Sketch) {
   var brush = Brush.pen
   var ink = Ink.navy
   var pointer: Int? = none
+  var cursor = picture_frame.center
+  var listener = shortcuts.Listener()
+  live tool: Tool = if @brush.shape is some(shape) { :draw(shape, @ink) } else { :erase }
   live picture = @sketch.shown().picture()
 
   fn choose_brush(choice: Brush) {
@@ -35,15 +54,36 @@ pub view Easel(edit sketch: Sketch) {
 
   fn press(event: PointerEvent) {
     if event.button != 0 or @pointer is not none { return }
+    finish_keyed_mark()
     @pointer = event.id
-    tool: Tool = if @brush.shape is some(shape) { :draw(shape, @ink) } else { :erase }
-    @sketch.begin(tool, picture_frame.point_under(event))
+    @sketch.begin(@tool, picture_frame.point_under(event))
   }
 
   fn lift(event: PointerEvent, is_finished: Bool) {
     if @pointer != event.id { return }
     @pointer = none
     if is_finished { @sketch.finish() } else { @sketch.cancel() }
+  }
+
+  fn press_key(event: KeyEvent) {
+    key = @listener.press(event, easel_keys) else return
+    if @pointer is not none and key != :cancel { return }
+    match key {
+      :step(way) => {
+        (to, size) = (@cursor + way, picture_frame.size)
+        @cursor = Vector { x: to.x.clamp(0.0, size.x), y: to.y.clamp(0.0, size.y) }
+        @sketch.move_to(@cursor)
+      }
+      :press if event.repeat => {}
+      :press if @sketch.is_dragging() => @sketch.finish()
+      :press => @sketch.begin(@tool, @cursor)
+      :cancel => @sketch.cancel()
+    }
+  }
+
+  // A line takes many keys to draw, so it's kept if someone moves on without lifting the pen.
+  fn finish_keyed_mark() {
+    if @pointer is none { @sketch.finish() }
   }
 
   fn paint(canvas: HTMLCanvasElement) {
@@ -83,14 +123,22 @@ pub view Easel(edit sketch: Sketch) {
   <div class="cloth">
     <canvas
       class="easel"
-      role="img"
+      role="application"
+      tabindex="0"
       aria-label="Your drawing, with {@sketch.drawing.marks.size.with_noun("mark", "marks")}"
       on.pointerdown={press(event)}
       on.pointermove={if @pointer == event.id { @sketch.move_to(picture_frame.point_under(event)) }}
       on.pointerup={lift(event, true)}
       on.pointercancel={lift(event, false)}
+      on.keydown={press_key(event)}
+      on.blur={finish_keyed_mark()}
       on.mount={await paint(element)}
     ></canvas>
+    <div
+      class="cursor"
+      style.left="{100.0 * @cursor.x / picture_frame.size.x}%"
+      style.top="{100.0 * @cursor.y / picture_frame.size.y}%"
+    ></div>
     if @picture.is_empty() { <p>"Draw something big and bold here"</p> }
   </div>
 }

@@ -1,7 +1,6 @@
 import test_tabs { css }
 import ./drawing { Drawing }
 import ./hands { open_still, stored_secret, width }
-import ./vector { Vector }
 
 with test_tabs
 
@@ -44,4 +43,27 @@ test "the keys do with each tool what a drag along the same path does" (turns: T
     dragged.finish()
     expect stored_secret(tab).drawing == dragged.drawing
   }
+}
+
+test "a line that's being keyed is kept on Tab or a click, and dropped by Escape" {
+  (ending, lengths) = each(("tab", "2"), ("click", "2 1"), ("escape", ""))
+  tab = open_still("/#draw")
+  tab.type("What is it?", "Keyed")
+  tab.press_in(css(".easel"), "space")
+  tab.press("right")
+  if ending == "click" { tab.click(css(".easel")) } else { tab.press(ending) }
+  tab.focus("Pen")
+  expect stored_secret(tab).drawing.marks.map(mark => "{mark.points.size}").join(" ") == lengths
+}
+
+test "the cursor shows where the keys will draw, and stays on the easel" {
+  tab = open_still("/#draw")
+  easel = tab.bounding_box(css(".easel"))
+  expect not tab.is_visible(css(".cursor"))
+  tab.press_in("Deep navy", "tab")
+  for _ in 0..22 { tab.press("up") }
+  for _ in 0..12 { tab.press("right") }
+  cursor = tab.bounding_box(css(".cursor"))
+  expect (cursor.x + cursor.width / 2.0).is_near(easel.x + easel.width * 0.75, 1.0)
+  expect (cursor.y + cursor.height / 2.0).is_near(easel.y, 1.0)
 }

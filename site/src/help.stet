@@ -1,5 +1,6 @@
 import widgets/dialog
 import widgets/shortcuts
+import ./easel
 import ./keys
 import ./play
 
@@ -26,6 +27,8 @@ pub view Help(on.close) {
     <h3>"With a keyboard"</h3>
     <shortcuts.Sheet commands={keys.cloth_keys}/>
     <shortcuts.Sheet commands={play.game_keys}/>
+    <h3>"Drawing with a keyboard"</h3>
+    <shortcuts.Sheet commands={easel.easel_keys}/>
     <footer><button class="primary" on.click={on.close()}>"Got it"</button></footer>
   </dialog.Dialog>
 }

@@ -28,6 +28,8 @@ pub fn Sketch.new(take drawing: Drawing) -> Sketch {
 // The drawing, with the drag that's under way.
 pub fn Sketch.shown(self) -> Drawing { @gesture?.result else @drawing }
 
+pub fn Sketch.is_dragging(self) -> Bool { @gesture is not none }
+
 pub fn Sketch.begin(edit self, tool: Tool, at: Vector) {
   @is_out_of_ink = false
   @gesture = Gesture { tool, points: [], result: @drawing }
