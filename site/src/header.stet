@@ -7,7 +7,7 @@ import ./paint/picture { paint_thumbnail }
 import ./progress
 import ./screen { Screen }
 
-// Each screen draws the bar inside its own outermost element, so that its shortcuts work from there.
+// A screen's outermost element holds the bar too, so that its shortcuts work from there.
 pub view Layout(screen: Screen, children: view(), ...div) {
   <div class="layout" ...>
     <Header current={screen}/>

@@ -52,7 +52,7 @@ fn put(edit code: Text, numbers: [Int]) {
 // A drawing can have more marks or points than one number holds.
 fn put_size(edit code: Text, size: Int) { put(edit code, [size / 4096, size % 4096]) }
 
-// Anyone can write a link, so this refuses whatever the studio couldn't have drawn.
+// Anyone can write a link, so this refuses a drawing that's off the cloth or needs too much ink.
 pub fn Secret.from_code(code: Str) -> Secret? {
   claim never panics
   claim terminates
