@@ -30,7 +30,7 @@ pub fn disguise(picture: [Stroke], pleat_count: PleatCount, seed: Int) -> Puzzle
   claim if result is some(puzzle) {
     1 <= puzzle.solution.pleats.size <= pleat_count
       and puzzle.solution.pleats.all(pleat => 2 <= pleat.depth <= 4)
-      and rail_width < puzzle.cloth.size <= rail_width + 2 * most_total_depth
+      and rail_width < puzzle.cloth.size <= 54
   }
 
   var rng = random.new(seed)
@@ -71,7 +71,7 @@ pub fn disguise(picture: [Stroke], pleat_count: PleatCount, seed: Int) -> Puzzle
   Puzzle(secret, solution, doodled)
 }
 
-spec fn is_crossed(picture: [Stroke], crease: Int) -> Bool {
+pub spec fn is_crossed(picture: [Stroke], crease: Int) -> Bool {
   any line in lines_in(picture, 0) { line.crosses(crease) }
 }
 

@@ -33,8 +33,12 @@ pub fn nearest_on_cloth(point: Point) -> Point {
   Point { x: point.x.clamp(margin, last_x), y: point.y.clamp(margin, last_y) }
 }
 
+// This goes by the cloth's own size, and not by the limits that the code keeps to.
 pub spec fn is_all_on_cloth(strokes: [Stroke]) -> Bool {
-  every stroke in strokes { stroke.points.all(point => is_on_cloth(point)) }
+  width = disguise.rail_width * cloth.column_width
+  every stroke in strokes {
+    stroke.points.all(point => 0 <= point.x < width and 0 <= point.y <= cloth.height)
+  }
 }
 
 pub fn Mark.strokes(self) -> List<Stroke> {

@@ -9,6 +9,8 @@ import ./puzzle { Puzzle }
 pub data Recipe { title: Text, picture: List<Stroke>, pleat_count: PleatCount, seed: Int }
 
 pub fn Recipe.puzzle(self) -> Puzzle? {
+  claim (result is not none)
+    == any crease in 1..rail_width { disguise.is_crossed(@picture, crease) }
   claim if result is some(puzzle) { puzzle.secret == @secret() }
 
   disguise.disguise(@picture, @pleat_count, @seed)

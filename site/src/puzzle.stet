@@ -15,6 +15,8 @@ pub type Puzzle {
 // What a pleating leaves in view.
 pub fn showing(cloth: [Column], pleating: Pleating) -> List<Column> {
   require pleating.cloth_width == cloth.size
+  claim result.size == pleating.in_view().size
+  claim every place, column in pleating.in_view() { result[place] == cloth[column] }
 
   pleating.shown().map(column => cloth[column])
 }
