@@ -20,11 +20,16 @@ table Arrow | x: F64 | y: F64 {
   down      | 0.0    | 50.0
 }
 
-data Turn { brush: Brush, arrows: List<Arrow> } where arrows.size <= 5
-type Turns = List<Turn> where it.size <= 3
+data Turn { brush: Brush, arrows: List<Arrow> }
 
-test "the keys do with each tool what a drag along the same path does" (turns: Turns) {
+// The first line gives the eraser something to take.
+test "the keys do with each tool what a drag along the same path does" {
   set_time_limit(120s)
+  path: List<Arrow> = [:up, :up, :left, :left, :left, :down, :right]
+  turns = [
+    Turn { brush: :pen, arrows: [:right, :right] },
+    Turn { brush: each(Brush.all), arrows: path[..each(0, path.size)] },
+  ]
   tab = open_still("/#draw")
   tab.type("What is it?", "Keyed")
   var dragged = Sketch(Drawing.blank()), hand = Vector { x: 1200.0, y: 1000.0 }
