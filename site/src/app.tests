@@ -60,6 +60,14 @@ test "the help opens and closes" {
   expect tab.count(role(:dialog)) == 0
 }
 
+test "the help lists the keys of the screen that it's opened on" {
+  address = each("/", "/#draw")
+  tab = open_still(address)
+  tab.click("How to play")
+  expect tab.has_text(role(:dialog), "Put the tool down") == (address == "/#draw")
+  expect tab.has_text(role(:dialog), "Let a pleat out") == (address == "/")
+}
+
 test "the Hint key works straight after reading about it" {
   tab = open_still("/#2")
   tab.click("How to play")

@@ -3,8 +3,9 @@ import widgets/shortcuts
 import ./easel
 import ./keys
 import ./play
+import ./studio
 
-pub view Help(on.close) {
+pub view Help(is_drawing: Bool, on.close) {
   <dialog.Dialog class="help" aria-label="How to play" on.close={on.close()}>
     <h2 tabindex="-1" autofocus>"How to play"</h2>
     <p>
@@ -24,11 +25,15 @@ pub view Help(on.close) {
       </li>
       <li><strong>"Drag a peg"</strong> " to slide its pleat along, or click it to let it out."</li>
     </ul>
-    <h3>"With a keyboard"</h3>
-    <shortcuts.Sheet commands={keys.cloth_keys}/>
-    <shortcuts.Sheet commands={play.game_keys}/>
-    <h3>"Drawing with a keyboard"</h3>
-    <shortcuts.Sheet commands={easel.easel_keys}/>
+    if is_drawing {
+      <h3>"Drawing with a keyboard"</h3>
+      <shortcuts.Sheet commands={easel.easel_keys}/>
+      <shortcuts.Sheet commands={studio.studio_keys}/>
+    } else {
+      <h3>"With a keyboard"</h3>
+      <shortcuts.Sheet commands={keys.cloth_keys}/>
+      <shortcuts.Sheet commands={play.game_keys}/>
+    }
     <footer><button class="primary" on.click={on.close()}>"Got it"</button></footer>
   </dialog.Dialog>
 }

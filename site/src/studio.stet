@@ -9,9 +9,9 @@ import ./secret { Secret }
 import ./sharing { Sharing }
 import ./sketch { Sketch }
 
-type Action = undo | redo
+pub type Action = undo | redo
 
-const studio_keys: List<Command<Action>> = [
+pub const studio_keys: List<Command<Action>> = [
   Command { id: :undo, label: "Undo", keys: "mod+z" },
   Command { id: :redo, label: "Redo", keys: "mod+shift+z" },
 ]
