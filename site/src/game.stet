@@ -1,7 +1,7 @@
 // One go at a puzzle.
 import ./grip { Attempt, Grip, Hold, place_of }
 import ./hint { Hint, has_only_right_pleats, next_hint }
-import ./pleating { Pleat, Pleating }
+import ./pleating { Pleat, Pleating, can_all_be_made, same_hidden_same_view }
 import ./puzzle { Puzzle, Verdict }
 
 part proofs/game
@@ -21,12 +21,45 @@ pub type Game {
   claim if @grip is some(held) { held.hold.is_on(@pleating) }
   claim @hint is none or @hint == next_hint(@puzzle, @pleating)
 
-pub fn Game.new(take puzzle: Puzzle, begins_with_hint: Bool = false) -> Game {
-  claim result.puzzle == puzzle and result.pleating.pleats.is_empty()
-  claim result.grip is none and not result.can_undo()
+// `kept` has the pleats that were left in the curtain. It opens flat if they can't all be made, or
+// would solve it, and only a flat curtain begins with a hint.
+pub fn Game.new(take puzzle: Puzzle, kept: [Pleat] = [], begins_with_hint: Bool = false) -> Game {
+  spec is_flat = result.pleating.pleats.is_empty()
+  claim result.puzzle == puzzle and result.grip is none and not result.can_undo()
+  claim is_flat or (can_all_be_made(kept, puzzle.cloth.size) and result.pleating.hides_just(kept))
+  claim if kept.is_empty() { is_flat }
+  claim result.hint
+    == if begins_with_hint and is_flat { next_hint(puzzle, result.pleating) } else { none }
 
-  pleating = Pleating.flat(puzzle.cloth.size)
-  hint = if begins_with_hint { next_hint(puzzle, pleating) } else { none }
+  // Whatever pleats were left in it come back, unless they had solved it.
+  claim every left: Pleating {
+    if left.cloth_width == puzzle.cloth.size and left.pleats == kept {
+      if puzzle.judge(left) == :solved { is_flat } else { result.pleating.hides_just(kept) }
+    }
+  }
+
+  // It never opens solved, if there's any cloth to hide.
+  claim if puzzle.cloth.size > puzzle.rail_width() { result.verdict() != :solved }
+
+  var pleating = Pleating.flat(puzzle.cloth.size)
+  if Pleating.of(puzzle.cloth.size, kept) is some(made) {
+    prove every left: Pleating {
+      if left.cloth_width == made.cloth_width and left.pleats == kept {
+        left.in_view() == made.in_view()
+      }
+    } by {
+      same_hidden_same_view(left, made)
+    }
+
+    if puzzle.judge(made) != :solved { pleating = made }
+  }
+
+  hint = if begins_with_hint and pleating.pleats.is_empty() {
+    next_hint(puzzle, pleating)
+  } else {
+    none
+  }
+
   Game { puzzle, pleating, hint }
 }
 

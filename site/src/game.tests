@@ -54,3 +54,27 @@ test "a hint outlasts a drag that does nothing, but not an undo" {
   game.undo()
   expect game.hint is none
 }
+
+fn reopened(kept: [(Int, Int)]) -> Game {
+  pleats = kept.map(((start, depth)) => Pleat { start, depth })
+  Game(duck().puzzle, kept: pleats, begins_with_hint: true)
+}
+
+test "a game reopens with its kept pleats, no hint and nothing to undo" {
+  game = reopened([(44, 1), (6, 3), (12, 1)])
+  expect game.pleating == pleated(46, [(6, 4), (44, 1)])
+  expect game.hint is none and not game.can_undo()
+}
+
+test "it opens flat, with its hint, if kept pleats overlap, run off the cloth or solve it" {
+  kept: List<(Int, Int)> = each(
+    [],
+    [(6, 3), (11, 1)],
+    [(6, 3), (6, 3)],
+    [(6, 3), (45, 1)],
+    [(6, 3), (18, 4), (32, 4)],
+    [(32, 4), (6, 1), (18, 4), (8, 2)],
+  )
+  game = reopened(kept)
+  expect game.pleating.pleats.is_empty() and game.hint == :pinch(Pleat { start: 6, depth: 3 })
+}

@@ -31,7 +31,9 @@ view Header(current: Screen) {
     <button class="plain tool" aria-label="How to play" on.click={@is_helping = true}>
       <Icon name={icons.circle_question_mark}/>
     </button>
-    if @is_helping { <Help is_drawing={current == :studio} on.close={@is_helping = false}/> }
+    if @is_helping {
+      <Help is_drawing={current == :studio} on.close={@is_helping = false}/>
+    }
   </header>
 }
 

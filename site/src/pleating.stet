@@ -31,6 +31,41 @@ pub fn Pleating.flat(cloth_width: Size) -> Pleating {
   Pleating { cloth_width, pleats: [] }
 }
 
+// Makes all of these pleats, in any order. It's none if they overlap or run off the cloth.
+pub fn Pleating.of(cloth_width: Size, pleats: [Pleat]) -> Pleating? {
+  claim (result is not none) == can_all_be_made(pleats, cloth_width)
+  claim if result is some(made) { made.cloth_width == cloth_width and made.hides_just(pleats) }
+
+  var pleating = Pleating.flat(cloth_width)
+  for done, pleat in pleats {
+    invariant pleating.cloth_width == cloth_width and pleating.hides_just(pleats[..done])
+    invariant can_all_be_made(pleats[..done], cloth_width)
+
+    // Two pleats that overlap both hide the later of their starts.
+    prove every other in pleats[..done] {
+      other.end() <= pleat.start
+        or pleat.end() <= other.start
+        or pleating.hides(max(other.start, pleat.start))
+    }
+
+    if not pleating.pinch(pleat) { return none }
+  }
+
+  pleating
+}
+
+pub spec fn can_all_be_made(pleats: [Pleat], cloth_width: Int) -> Bool {
+  every later, pleat in pleats {
+    pleat.end() <= cloth_width and every earlier in 0..later {
+      pleats[earlier].end() <= pleat.start or pleat.end() <= pleats[earlier].start
+    }
+  }
+}
+
+pub spec fn Pleating.hides_just(self, pleats: [Pleat]) -> Bool {
+  every column: Int { @hides(column) == pleats.any(pleat => pleat.hides(column)) }
+}
+
 pub fn Pleating.hides(self, column: Int) -> Bool { @pleats.any(pleat => pleat.hides(column)) }
 
 // How many columns wide the curtain hangs.

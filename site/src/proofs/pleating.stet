@@ -54,3 +54,16 @@ pub proof fn same_pleats_same_view(a: Pleating, b: Pleating) {
     )
   }
 }
+
+// So do two that hide the same columns.
+pub proof fn same_hidden_same_view(a: Pleating, b: Pleating) {
+  claim if a.cloth_width == b.cloth_width and b.hides_just(a.pleats) {
+    a.in_view() == b.in_view()
+  } by {
+    filter_same(
+      range_list(0, a.cloth_width),
+      column => not a.hides(column),
+      column => not b.hides(column),
+    )
+  }
+}
