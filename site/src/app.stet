@@ -30,7 +30,7 @@ view LevelScreen(level: Level) {
   live puzzle = @recipe.puzzle() else panic("each level's picture makes a puzzle")
 
   <Play
-    screen={:level(level)}
+    curtain={:level(level)}
     recipe={@recipe}
     puzzle={@puzzle}
     begins_with_hint={level == :duck and not progress.is_solved(level)}
@@ -51,7 +51,7 @@ view SharedScreen(code: Str) {
   live puzzle = @recipe?.puzzle()
 
   if @recipe is some(recipe) and @puzzle is some(puzzle) {
-    <Play screen={:shared(code)} recipe={recipe} puzzle={puzzle}>
+    <Play curtain={:link(code)} recipe={recipe} puzzle={puzzle}>
       <a class="button primary" href="#draw"><Icon name={icons.pencil}/>"Hide your own"</a>
     </Play>
   } else {

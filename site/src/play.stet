@@ -3,9 +3,9 @@ import icons { Icon }
 import widgets/shortcuts { Command }
 import ./game { Game }
 import ./header { Layout }
+import ./kept { Curtain }
 import ./levels { Recipe }
 import ./puzzle { Puzzle }
-import ./screen { Screen }
 import ./stage { Stage }
 import ./words
 
@@ -19,17 +19,27 @@ pub const game_keys: List<Command<Action>> = [
 // Give this a new key for each puzzle, since it keeps the one that it began with.
 // `children` say where to go next, and show once it's solved.
 pub view Play(
-  screen: Screen,
+  curtain: Curtain,
   recipe: Recipe,
   puzzle: Puzzle,
   begins_with_hint: Bool = false,
   on.solve: Game,
   children: view(),
 ) {
-  var game = Game(puzzle, begins_with_hint: begins_with_hint)
+  var game = Game(puzzle, kept: kept.pleats_of(curtain), begins_with_hint: begins_with_hint)
+  var last_kept = @game.pleating
   var listener = shortcuts.Listener()
   live is_solved = @game.is_won()
   live width = @game.attempt().pleating.width()
+
+  // Opening a curtain isn't a change, so it can't write over a move that another tab has made.
+  task keep_pleats {
+    restart on @game.pleating
+
+    if @game.pleating == @last_kept { return }
+    @last_kept = @game.pleating
+    kept.keep(curtain, @game.pleating.pleats)
+  }
 
   task report_win {
     run while @is_solved
@@ -45,7 +55,7 @@ pub view Play(
     }
   }
 
-  <Layout screen={screen} on.keydown={press_key(event)}>
+  <Layout screen={curtain.screen()} on.keydown={press_key(event)}>
     <main class="play">
       <Stage game={edit @game} picture={recipe.picture}/>
       <p class="turn-tip">"Turn your phone sideways for a closer look."</p>

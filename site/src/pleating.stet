@@ -1,9 +1,12 @@
 // The rules of pleating. Columns are counted from 0 at the cloth's left edge, and crease n runs
 // down the left side of column n.
+import json { Json }
+
 part proofs/pleating
 
 // The cloth goes back `depth` columns and comes forward as many again, so both layers are hidden.
 pub data Pleat { start: Size, depth: Size } where depth >= 1
+pub Pleat is Json
 
 pub fn Pleat.width(self) -> Int { 2 * @depth }
 pub fn Pleat.end(self) -> Int { @start + @width() }
