@@ -1,5 +1,6 @@
 import test_tabs { BrowserTab, css }
 import ./hands { drag, hold, open_still, status, width }
+import ./secret { Secret }
 
 with test_tabs
 
@@ -137,4 +138,69 @@ test "if the browser can't save, play goes on quietly, and older pleats don't co
   drag(tab, 12, 20)
   expect width(tab) == 32 and tab.is_enabled("Undo") and not tab.screen().contains("save")
   expect width_after_reload(tab) == 46
+}
+
+// These differ only in their names, and each is 32 wide.
+fn code_of(number: Int) -> Text {
+  secret = Secret.from_code("ABADAHAAAAABAAAAAAACR-EsTiGQ") else panic("it's torn")
+  Secret { ..secret, title: "{number}" }.code()
+}
+
+fn open_link(tab: BrowserTab, number: Int) { tab.visit("/#secret={code_of(number)}") }
+
+fn pleat_link(tab: BrowserTab, number: Int) {
+  open_link(tab, number)
+  drag(tab, 0, 2)
+}
+
+fn widths_of_links(tab: BrowserTab, count: Int) -> List<Int> {
+  List.filled_by(count, number => {
+    open_link(tab, number)
+    width(tab)
+  })
+}
+
+test "an eleventh link takes the place of the first, and never of one of the eight curtains" {
+  set_time_limit(120s)
+  tab = open_still("/#1")
+  drag(tab, 0, 2)
+  for number in 0..11 { pleat_link(tab, number) }
+  tab.reload()
+  expect widths_of_links(tab, 11) == [32, 30, 30, 30, 30, 30, 30, 30, 30, 30, 30]
+  tab.click("Curtain 1")
+  expect width(tab) == 44
+}
+
+test "a link is made recent by any change, in any tab, and not by a visit" {
+  set_time_limit(120s)
+  (tab, other) = (open_still("/#1"), open_still("/#2"))
+  for number in 0..10 { pleat_link(tab, number) }
+  pleat_link(other, 0)
+  open_link(tab, 1)
+  tab.click("Shake out")
+  open_link(tab, 2)
+  pleat_link(tab, 10)
+  pleat_link(other, 11)
+  other.click("Curtain 2")
+  drag(other, 0, 2)
+  expect widths_of_links(tab, 12) == [28, 32, 32, 32, 30, 30, 30, 30, 30, 30, 30, 30]
+}
+
+test "a link that can't be read is the first to go, and no saved turn stops a move being kept" {
+  set_time_limit(120s)
+  highest = each(20, 9007199254740991, Int.max_value())
+  tab = open_still("/#1")
+  for number in 0..10 {
+    kept = Kept {
+      pleats: [Pleat { start: 0, depth: 1 }],
+      turn: if number == 9 { highest } else { number },
+    }
+
+    text: Text = if number == 5 { "torn" } else { json.encode(kept) }
+    tab.store(:local, "pleats/link/{code_of(number)}", text)
+  }
+
+  pleat_link(tab, 10)
+  expect widths_of_links(tab, 11) == [30, 30, 30, 30, 30, 32, 30, 30, 30, 30, 30]
+  expect tab.stored(:local, "pleats/link/{code_of(5)}") is none
 }
