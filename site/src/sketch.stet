@@ -14,15 +14,20 @@ pub type Tool = draw(Shape, Ink) | erase
 // A drag that's under way. `result` is what the drawing becomes if it's finished now.
 data Gesture { tool: Tool, points: List<Point>, result: Drawing }
 
+// What Undo goes back to.
+data Version { drawing: Drawing, cleared: Drawing? = none }
+
+// `cleared` is the drawing that Clear took, for as long as nothing has been drawn since.
 pub type Sketch {
   pub readonly drawing: Drawing,
+  pub readonly cleared: Drawing? = none,
   pub readonly is_out_of_ink: Bool = false,
   gesture: Gesture? = none,
-  history: undo.History<Drawing>,
+  history: undo.History<Version>,
 }
 
 pub fn Sketch.new(take drawing: Drawing) -> Sketch {
-  Sketch { drawing, history: undo.History<Drawing>.new(max_steps: 200) }
+  Sketch { drawing, history: undo.History<Version>.new(max_steps: 200) }
 }
 
 // The drawing, with the drag that's under way.
@@ -70,17 +75,26 @@ fn Gesture.extend(edit self, point: Point, before: Drawing) -> Bool {
   true
 }
 
-pub fn Sketch.finish(edit self) { @change_to(@shown()) }
+pub fn Sketch.finish(edit self) { @change_to(Version { drawing: @shown() }) }
 pub fn Sketch.cancel(edit self) { @gesture = none }
 
 pub fn Sketch.clear(edit self) {
   @is_out_of_ink = false
-  @change_to(Drawing.blank())
+  @change_to(Version { drawing: Drawing.blank(), cleared: @drawing })
 }
 
-fn Sketch.change_to(edit self, take drawing: Drawing) {
+fn Sketch.change_to(edit self, take version: Version) {
   @cancel()
-  if drawing != @drawing { @history.record(replace(edit @drawing, drawing)) }
+  if version.drawing == @drawing { return }
+  @history.record(@version())
+  @go_to(version)
+}
+
+fn Sketch.version(self) -> Version { Version { drawing: @drawing, cleared: @cleared } }
+
+fn Sketch.go_to(edit self, take version: Version) {
+  @drawing = version.drawing
+  @cleared = version.cleared
 }
 
 pub fn Sketch.can_undo(self) -> Bool { @history.can_undo() }
@@ -89,11 +103,15 @@ pub fn Sketch.can_redo(self) -> Bool { @history.can_redo() }
 pub fn Sketch.undo(edit self) {
   @cancel()
   @is_out_of_ink = false
-  @history.undo(edit @drawing)
+  var version = @version()
+  @history.undo(edit version)
+  @go_to(version)
 }
 
 pub fn Sketch.redo(edit self) {
   @cancel()
   @is_out_of_ink = false
-  @history.redo(edit @drawing)
+  var version = @version()
+  @history.redo(edit version)
+  @go_to(version)
 }

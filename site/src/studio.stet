@@ -3,6 +3,7 @@ import icons { Icon }
 import json
 import storage
 import widgets/shortcuts { Command }
+import ./draft { Draft }
 import ./easel { Easel }
 import ./header { Layout }
 import ./secret { Secret }
@@ -17,29 +18,32 @@ pub const studio_keys: List<Command<Action>> = [
 ]
 
 live saved =
-  storage.slot("secret", "", from_text: readable_code, on.outside_change: follow_other_tab())
+  storage.slot("secret", "", from_text: readable_draft, on.outside_change: follow_other_tab())
 
-live secret: Secret = Secret.from_code(@saved.value) else Secret {}
+live draft: Draft = Draft.from_text(@saved.value) else Draft {}
+live secret = @draft.shown()
 
-var sketch: Sketch = Sketch(@secret.drawing)
+var sketch: Sketch = @draft.sketch()
 
 task save_drawing {
-  restart on @sketch.drawing
+  restart on @sketch.drawing, @sketch.cleared
 
-  if @sketch.drawing != @secret.drawing { save(Secret { ..@secret, drawing: @sketch.drawing }) }
+  if not is_sketch_saved() { save(@secret) }
 }
 
 // The slot keeps a copy of whatever this refuses, before it saves over it.
-fn readable_code(stored: Str) -> Text? {
-  code = try json.try_decode<Text>(stored)
-  if Secret.from_code(code) is none { none } else { code }
+fn readable_draft(stored: Str) -> Text? {
+  text = try json.try_decode<Text>(stored)
+  if Draft.from_text(text) is none { none } else { text }
 }
 
-fn save(changed: Secret) { @saved.set(changed.code()) }
+fn is_sketch_saved() -> Bool { Draft.of(@secret, @sketch) == @draft }
+
+fn save(changed: Secret) { @saved.set(Draft.of(changed, @sketch).text()) }
 
 // Another tab's drawing replaces the sketch and its history, so that Undo here can't erase it.
 fn follow_other_tab() {
-  if @sketch.drawing != @secret.drawing { @sketch = Sketch(@secret.drawing) }
+  if not is_sketch_saved() { @sketch = @draft.sketch() }
 }
 
 pub view Studio() {

@@ -74,6 +74,45 @@ test "a cleared drawing can still be brought back after another tab renames it" 
   expect marks(other) == "1 mark" and other.value("What is it?") == "A line"
 }
 
+test "Undo brings back a cleared drawing after a reload, and it outlasts another" {
+  set_time_limit(120s)
+  tab = open_still("/#draw")
+  draw(tab, [(300, 600), (2000, 600)])
+  draw(tab, [(300, 900), (2000, 900)])
+  before = stored_secret(tab)
+  tab.click("Clear")
+  tab.reload()
+  expect marks(tab) == "0 marks" and tab.is_enabled("Undo") and tab.is_disabled("Try it")
+  tab.click("Undo")
+  expect marks(tab) == "2 marks" and tab.is_disabled("Undo")
+  tab.reload()
+  expect marks(tab) == "2 marks" and tab.is_disabled("Undo") and stored_secret(tab) == before
+}
+
+test "a cleared drawing is kept for every tab, until one of them draws" {
+  set_time_limit(120s)
+  change = each(Edit.name, :pleats, :drawing)
+  (tab, other) = (open_still("/#draw"), open_still("/#draw"))
+  draw(tab, [(300, 600), (2000, 600)])
+  draw(tab, [(300, 700), (2000, 700)])
+  tab.click("Clear")
+  expect marks(other) == "0 marks" and other.is_enabled("Undo")
+  make_edit(other, change)
+  tab.reload()
+  tab.press_in(css(".easel"), "ctrl+z")
+  expect marks(other) == if change == :drawing { "1 mark" } else { "2 marks" }
+}
+
+test "a Clear that can't be saved leaves the saved drawing as it was" {
+  tab = open_still("/#draw")
+  draw(tab, [(300, 600), (2000, 600)])
+  tab.set_storage_full(true)
+  tab.click("Clear")
+  expect marks(tab) == "0 marks" and tab.is_disabled("Try it")
+  tab.reload()
+  expect marks(tab) == "1 mark"
+}
+
 type Edit = name | pleats | doodles | drawing
 
 fn make_edit(tab: BrowserTab, change: Edit) {
