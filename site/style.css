@@ -150,6 +150,8 @@ body { background: var(--cream) }
 .preview canvas { display: block; width: 100%; height: 100% }
 .settings { display: grid; grid-template-columns: 1fr auto; align-items: end; gap: 24px }
 
+.long-link:not(:empty) { padding: 8px 12px; border-radius: var(--radius); background: #ffe9ad; color: var(--deep) }
+
 .torn { display: grid; place-content: center; justify-items: center; gap: 12px; padding: 24px; text-align: center }
 
 /* Small screens. */

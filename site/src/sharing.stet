@@ -11,11 +11,13 @@ import ./puzzle { Puzzle }
 import ./secret { Secret, Title, most_title_bytes, seed_count }
 import ./surface { Surface }
 
-action copy_link(code: Text) {
+// A longer link gets a warning. An address is all ASCII, so its bytes are its characters.
+const longest_safe_link = 2000
+
+action copy_link(link: Text) {
   skip if running
 
-  (page, _) = window.location.href.cut('#')
-  if await Clipboard.write("{page}#secret={code}") {
+  if await Clipboard.write(link) {
     toasts.show("Link copied. Send it to a friend.", kind: :success)
   } else {
     toasts.show("The link couldn't be copied. Press Try it, and copy the address.", kind: :error)
@@ -25,6 +27,8 @@ action copy_link(code: Text) {
 // `secret` is only read. Changes to it are sent by `on.revise`.
 pub view Sharing(secret: Secret, on.revise: Secret) {
   var shows_strips = false
+  var page = Text(window.location.href.cut('#').0)
+  live link = "{@page}#secret={secret.code()}"
 
   // Typing a title mustn't remake the puzzle at each key.
   live design = Secret { ..secret, title: "" }
@@ -75,10 +79,16 @@ pub view Sharing(secret: Secret, on.revise: Secret) {
       >
         <Icon name={icons.play}/>"Try it"
       </button>
-      <button disabled={@puzzle is none} on.click={copy_link(secret.code())}>
+      <button disabled={@puzzle is none} on.click={copy_link(@link)}>
         <Icon name={icons.link}/>"Copy a link"
       </button>
     </div>
+    <p class="long-link" role="status">
+      if @link.size > longest_safe_link {
+        "This link is {@link.size} characters long. Some chat apps will cut it short, so send it by "
+        "email."
+      }
+    </p>
   </section>
 }
 
