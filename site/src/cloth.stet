@@ -1,5 +1,6 @@
 // What's printed on the cloth. Lengths are in threads, which are whole, so that two columns can be
 // compared exactly.
+import ./promised
 import ./tracing {
   Line, Spot, ends_at, has_ends_of, has_ink_of, heights, joins, line_between, lines_in, lines_of,
   parts_in,
@@ -47,6 +48,8 @@ pub fn Point.vector(self) -> Vector { Vector { x: F64(@x), y: F64(@y) } }
 pub data Stroke { ink: Ink, points: List<Point> } where points.all(point => point.is_in_reach())
 
 pub fn Stroke.through(ink: Ink, path: [Vector]) -> Stroke {
+  claim same as promised.through
+
   Stroke { ink, points: path.map(vector => Point.near(vector)) }
 }
 

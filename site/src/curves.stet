@@ -1,4 +1,5 @@
 // Curves, as paths of points that are close enough together to look smooth.
+import ./promised
 import ./vector { Vector }
 
 const step_length = 22.0
@@ -12,6 +13,7 @@ pub fn trace_curve(length: F64, point_at: fn(F64) -> Vector) -> List<Vector> {
 }
 
 pub fn bezier(from: Vector, pull: Vector, push: Vector, to: Vector) -> List<Vector> {
+  claim same as promised.bezier
   claim result.size > 8
 
   trace_curve(length([from, pull, push, to]), t => {
@@ -22,15 +24,21 @@ pub fn bezier(from: Vector, pull: Vector, push: Vector, to: Vector) -> List<Vect
 
 // A curve that leans toward one point on its way.
 pub fn bow(from: Vector, lean: Vector, to: Vector) -> List<Vector> {
+  claim same as promised.bow
+
   bezier(from, from.toward(lean, 2.0 / 3.0), to.toward(lean, 2.0 / 3.0), to)
 }
 
 pub fn arc(center: Vector, radius: F64, from: F64, sweep: F64) -> List<Vector> {
+  claim same as promised.arc
+
   // Small circles need more points for their length than other curves do.
   trace_curve(sweep * (radius + 30.0), t => center + Vector { x: radius }.turned(from + sweep * t))
 }
 
 pub fn length(path: [Vector]) -> F64 {
+  claim same as promised.path_length
+
   var total = 0.0
   for i in 1..path.size { total += path[i - 1].distance_to(path[i]) }
   total
@@ -38,6 +46,8 @@ pub fn length(path: [Vector]) -> F64 {
 
 // Rounds off a path's corners, and leaves its ends where they are.
 pub fn smoothed(path: [Vector]) -> List<Vector> {
+  claim same as promised.smoothed
+
   if path.size < 3 { return path }
   var smooth: List<Vector> = [path[0]]
   for i in 1..path.size - 1 {

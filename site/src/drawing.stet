@@ -3,6 +3,7 @@ import ./cloth { Ink, Point, Stroke }
 import ./curves
 import ./disguise
 import ./motifs
+import ./promised
 import ./vector { Vector }
 
 // This is several times what the page's own pictures use. It keeps a link short enough to send,
@@ -42,6 +43,7 @@ pub spec fn is_all_on_cloth(strokes: [Stroke]) -> Bool {
 }
 
 pub fn Mark.strokes(self) -> List<Stroke> {
+  claim identical(result, promised.strokes(self))
   claim never panics
   claim terminates
   claim is_all_on_cloth(result)
@@ -88,7 +90,15 @@ pub fn Drawing.picture(self) -> List<Stroke> {
   // The cutting would drop any ink that was off the cloth.
   claim is_all_on_cloth(result)
 
-  @marks.flat_map(mark => mark.strokes())
+  claim result == promised.picture(@marks)
+
+  picture_of(@marks)
+}
+
+fn picture_of(marks: [Mark]) -> List<Stroke> {
+  claim same as promised.picture
+
+  marks.flat_map(mark => mark.strokes())
 }
 
 // Returns false, and adds nothing, if there isn't enough ink left.

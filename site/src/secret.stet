@@ -24,6 +24,10 @@ pub data Secret {
 pub fn Secret.recipe(self) -> Recipe {
   claim never panics
 
+  // These three decide the puzzle, so a link must always give the same ones.
+  claim result.picture == @drawing.picture()
+  claim result.pleat_count == @pleat_count and result.seed == @seed
+
   title: Text = if @title.is_blank() { "You found it" } else { @title.trim() }
   Recipe { title, picture: @drawing.picture(), pleat_count: @pleat_count, seed: @seed }
 }
