@@ -3,6 +3,7 @@ import random { Rng }
 import ./cloth { Column, Stroke, column_width }
 import ./doodles
 import ./pleating { Pleat, Pleating }
+import ./promised
 import ./puzzle { Puzzle }
 import ./tracing { lines_in }
 
@@ -33,6 +34,11 @@ pub fn disguise(picture: [Stroke], pleat_count: PleatCount, seed: Int) -> Puzzle
       and rail_width < puzzle.cloth.size <= 54
   }
 
+  // A link's strips never change, whatever is doodled in them.
+  claim if result is some(puzzle) {
+    promised.is_solution(puzzle.solution, puzzle.secret, pleat_count, seed)
+  }
+
   var rng = random.new(seed)
   secret = cloth.cut_into_columns(picture, rail_width)
   cuts = choose_cuts(secret, pleat_count, edit rng)
@@ -51,6 +57,7 @@ pub fn disguise(picture: [Stroke], pleat_count: PleatCount, seed: Int) -> Puzzle
     invariant solution.width() == solution.cloth_width - 2 * depths[..i].sum()
     invariant solution.pleats.size == i and solution.pleats.all(pleat => 2 <= pleat.depth <= 4)
     invariant every pleat in solution.pleats { pleat.end() <= cuts[i - 1] + 2 * depths[..i].sum() }
+    invariant promised.has_pleats(solution, cuts, depths, i)
 
     pleat = Pleat { start: cut + 2 * depths[..i].sum(), depth: depths[i] }
     is_accepted = solution.pinch(pleat)
@@ -88,6 +95,7 @@ spec fn can_cut(secret: [Column], cuts: [Int], crease: Int) -> Bool {
 // Picks creases that are well apart, from left to right. About six lines crossing is best, since
 // fewer give the player too little to go on, and more make a knot.
 fn choose_cuts(secret: [Column], count: PleatCount, edit rng: Rng) -> List<Int> {
+  claim same as promised.choose_cuts
   claim result.all(cut => has_lines(secret, cut))
   claim every i in 1..result.size { result[i - 1] + 2 <= result[i] }
 
@@ -126,6 +134,7 @@ fn choose_cuts(secret: [Column], count: PleatCount, edit rng: Rng) -> List<Int> 
 
 // Each pleat is from two to four columns deep. A shallower one has no room for doodles.
 fn choose_depths(count: PleatCount, edit rng: Rng) -> List<Int> {
+  claim same as promised.choose_depths
   claim result.size == count and result.all(depth => 2 <= depth <= 4)
   claim result.sum() <= most_total_depth
 

@@ -3,6 +3,7 @@ import ./cloth { Column, Stroke }
 import ./disguise { PleatCount, rail_width }
 import ./outline
 import ./pictures
+import ./promised
 import ./puzzle { Puzzle }
 
 // All that's needed to make a curtain. The same recipe always gives the same one.
@@ -12,6 +13,9 @@ pub fn Recipe.puzzle(self) -> Puzzle? {
   claim (result is not none)
     == any crease in 1..rail_width { disguise.is_crossed(@picture, crease) }
   claim if result is some(puzzle) { puzzle.secret == @secret() }
+  claim if result is some(puzzle) {
+    promised.is_solution(puzzle.solution, puzzle.secret, @pleat_count, @seed)
+  }
 
   disguise.disguise(@picture, @pleat_count, @seed)
 }

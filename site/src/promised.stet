@@ -1,10 +1,75 @@
-// What a link's marks draw, as it was when links were promised never to change. It's only for claims,
-// which prove that the page still does the same. So never edit it, or have it call the page's code.
-// For doodles that look different, give them motifs of their own.
+// What a link's marks draw, and which strips it hides, as they were when links were promised never
+// to change. It's only for claims, which prove that the page still does the same. So never edit it,
+// or have it call the page's code. For doodles that look different, give them motifs of their own.
 import math { pi, tau }
-import ./cloth { Ink, Point, Stroke }
+import random { Rng }
+import ./cloth { Column, Ink, Point, Stroke }
+import ./disguise { PleatCount }
 import ./drawing { Mark }
+import ./pleating { Pleating }
 import ./vector { Vector }
+
+// A link's numbers are measured on this cloth.
+claim cloth.column_width == 100 and disguise.rail_width == 24
+
+// Whether these are the pleats, and this the width of cloth, that a secret's columns are to get.
+pub spec fn is_solution(
+  solution: Pleating,
+  secret: [Column],
+  count: PleatCount,
+  seed: Int,
+) -> Bool {
+  (cuts, depths) = cuts_and_depths(secret, count, seed)
+  solution.cloth_width == 24 + 2 * depths.sum() and has_pleats(solution, cuts, depths, cuts.size)
+}
+
+// Whether it has a pleat at each of the first `count` cuts, and no others.
+pub spec fn has_pleats(solution: Pleating, cuts: [Int], depths: [Int], count: Int) -> Bool {
+  solution.pleats.size == count
+    and count <= cuts.size
+    and count <= depths.size
+    and every i in 0..count {
+      solution.pleats.any(
+        pleat => pleat.start == cuts[i] + 2 * depths[..i].sum() and pleat.depth == depths[i]
+      )
+    }
+}
+
+pub fn cuts_and_depths(secret: [Column], count: PleatCount, seed: Int) -> (List<Int>, List<Int>) {
+  var rng = random.new(seed)
+  cuts = choose_cuts(secret, count, edit rng)
+  if cuts.is_empty() { return ([], []) }
+  (cuts, choose_depths(cuts.size, edit rng))
+}
+
+pub fn choose_cuts(secret: [Column], count: PleatCount, edit rng: Rng) -> List<Int> {
+  var cuts = List<Int>()
+  for share in 1..=count {
+    even_spot = 3 + (2 * share - 1) * (secret.size - 6) / (2 * count)
+    var choices = List<(Int, Int)>()
+    for crease in 1..secret.size {
+      lines = secret[crease].left_ends.size
+      if lines == 0 or cuts.any(cut => (cut - crease).abs() < 2) { continue }
+      appeal = -(lines - 6).abs() - 3 * (crease - even_spot).abs() + rng.below(4)
+      choices.push((appeal, crease))
+    }
+
+    (_, best) = choices.max() else break
+    cuts.push(best)
+  }
+
+  cuts.sorted()
+}
+
+pub fn choose_depths(count: PleatCount, edit rng: Rng) -> List<Int> {
+  var depths = List.filled(count, 2)
+  for _ in 0..min(count + 2, 15 - 2 * count) {
+    at = rng.below(count)
+    depths[at] = min(depths[at] + 1, 4)
+  }
+
+  depths
+}
 
 pub fn picture(marks: [Mark]) -> List<Stroke> { marks.flat_map(mark => strokes(mark)) }
 
