@@ -1,4 +1,6 @@
 import test_tabs { BrowserTab, css }
+import ./cloth { Point }
+import ./drawing { Drawing, Mark }
 import ./hands { drag, hold, open_still, status, width }
 import ./secret { Secret }
 
@@ -203,4 +205,46 @@ test "a link that can't be read is the first to go, and no saved turn stops a mo
   pleat_link(tab, 10)
   expect widths_of_links(tab, 11) == [30, 30, 30, 30, 30, 32, 30, 30, 30, 30, 30]
   expect tab.stored(:local, "pleats/link/{code_of(5)}") is none
+}
+
+test "drags that are under way in three tabs at once are kept in the order that they end" {
+  set_time_limit(120s)
+  tabs = ["/#1", "/#1", "/#2"].map(address => open_still(address))
+  for i, tab in tabs { hold(tab, 0, 2 + 2 * i) }
+  for tab in reverse tabs { tab.pointer_up() }
+  expect tabs.map(tab => width(tab)) == [44, 42, 44]
+  expect tabs.map(tab => width_after_reload(tab)) == [44, 44, 44]
+}
+
+// A dot takes the least ink for its place in a link.
+test "ten of the longest links are kept, beside the longest drawing" {
+  set_time_limit(120s)
+  var drawing = Drawing.blank()
+  _ = drawing.add(Mark {
+    shape: :line,
+    ink: :navy,
+    points: [1190, 1210].map(x => Point { x, y: 50 }),
+  })
+
+  while drawing.add(Mark { shape: :line, ink: :navy, points: [Point { x: 50, y: 50 }] }) {}
+  codes = List.filled_by(11, seed => Secret { drawing, seed }.code())
+  expect codes[0].size > 79000
+
+  tab = open_still("/#1")
+  tab.store(:local, "secret", "\"{codes[0]}\"")
+  for turn, code in codes[..10] {
+    tab.store(:local, "pleats/link/{code}", json.encode(Kept { pleats: [], turn }))
+  }
+
+  tab.visit("/#secret={codes[10]}")
+  drag(tab, 0, 2)
+  expect width_after_reload(tab) == 30
+  expect codes.count(code => tab.stored(:local, "pleats/link/{code}") is not none) == 10
+
+  tab.click("Draw your own")
+  tab.click("Clear")
+  tab.reload()
+  tab.click("Undo")
+  expect tab.stored(:local, "secret") == "\"{codes[0]}\""
+    and tab.screen().contains("This link is 80")
 }
