@@ -6,8 +6,7 @@ import ./motifs
 import ./promised
 import ./vector { Vector }
 
-// This is several times what the page's own pictures use. It keeps a link short enough to send,
-// and a stranger's link quick to open.
+// This is several times what the page's own pictures use. It keeps a stranger's link quick to open.
 pub const most_ink = 200000
 
 // A point makes the link longer even if it adds little to its line.
