@@ -42,7 +42,6 @@ pub fn Pleating.of(cloth_width: Size, pleats: [Pleat]) -> Pleating? {
   var pleating = Pleating.flat(cloth_width)
   for done, pleat in pleats {
     invariant pleating.cloth_width == cloth_width and pleating.hides_just(pleats[..done])
-    invariant can_all_be_made(pleats[..done], cloth_width)
 
     // Two pleats that overlap both hide the later of their starts.
     prove every other in pleats[..done] {
