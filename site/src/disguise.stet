@@ -11,7 +11,7 @@ import ./tracing { lines_in }
 pub const rail_width = 24
 
 // With more cloth than this, the columns would be too thin to pinch on a small screen.
-const most_total_depth = 15
+pub const most_total_depth = 15
 
 // Cuts keep away from the edges if they can, since a picture's subject is usually in the middle.
 const edge_margin = 3
@@ -80,6 +80,28 @@ pub fn disguise(picture: [Stroke], pleat_count: PleatCount, seed: Int) -> Puzzle
 
 pub spec fn is_crossed(picture: [Stroke], crease: Int) -> Bool {
   any line in lines_in(picture, 0) { line.crosses(crease) }
+}
+
+pub fn crossed_creases(picture: [Stroke]) -> List<Int> {
+  claim never panics
+  claim terminates
+  claim every crease: Int {
+    result.has(crease) == (1 <= crease < rail_width and is_crossed(picture, crease))
+  }
+
+  secret = cloth.cut_into_columns(picture, rail_width)
+  prove every crease in 1..rail_width {
+    secret[crease].left_ends.is_empty() != is_crossed(picture, crease)
+  } by {
+    tracing.ends_where_crossed(lines_in(picture, 0), crease)
+  }
+
+  var crossed = List<Int>()
+  for crease in 1..rail_width {
+    if not secret[crease].left_ends.is_empty() { crossed.push(crease) }
+  }
+
+  crossed
 }
 
 spec fn has_lines(secret: [Column], crease: Int) -> Bool {

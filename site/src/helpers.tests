@@ -1,5 +1,6 @@
 import ./cloth { Ink, Point }
-import ./drawing { Drawing, Shape }
+import ./cuts { Cut }
+import ./drawing { Drawing, Mark, Shape }
 import ./pleating { Pleat, Pleating }
 import ./sketch { Sketch }
 
@@ -40,3 +41,20 @@ pub fn drawn(presses: [Press]) -> Drawing {
 }
 
 pub fn Spot.point(self) -> Point { Point { x: 100 * @crease + @right, y: 100 * @row + @down } }
+
+// A drawing of navy pen lines, each through its points.
+pub fn penned(lines: [List<(Int, Int)>]) -> Drawing {
+  var drawing = Drawing.blank()
+  for line in lines {
+    mark = Mark { shape: :line, ink: :navy, points: line.map(((x, y)) => Point { x, y }) }
+    if not drawing.add(mark) { panic("the test's lines need too much ink") }
+  }
+
+  drawing
+}
+
+// Its longer line crosses creases 3 to 21, and its shorter one creases 3 to 12.
+pub fn wedge() -> Drawing { penned([[(250, 300), (2150, 1100)], [(250, 1800), (1250, 1300)]]) }
+
+// Cuts from each one's crease and depth.
+pub fn cuts_at(cuts: [(Int, Int)]) -> List<Cut> { cuts.map(((crease, depth)) => Cut { crease, depth }) }

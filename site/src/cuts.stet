@@ -1,0 +1,84 @@
+// Where a picture is cut to let a hidden strip in, and the limits that cuts made by hand keep to.
+import ./cloth { Stroke }
+import ./disguise { crossed_creases, is_crossed, most_total_depth }
+
+const most_cuts = 6
+const least_depth = 2
+const most_depth = 4
+
+// The crease is one of the picture's, and not of the cloth that's spread from it.
+pub data Cut { crease: Int, depth: Int }
+
+// Links carry cuts, so these numbers can never be tightened. The cuts go from left to right.
+pub spec fn are_within_limits(cuts: [Cut], picture: [Stroke]) -> Bool {
+  1 <= cuts.size <= 6
+    and cuts.all(cut => 1 <= cut.crease < 24 and is_crossed(picture, cut.crease))
+    and are_apart(cuts)
+    and cuts.all(cut => 2 <= cut.depth <= 4)
+    and cuts.sum(cut => cut.depth) <= 15
+}
+
+spec fn are_apart(cuts: [Cut]) -> Bool {
+  every later in 0..cuts.size {
+    every earlier in 0..later { cuts[earlier].crease + 2 <= cuts[later].crease }
+  }
+}
+
+pub table Limit | reason: Str {
+  too_few       | "A curtain needs at least one cut."
+  too_many      | "A curtain can't have more than six cuts."
+  no_line       | "A cut has to be at a crease that a line crosses."
+  too_close     | "Two cuts can't be at neighboring creases."
+  too_shallow   | "A cut has to be at least 2 deep."
+  too_deep      | "A cut can't be more than 4 deep."
+  too_much      | "The cuts can't be more than 15 deep in all."
+}
+
+pub fn broken_limit(cuts: [Cut], picture: [Stroke]) -> Limit? {
+  claim never panics
+  claim terminates
+  claim (result is none) == are_within_limits(cuts, picture)
+
+  // The reason that's given is a true one.
+  claim match result {
+    some(:too_few) => cuts.is_empty()
+    some(:too_many) => cuts.size > 6
+    some(:no_line) =>
+      cuts.any(cut => not (1 <= cut.crease < 24 and is_crossed(picture, cut.crease)))
+    some(:too_close) => not are_apart(cuts)
+    some(:too_shallow) => cuts.any(cut => cut.depth < 2)
+    some(:too_deep) => cuts.any(cut => cut.depth > 4)
+    some(:too_much) => cuts.sum(cut => cut.depth) > 15
+    none => true
+  }
+
+  if cuts.is_empty() { return :too_few }
+  if cuts.size > most_cuts { return :too_many }
+  crossed = crossed_creases(picture)
+  if not cuts.all(cut => crossed.has(cut.crease)) { return :no_line }
+  if any i in 1..cuts.size { cuts[i].crease < cuts[i - 1].crease + 2 } { return :too_close }
+  if cuts.any(cut => cut.depth < least_depth) { return :too_shallow }
+  if cuts.any(cut => cut.depth > most_depth) { return :too_deep }
+  if cuts.sum(cut => cut.depth) > most_total_depth { return :too_much }
+  none
+}
+
+pub type Change = add(crease: Int) | remove(crease: Int) | set_depth(crease: Int, depth: Int)
+
+// What a change would leave, whether or not that's within the limits.
+pub fn changed(cuts: [Cut], change: Change) -> List<Cut> {
+  claim match change {
+    :add(crease) => is_permutation(result, cuts + [Cut { crease, depth: 2 }])
+    :remove(crease) => result == cuts.filter(cut => cut.crease != crease)
+    :set_depth(crease, depth) => result.size == cuts.size and every i, cut in cuts {
+      result[i] == if cut.crease == crease { Cut { crease, depth } } else { cut }
+    }
+  }
+
+  match change {
+    :add(crease) => (cuts + [Cut { crease, depth: least_depth }]).sorted_by(cut => cut.crease)
+    :remove(crease) => cuts.filter(cut => cut.crease != crease)
+    :set_depth(crease, depth) =>
+      cuts.map(cut => if cut.crease == crease { Cut { crease, depth } } else { cut })
+  }
+}
