@@ -1,6 +1,7 @@
 // Turns a picture into a puzzle, by choosing where to cut it and how far to spread it.
 import random { Rng }
 import ./cloth { Column, Stroke, column_width }
+import ./cuts { Cut, are_within_limits, broken_limit }
 import ./doodles
 import ./pleating { Pleat, Pleating }
 import ./promised
@@ -40,17 +41,74 @@ pub fn disguise(picture: [Stroke], pleat_count: PleatCount, seed: Int) -> Puzzle
   }
 
   var rng = random.new(seed)
-  secret = cloth.cut_into_columns(picture, rail_width)
+  secret = columns_of(picture)
   cuts = choose_cuts(secret, pleat_count, edit rng)
-  prove every crease in 1..rail_width {
-    secret[crease].left_ends.is_empty() != is_crossed(picture, crease)
-  } by {
-    tracing.ends_where_crossed(lines_in(picture, 0), crease)
-  }
-
   if cuts.is_empty() { return none }
 
+  // It has fewer pleats than were asked for only if there was nowhere left to cut.
+  prove cuts.size == pleat_count
+    or every crease in 1..rail_width { not can_cut(secret, cuts, crease) }
+
   depths = choose_depths(cuts.size, edit rng)
+  spread(secret, cuts, depths, edit rng)
+}
+
+// The cuts that `disguise` makes, without the work of doodling. There are none if it makes no
+// puzzle.
+pub fn page_cuts(picture: [Stroke], pleat_count: PleatCount, seed: Int) -> List<Cut> {
+  spec promise =
+    promised.cuts_and_depths(cloth.cut_into_columns(picture, rail_width), pleat_count, seed)
+  claim never panics
+  claim terminates
+  claim result.map(cut => cut.crease) == promise.0 and result.map(cut => cut.depth) == promise.1
+  claim if any crease in 1..rail_width { is_crossed(picture, crease) } {
+    are_within_limits(result, picture)
+  } else {
+    result.is_empty()
+  }
+
+  var rng = random.new(seed)
+  creases = choose_cuts(columns_of(picture), pleat_count, edit rng)
+  if creases.is_empty() { return [] }
+  depths = choose_depths(creases.size, edit rng)
+  List.filled_by(creases.size, i => Cut { crease: creases[i], depth: depths[i] })
+}
+
+// Disguises a picture that was cut by hand, so the seed only decides the doodles.
+pub fn tailor(picture: [Stroke], cuts: [Cut], seed: Int) -> Puzzle? {
+  claim never panics
+  claim terminates
+  claim (result is not none) == are_within_limits(cuts, picture)
+  claim if result is some(puzzle) {
+    puzzle.secret == cloth.cut_into_columns(picture, rail_width)
+      and is_cut_at(puzzle.solution, cuts)
+      and rail_width < puzzle.cloth.size <= 54
+  }
+
+  if broken_limit(cuts, picture) is not none { return none }
+  var rng = random.new(seed)
+  (creases, depths) = (cuts.map(cut => cut.crease), cuts.map(cut => cut.depth))
+  spread(columns_of(picture), creases, depths, edit rng)
+}
+
+// Whether it hides a strip of twice each cut's depth at that cut, and nothing else.
+pub spec fn is_cut_at(solution: Pleating, cuts: [Cut]) -> Bool {
+  (creases, depths) = (cuts.map(cut => cut.crease), cuts.map(cut => cut.depth))
+  solution.cloth_width == 24 + 2 * depths.sum()
+    and promised.has_pleats(solution, creases, depths, cuts.size)
+}
+
+// Lets a doodled strip into the secret at each cut.
+fn spread(secret: [Column], cuts: [Int], depths: [Int], edit rng: Rng) -> Puzzle {
+  proved require secret.size == rail_width and cuts.all(cut => 1 <= cut < rail_width)
+  proved require every i in 1..cuts.size { cuts[i - 1] + 2 <= cuts[i] }
+  proved require depths.size == cuts.size and depths.all(depth => 2 <= depth <= 4)
+  proved require depths.sum() <= most_total_depth
+  claim never panics
+  claim result.secret == secret and result.cloth.size == rail_width + 2 * depths.sum()
+  claim promised.has_pleats(result.solution, cuts, depths, cuts.size)
+  claim result.solution.pleats.all(pleat => 2 <= pleat.depth <= 4)
+
   var solution = Pleating.flat(rail_width + 2 * depths.sum()), strokes = List<Stroke>()
   for i, cut in cuts {
     invariant solution.cloth_width == rail_width + 2 * depths.sum()
@@ -66,10 +124,6 @@ pub fn disguise(picture: [Stroke], pleat_count: PleatCount, seed: Int) -> Puzzle
     strokes += doodles.fill_strip(left, right, secret[cut].left_ends, edit rng)
   }
 
-  // It has fewer pleats than were asked for only if there was nowhere left to cut.
-  prove solution.pleats.size == pleat_count
-    or every crease in 1..rail_width { not can_cut(secret, cuts, crease) }
-
   var doodled = cloth.cut_into_columns(strokes, solution.cloth_width)
   for column in 0..solution.cloth_width {
     if solution.hides(column) { doodles.set_apart(edit doodled[column], secret, edit rng) }
@@ -82,6 +136,17 @@ pub spec fn is_crossed(picture: [Stroke], crease: Int) -> Bool {
   any line in lines_in(picture, 0) { line.crosses(crease) }
 }
 
+fn columns_of(picture: [Stroke]) -> List<Column> {
+  claim result == cloth.cut_into_columns(picture, rail_width)
+  claim every crease in 1..rail_width {
+    result[crease].left_ends.is_empty() != is_crossed(picture, crease)
+  } by {
+    tracing.ends_where_crossed(lines_in(picture, 0), crease)
+  }
+
+  cloth.cut_into_columns(picture, rail_width)
+}
+
 pub fn crossed_creases(picture: [Stroke]) -> List<Int> {
   claim never panics
   claim terminates
@@ -89,13 +154,7 @@ pub fn crossed_creases(picture: [Stroke]) -> List<Int> {
     result.has(crease) == (1 <= crease < rail_width and is_crossed(picture, crease))
   }
 
-  secret = cloth.cut_into_columns(picture, rail_width)
-  prove every crease in 1..rail_width {
-    secret[crease].left_ends.is_empty() != is_crossed(picture, crease)
-  } by {
-    tracing.ends_where_crossed(lines_in(picture, 0), crease)
-  }
-
+  secret = columns_of(picture)
   var crossed = List<Int>()
   for crease in 1..rail_width {
     if not secret[crease].left_ends.is_empty() { crossed.push(crease) }

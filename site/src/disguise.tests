@@ -1,7 +1,7 @@
 import ./cloth { Ink, Point }
 import ./curves
 import ./drawing { Shape }
-import ./helpers { Press, Presses, Spot, drawn }
+import ./helpers { Press, Presses, Spot, cuts_at, drawn, wedge }
 import ./outline { read_outline }
 import ./seam { Seam }
 
@@ -165,4 +165,36 @@ test "no hidden column looks like one of the picture's, whatever is drawn" (
 
 fn hidden_columns(puzzle: Puzzle) -> List<Column> {
   puzzle.solution.pleats.flat_map(pleat => puzzle.cloth[pleat.start..pleat.end()].list())
+}
+
+fn strips(puzzle: Puzzle) -> List<(Int, Int)> {
+  puzzle.solution.pleats.map(pleat => (pleat.start, pleat.end() - 1))
+}
+
+test "cuts by hand decide the strips, and the seed only the doodles" {
+  cuts = cuts_at([(5, 2), (12, 4), (18, 3)])
+  [first, second] =
+    [0, 1].filter_map(seed => tailor(wedge().picture(), cuts, seed)) else panic("no puzzle")
+  expect first.cloth.size == 42 and strips(first) == [(5, 8), (16, 23), (30, 35)]
+  expect second.solution == first.solution and second.cloth != first.cloth
+  expect tailor(wedge().picture(), cuts_at([(22, 2)]), 0) is none
+}
+
+test "the page's own cuts are within the limits, and hide the same strips if they're made by hand" (
+  presses: Presses,
+  pleat_count: PleatCount,
+  seed: u16,
+) {
+  set_time_limit(120s)
+  picture = drawn(presses).picture()
+  by_hand = tailor(picture, page_cuts(picture, pleat_count, seed), seed)
+  expect by_hand?.solution == disguise(picture, pleat_count, seed)?.solution
+  if by_hand is some(puzzle) { expect_unbroken(puzzle) }
+}
+
+test "no line is broken by cuts at the first and last creases" {
+  cuts = cuts_at([(1, 2), (3, 4), (21, 4), (23, 2)])
+  puzzle = tailor(read_outline("M 1 50 L 239 150"), cuts, 0) else panic("no puzzle")
+  expect strips(puzzle) == [(1, 4), (7, 14), (33, 40), (43, 46)]
+  expect_unbroken(puzzle)
 }

@@ -54,7 +54,11 @@ pub fn penned(lines: [List<(Int, Int)>]) -> Drawing {
 }
 
 // Its longer line crosses creases 3 to 21, and its shorter one creases 3 to 12.
-pub fn wedge() -> Drawing { penned([[(250, 300), (2150, 1100)], [(250, 1800), (1250, 1300)]]) }
+pub fn wedge() -> Drawing {
+  penned([[(250, 300), (2150, 1100)], [(250, 1800), (1250, 1300)]])
+}
 
 // Cuts from each one's crease and depth.
-pub fn cuts_at(cuts: [(Int, Int)]) -> List<Cut> { cuts.map(((crease, depth)) => Cut { crease, depth }) }
+pub fn cuts_at(cuts: [(Int, Int)]) -> List<Cut> {
+  cuts.map(((crease, depth)) => Cut { crease, depth })
+}
