@@ -120,3 +120,50 @@ test "a link that takes all of the ink still opens" {
     + code_of([0, 0, 0, 1, 50, 50]).repeat(dots)
   expect Secret.from_code(code)?.recipe().puzzle()?.cloth.size == 54
 }
+
+// Links that were cut by hand came later, and their answers were recorded when they did.
+const sent_with_cuts: List<Sent> = [
+  Sent {
+    code: "ACABAAAAAAACAAAEAAACD6EshmRMAAAEAAACD6cITiUUADAFACAMAEASAD",
+    title: "You found it!",
+    cloth_width: 42,
+    strips: [(5, 8), (16, 23), (30, 35)],
+  },
+  Sent {
+    code: "ACAE__ACBIBpAAABAAAAAAACAKEslWXcAGABACADAEAMACAOADAVACAXAC",
+    title: "Hi!",
+    cloth_width: 54,
+    strips: [(1, 4), (7, 14), (24, 27), (30, 35), (43, 46), (49, 52)],
+  },
+]
+
+test "a link that was cut by hand is solved on the page by the same pleats" with test_tabs {
+  set_time_limit(120s)
+  link = each(sent_with_cuts)
+  tab = open_still("/#secret={link.code}")
+  expect width(tab) == link.cloth_width
+  for (first, last) in reverse link.strips { drag(tab, first, last + 1) }
+  expect status(tab) == link.title
+}
+
+// Each link has a line right across, so that its cuts are refused only for their own sake.
+test "a link that was cut by hand hides the strips that its cuts say" (seed: u16) {
+  set_time_limit(120s)
+  var rng = random.new(seed), cuts = List<Int>(), strips = List<(Int, Int)>(), hidden = 0
+  var crease = 1 + rng.below(23)
+  while crease <= 23 and strips.size < 6 and hidden <= 26 {
+    depth = min(2 + rng.below(3), 15 - hidden / 2)
+    cuts += [crease, depth]
+    strips.push((crease + hidden, depth))
+    hidden += 2 * depth
+    crease += 2 + rng.below(3)
+  }
+
+  drawn = code_of([1 + rng.below(6), rng.below(4096), 0, 0, 2, 0, 4, 0, 2, 10, 300, 2390, 1500])
+    + code_of(any_mark(rng.below(4), edit rng))
+  recipe = Secret.from_code("AC" + drawn + code_of([strips.size]) + code_of(cuts))?.recipe()
+  puzzle = recipe?.puzzle() else panic("it no longer opens")
+  expect puzzle.cloth.size == 24 + hidden
+  expect puzzle.solution.pleats.map(pleat => (Int(pleat.start), Int(pleat.depth))) == strips
+  expect recipe?.picture == Secret.from_code("AB" + drawn)?.recipe().picture
+}

@@ -1,12 +1,16 @@
 // Someone's own secret, and the code that carries it in a link or keeps it in the browser. A code
 // is a row of numbers below 4096, each written as two letters.
 import ./cloth { Ink, Point }
+import ./cuts { Cut, are_within_limits, broken_limit }
 import ./disguise { PleatCount }
 import ./drawing { Drawing, Mark, Shape, is_on_cloth }
 import ./levels { Recipe }
 
 const letters = "ABCDEFGHIJKLMNOPQRSTUVWXYZabcdefghijklmnopqrstuvwxyz0123456789-_"
-const version = 1
+
+// A code begins with its form. The second is the first with a list of cuts at its end.
+const page_cut_form = 1
+const hand_cut_form = 2
 
 pub const seed_count = 4096
 pub const most_title_bytes = 160
@@ -14,34 +18,49 @@ pub const most_title_bytes = 160
 pub type Seed = Int where 0 <= it < seed_count
 pub type Title = Text where it.size <= most_title_bytes
 
+// With no `hand_cuts`, the page cuts. With some, `pleat_count` waits for when it cuts again.
 pub data Secret {
   title: Title = "",
   drawing: Drawing = Drawing.blank(),
   pleat_count: PleatCount = 4,
   seed: Seed = 0,
+  hand_cuts: List<Cut> = [],
 }
 
 pub fn Secret.recipe(self) -> Recipe {
   claim never panics
 
-  // These three decide the puzzle, so a link must always give the same ones.
+  // These four decide the puzzle, so a link must always give the same ones.
   claim result.picture == @drawing.picture()
   claim result.pleat_count == @pleat_count and result.seed == @seed
+  claim result.hand_cuts == @hand_cuts
 
   title: Text = if @title.is_blank() { "You found it" } else { @title.trim() }
-  Recipe { title, picture: @drawing.picture(), pleat_count: @pleat_count, seed: @seed }
+  Recipe {
+    title,
+    picture: @drawing.picture(),
+    pleat_count: @pleat_count,
+    seed: @seed,
+    hand_cuts: @hand_cuts,
+  }
 }
 
 // Each list is preceded by its size, so a link that's been cut short is noticed.
 pub fn Secret.code(self) -> Text {
   var code = ""
-  put(edit code, [version, @pleat_count, @seed, @title.size])
+  form = if @hand_cuts.is_empty() { page_cut_form } else { hand_cut_form }
+  put(edit code, [form, @pleat_count, @seed, @title.size])
   put(edit code, @title.bytes.map(byte => Int(byte)))
   put_size(edit code, @drawing.marks.size)
   for mark in @drawing.marks {
     put(edit code, [Int(mark.shape), Int(mark.ink)])
     put_size(edit code, mark.points.size)
     for point in mark.points { put(edit code, [point.x, point.y]) }
+  }
+
+  if form == hand_cut_form {
+    put(edit code, [@hand_cuts.size])
+    for cut in @hand_cuts { put(edit code, [cut.crease, cut.depth]) }
   }
 
   code
@@ -56,13 +75,18 @@ fn put(edit code: Text, numbers: [Int]) {
 // A drawing can have more marks or points than one number holds.
 fn put_size(edit code: Text, size: Int) { put(edit code, [size / 4096, size % 4096]) }
 
-// Anyone can write a link, so this refuses a drawing that's off the cloth or needs too much ink.
+// Anyone can write a link, so this refuses a drawing that's off the cloth or needs too much ink,
+// and cuts that break a limit.
 pub fn Secret.from_code(code: Str) -> Secret? {
   claim never panics
   claim terminates
+  claim if result is some(secret) and not secret.hand_cuts.is_empty() {
+    are_within_limits(secret.hand_cuts, secret.drawing.picture())
+  }
 
   var reader = Reader { rest: code.bytes }
-  if reader.number() != version { return none }
+  form = try reader.number()
+  if form != page_cut_form and form != hand_cut_form { return none }
   pleat_count = try PleatCount.of(try reader.number())
   seed = try Seed.of(try reader.number())
   title = try reader.title()
@@ -71,7 +95,16 @@ pub fn Secret.from_code(code: Str) -> Secret? {
     if not drawing.add(try reader.mark()) { return none }
   }
 
-  if reader.rest.is_empty() { Secret { title, drawing, pleat_count, seed } } else { none }
+  hand_cuts: List<Cut> = if form == hand_cut_form { try reader.cuts() } else { [] }
+  if form == hand_cut_form and broken_limit(hand_cuts, drawing.picture()) is not none {
+    return none
+  }
+
+  if reader.rest.is_empty() {
+    Secret { title, drawing, pleat_count, seed, hand_cuts }
+  } else {
+    none
+  }
 }
 
 type Reader { rest: [u8] }
@@ -98,4 +131,13 @@ fn Reader.mark(edit self) -> Mark? {
   for _ in 0..try @size() { points.push(Point { x: try @number(), y: try @number() }) }
   if points.is_empty() or not points.all(point => is_on_cloth(point)) { return none }
   Mark { shape, ink, points }
+}
+
+fn Reader.cuts(edit self) -> List<Cut>? {
+  var cuts = List<Cut>()
+  for _ in 0..try @number() {
+    cuts.push(Cut { crease: try @number(), depth: try @number() })
+  }
+
+  cuts
 }

@@ -1,4 +1,5 @@
 import ./drawing { nearest_on_cloth }
+import ./helpers { cuts_at, wedge }
 
 type Coordinate = Int where 0 <= it <= 2400
 data Stamp { shape: Shape, ink: Ink, from: (Coordinate, Coordinate), to: (Coordinate, Coordinate) }
@@ -69,4 +70,55 @@ test "each seed gives the same secret other doodles" {
   [first, second] =
     [0, 1].filter_map(seed => Secret { drawing, seed }.recipe().puzzle()) else panic("no puzzle")
   expect first.secret == second.secret and first.cloth != second.cloth
+}
+
+test "cuts by hand come back from a code, but not if that's cut short or added to" (
+  title: Title,
+  stamps: List<Stamp>,
+  cut_count: PleatCount,
+  pleat_count: PleatCount,
+  seed: Seed,
+  length: u16,
+) {
+  set_time_limit(120s)
+  drawing = drawing_of(stamps[..min(stamps.size, 8)])
+  hand_cuts = disguise.page_cuts(drawing.picture(), cut_count, length)
+  secret = Secret { title, drawing, pleat_count, seed, hand_cuts }
+  code = secret.code()
+  expect Secret.from_code(code) == secret
+  expect Secret.from_code(code[..code.size - 1 - Int(length) % code.size]) is none
+  expect Secret.from_code(code + "AA") is none
+}
+
+fn wedge_code(cuts: [(Int, Int)]) -> Text {
+  Secret { drawing: wedge(), pleat_count: 1, hand_cuts: cuts_at(cuts) }.code()
+}
+
+// If this changes, the links that people have already sent will break.
+test "only a code with cuts by hand has the second form" {
+  expect wedge_code([]) == "ABABAAAAAAACAAAEAAACD6EshmRMAAAEAAACD6cITiUU"
+  expect wedge_code([(5, 2), (12, 4), (18, 3)])
+    == "ACABAAAAAAACAAAEAAACD6EshmRMAAAEAAACD6cITiUUADAFACAMAEASAD"
+}
+
+test "a code is refused if its cuts break a limit, or are out of order" {
+  cuts: List<(Int, Int)> = each(
+    [(5, 2), (12, 4), (13, 3)],
+    [(5, 2), (12, 4), (22, 3)],
+    [(12, 4), (5, 2)],
+    [(12, 2), (12, 2)],
+    [(0, 2)],
+    [(4095, 2)],
+    [(12, 1)],
+    [(12, 5)],
+    [(5, 4), (8, 4), (12, 4), (15, 4)],
+    [(3, 2), (5, 2), (7, 2), (9, 2), (11, 2), (13, 2), (15, 2)],
+  )
+  expect Secret.from_code(wedge_code(cuts)) is none
+}
+
+test "a code of the second form needs a cut, and there's no third form" {
+  expect Secret.from_code("AC" + wedge_code([])[2..] + "AA") is none
+  expect Secret.from_code("AD" + wedge_code([])[2..]) is none
+  expect Secret.from_code("AD" + wedge_code([(12, 4)])[2..]) is none
 }
