@@ -1,6 +1,7 @@
 // Where a picture is cut to let a hidden strip in, and the limits that cuts made by hand keep to.
 import ./cloth { Stroke }
 import ./disguise { crossed_creases, is_crossed, most_total_depth }
+import ./drawing { Drawing }
 
 const most_cuts = 6
 const least_depth = 2
@@ -16,6 +17,11 @@ pub spec fn are_within_limits(cuts: [Cut], picture: [Stroke]) -> Bool {
     and are_apart(cuts)
     and cuts.all(cut => 2 <= cut.depth <= 4)
     and cuts.sum(cut => cut.depth) <= 15
+}
+
+// A drawing may also have no cuts by hand, and then the page cuts it.
+pub spec fn suit(hand_cuts: [Cut], drawing: Drawing) -> Bool {
+  hand_cuts.is_empty() or are_within_limits(hand_cuts, drawing.picture())
 }
 
 spec fn are_apart(cuts: [Cut]) -> Bool {
@@ -81,4 +87,13 @@ pub fn changed(cuts: [Cut], change: Change) -> List<Cut> {
     :set_depth(crease, depth) =>
       cuts.map(cut => if cut.crease == crease { Cut { crease, depth } } else { cut })
   }
+}
+
+// The cuts that a drawing still has a line for.
+pub fn still_crossed(cuts: [Cut], drawing: Drawing) -> List<Cut> {
+  claim result == cuts.filter(cut => 1 <= cut.crease < 24 and is_crossed(drawing.picture(), cut.crease))
+
+  if cuts.is_empty() { return [] }
+  crossed = crossed_creases(drawing.picture())
+  cuts.filter(cut => crossed.has(cut.crease))
 }

@@ -1,6 +1,7 @@
 import ./cloth { Point }
+import ./sketch { Pattern }
 
-type Step = draw | erase | drop | clear | undo | redo | reload
+type Step = draw | erase | drop | cut | let_page_cut | clear | undo | redo | reload
 
 fn Sketch.take_step(edit self, step: Step, y: Int) {
   match step {
@@ -9,6 +10,8 @@ fn Sketch.take_step(edit self, step: Step, y: Int) {
       @move_to(Point { x: 900, y: 500 }.vector())
       if step == :drop { @cancel() } else { @finish() }
     }
+    :cut => _ = @recut(:add(y % 10), [])
+    :let_page_cut => @let_page_cut()
     :clear => @clear()
     :undo => @undo()
     :redo => @redo()
@@ -19,30 +22,31 @@ fn Sketch.take_step(edit self, step: Step, y: Int) {
 fn reloaded(sketch: Sketch) -> Sketch {
   saved = Draft.of(Secret { title: "Kept" }, sketch).text()
   draft = Draft.from_text(saved) else panic("what was saved can't be read")
-  expect draft.shown() == Secret { title: "Kept", drawing: sketch.drawing }
+  expect draft.shown()
+    == Secret { title: "Kept", drawing: sketch.drawing, hand_cuts: sketch.hand_cuts }
   draft.sketch()
 }
 
 test "until something is drawn, Undo brings back what was cleared, even after a reload" (
   steps: List<Step>,
 ) {
-  var sketch = Sketch(Drawing.blank()), cleared: Drawing? = none
+  var sketch = Sketch(Drawing.blank()), cleared: Pattern? = none
   for y, step in steps {
-    before = copy sketch.drawing
+    before = sketch.pattern()
     sketch.take_step(step, y)
-    if step == :clear and not before.marks.is_empty() { cleared = before }
-    if step == :draw or (step is :undo | :redo and sketch.drawing != before) { cleared = none }
+    if step == :clear and not before.drawing.marks.is_empty() { cleared = before }
+    if step == :draw or (step is :undo | :redo and sketch.pattern() != before) { cleared = none }
 
     var after_reload = reloaded(sketch), here = copy sketch
-    expect after_reload.drawing == sketch.drawing
+    expect after_reload.pattern() == sketch.pattern()
     if cleared is not none { expect after_reload.can_undo() }
 
     // Whatever Undo brings back after a reload, it would have brought back before.
     if after_reload.can_undo() {
       after_reload.undo()
       here.undo()
-      expect after_reload.drawing == here.drawing and not after_reload.can_undo()
-      if cleared is some(drawing) { expect here.drawing == drawing }
+      expect after_reload.pattern() == here.pattern() and not after_reload.can_undo()
+      if cleared is some(pattern) { expect here.pattern() == pattern }
     }
   }
 }

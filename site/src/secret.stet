@@ -1,7 +1,7 @@
 // Someone's own secret, and the code that carries it in a link or keeps it in the browser. A code
 // is a row of numbers below 4096, each written as two letters.
 import ./cloth { Ink, Point }
-import ./cuts { Cut, are_within_limits, broken_limit }
+import ./cuts { Cut, broken_limit, suit }
 import ./disguise { PleatCount }
 import ./drawing { Drawing, Mark, Shape, is_on_cloth }
 import ./levels { Recipe }
@@ -80,9 +80,7 @@ fn put_size(edit code: Text, size: Int) { put(edit code, [size / 4096, size % 40
 pub fn Secret.from_code(code: Str) -> Secret? {
   claim never panics
   claim terminates
-  claim if result is some(secret) and not secret.hand_cuts.is_empty() {
-    are_within_limits(secret.hand_cuts, secret.drawing.picture())
-  }
+  claim if result is some(secret) { suit(secret.hand_cuts, secret.drawing) }
 
   var reader = Reader { rest: code.bytes }
   form = try reader.number()

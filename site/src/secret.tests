@@ -90,14 +90,18 @@ test "cuts by hand come back from a code, but not if that's cut short or added t
   expect Secret.from_code(code + "AA") is none
 }
 
-fn wedge_code(cuts: [(Int, Int)]) -> Text {
-  Secret { drawing: wedge(), pleat_count: 1, hand_cuts: cuts_at(cuts) }.code()
+const wedge_code = "ABABAAAAAAACAAAEAAACD6EshmRMAAAEAAACD6cITiUU"
+
+fn wedge_cut_at(cuts: [(Int, Int)]) -> Text {
+  numbers = cuts.flat_map(((crease, depth)) => [crease, depth])
+  "AC" + wedge_code[2..] + code_of([cuts.size]) + code_of(numbers)
 }
 
 // If this changes, the links that people have already sent will break.
 test "only a code with cuts by hand has the second form" {
-  expect wedge_code([]) == "ABABAAAAAAACAAAEAAACD6EshmRMAAAEAAACD6cITiUU"
-  expect wedge_code([(5, 2), (12, 4), (18, 3)])
+  secret = Secret { drawing: wedge(), pleat_count: 1 }
+  expect secret.code() == wedge_code
+  expect Secret { ..secret, hand_cuts: cuts_at([(5, 2), (12, 4), (18, 3)]) }.code()
     == "ACABAAAAAAACAAAEAAACD6EshmRMAAAEAAACD6cITiUUADAFACAMAEASAD"
 }
 
@@ -114,11 +118,12 @@ test "a code is refused if its cuts break a limit, or are out of order" {
     [(5, 4), (8, 4), (12, 4), (15, 4)],
     [(3, 2), (5, 2), (7, 2), (9, 2), (11, 2), (13, 2), (15, 2)],
   )
-  expect Secret.from_code(wedge_code(cuts)) is none
+  expect Secret.from_code(wedge_cut_at(cuts)) is none
 }
 
 test "a code of the second form needs a cut, and there's no third form" {
-  expect Secret.from_code("AC" + wedge_code([])[2..] + "AA") is none
-  expect Secret.from_code("AD" + wedge_code([])[2..]) is none
-  expect Secret.from_code("AD" + wedge_code([(12, 4)])[2..]) is none
+  expect Secret.from_code(wedge_cut_at([(12, 4)])) is not none
+  expect Secret.from_code(wedge_cut_at([])) is none
+  expect Secret.from_code("AD" + wedge_code[2..]) is none
+  expect Secret.from_code("AD" + wedge_cut_at([(12, 4)])[2..]) is none
 }

@@ -1,7 +1,8 @@
-// A drawing while it's being worked on. Each drag is one step to undo.
+// A drawing while it's being worked on. Each drag, or change to its cuts, is one step to undo.
 import extra/undo
 import ./cloth { Ink, Point }
 import ./curves
+import ./cuts { Change, Cut, Limit, are_within_limits, broken_limit, changed, still_crossed, suit }
 import ./drawing { Drawing, Mark, Shape, nearest_on_cloth }
 import ./vector { Vector }
 
@@ -14,21 +15,31 @@ pub type Tool = draw(Shape, Ink) | erase
 // A drag that's under way. `result` is what the drawing becomes if it's finished now.
 data Gesture { tool: Tool, points: List<Point>, result: Drawing }
 
-// What Undo goes back to.
-data Version { drawing: Drawing, cleared: Drawing? = none }
+// A drawing, and the cuts that were made in it by hand.
+pub type Pattern { pub readonly drawing: Drawing, pub readonly hand_cuts: List<Cut> = [] }
+  claim suit(@hand_cuts, @drawing)
 
-// `cleared` is the drawing that Clear took, for as long as nothing has been drawn since.
+// What Undo goes back to.
+data Version { pattern: Pattern, cleared: Pattern? = none }
+
+// `cleared` is what Clear took, for as long as nothing has been drawn since.
 pub type Sketch {
   pub readonly drawing: Drawing,
-  pub readonly cleared: Drawing? = none,
+  pub readonly hand_cuts: List<Cut>,
+  pub readonly cleared: Pattern? = none,
   pub readonly is_out_of_ink: Bool = false,
   gesture: Gesture? = none,
   history: undo.History<Version>,
 }
+  claim suit(@hand_cuts, @drawing)
 
-pub fn Sketch.new(take drawing: Drawing) -> Sketch {
-  Sketch { drawing, history: undo.History<Version>.new(max_steps: 200) }
+pub fn Sketch.new(take drawing: Drawing, take hand_cuts: List<Cut> = []) -> Sketch {
+  proved require suit(hand_cuts, drawing)
+
+  Sketch { drawing, hand_cuts, history: undo.History<Version>.new(max_steps: 200) }
 }
+
+pub fn Sketch.pattern(self) -> Pattern { Pattern { drawing: @drawing, hand_cuts: @hand_cuts } }
 
 // The drawing, with the drag that's under way.
 pub fn Sketch.shown(self) -> Drawing { @gesture?.result else @drawing }
@@ -75,25 +86,63 @@ fn Gesture.extend(edit self, point: Point, before: Drawing) -> Bool {
   true
 }
 
-pub fn Sketch.finish(edit self) { @change_to(Version { drawing: @shown() }) }
+pub fn Sketch.finish(edit self) { @redraw(@shown()) }
 pub fn Sketch.cancel(edit self) { @gesture = none }
+
+// A cut stays just as it is, unless it has no line left.
+fn Sketch.redraw(edit self, take drawing: Drawing) {
+  claim @drawing == drawing and @hand_cuts == still_crossed(old @hand_cuts, drawing)
+
+  hand_cuts = still_crossed(@hand_cuts, drawing)
+  @change_to(Version { pattern: Pattern { drawing, hand_cuts } })
+}
+
+// Changes the cuts that were made by hand, or else starts from the page's own. If that would break
+// a limit, it returns the limit.
+pub fn Sketch.recut(edit self, change: Change, page_cuts: [Cut]) -> Limit? {
+  spec was = if (old @hand_cuts).is_empty() { page_cuts } else { old @hand_cuts }
+  spec wanted = changed(was, change)
+  claim (result is none) == are_within_limits(wanted, @drawing.picture())
+  claim @drawing == old @drawing
+  claim if result is none and wanted != was {
+    @hand_cuts == wanted
+  } else {
+    identical(self, old self)
+  }
+
+  before: List<Cut> = if @hand_cuts.is_empty() { page_cuts } else { @hand_cuts }
+  hand_cuts = changed(before, change)
+  if broken_limit(hand_cuts, @drawing.picture()) is some(limit) { return limit }
+  if hand_cuts != before {
+    @change_to(Version { pattern: Pattern { drawing: @drawing, hand_cuts } })
+  }
+
+  none
+}
+
+pub fn Sketch.let_page_cut(edit self) {
+  claim @drawing == old @drawing and @hand_cuts.is_empty()
+
+  @change_to(Version { pattern: Pattern { drawing: @drawing } })
+}
 
 pub fn Sketch.clear(edit self) {
   @is_out_of_ink = false
-  @change_to(Version { drawing: Drawing.blank(), cleared: @drawing })
+  @change_to(Version { pattern: Pattern { drawing: Drawing.blank() }, cleared: @pattern() })
 }
 
 fn Sketch.change_to(edit self, take version: Version) {
   @cancel()
-  if version.drawing == @drawing { return }
+  if version.pattern == @pattern() { return }
   @history.record(@version())
   @go_to(version)
 }
 
-fn Sketch.version(self) -> Version { Version { drawing: @drawing, cleared: @cleared } }
+fn Sketch.version(self) -> Version { Version { pattern: @pattern(), cleared: @cleared } }
 
 fn Sketch.go_to(edit self, take version: Version) {
-  @drawing = version.drawing
+  @drawing = version.pattern.drawing
+  @hand_cuts = version.pattern.hand_cuts
   @cleared = version.cleared
 }
 

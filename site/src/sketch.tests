@@ -1,4 +1,4 @@
-import ./helpers { Offset, Presses, Swipe, drawn }
+import ./helpers { Offset, Presses, Swipe, cuts_at, drawn, wedge }
 
 fn at(x: Int, y: Int) -> Vector { Point { x, y }.vector() }
 
@@ -170,4 +170,53 @@ test "with little ink, a line is the start of the whole one, and a mark is whole
   (made, whole) = (short.drawing.marks[81].points, full.drawing.marks[0].points)
   if shape == :line { expect made[..made.size - 1] == whole[..made.size - 1] }
   expect short.is_out_of_ink == (made != whole)
+}
+
+const page_cuts = cuts_at([(12, 4)])
+
+fn cut_wedge() -> Sketch {
+  Sketch(wedge(), hand_cuts: cuts_at([(5, 2), (12, 4), (18, 3)]))
+}
+
+test "the first change starts from the page's cuts, and each is one step" {
+  var sketch = Sketch(wedge())
+  expect sketch.recut(:add(5), page_cuts) is none
+  expect sketch.recut(:set_depth(12, 3), []) is none
+  sketch.let_page_cut()
+  steps = [cuts_at([]), cuts_at([(5, 2), (12, 4)]), cuts_at([(5, 2), (12, 3)]), cuts_at([])]
+  for cuts in reverse steps {
+    expect sketch.hand_cuts == cuts
+    sketch.undo()
+  }
+
+  for cuts in steps {
+    expect sketch.hand_cuts == cuts
+    sketch.redo()
+  }
+}
+
+test "a change that's refused, or changes nothing, leaves the cutting to the page" {
+  var sketch = Sketch(wedge())
+  expect sketch.recut(:remove(12), page_cuts) == :too_few
+  expect sketch.recut(:set_depth(12, 4), page_cuts) is none
+  sketch.let_page_cut()
+  expect sketch.hand_cuts.is_empty() and not sketch.can_undo()
+}
+
+test "drawing more never moves the cuts" (shape: Shape, swipe: Swipe) {
+  var sketch = cut_wedge()
+  sketch.drag(:draw(shape, :navy), swipe.map(spot => spot.point().vector()))
+  expect sketch.drawing.marks.size == 3 and sketch.hand_cuts == cut_wedge().hand_cuts
+}
+
+test "a cut goes with its last line, and the page cuts once none is left" {
+  var sketch = cut_wedge()
+  sketch.drag(pen, [at(2200, 100), at(2390, 100)])
+  sketch.drag(:erase, [at(1200, 700)])
+  expect sketch.hand_cuts == cuts_at([(5, 2), (12, 4)])
+  sketch.drag(:erase, [at(750, 1550)])
+  expect sketch.hand_cuts.is_empty() and sketch.drawing.marks.size == 1
+  sketch.undo()
+  sketch.undo()
+  expect sketch.hand_cuts == cut_wedge().hand_cuts and sketch.drawing.marks.size == 3
 }

@@ -20,13 +20,13 @@ pub const studio_keys: List<Command<Action>> = [
 live saved =
   storage.slot("secret", "", from_text: readable_draft, on.outside_change: follow_other_tab())
 
-live draft: Draft = Draft.from_text(@saved.value) else Draft {}
+live draft: Draft = Draft.from_text(@saved.value) else Draft.blank()
 live secret = @draft.shown()
 
 var sketch: Sketch = @draft.sketch()
 
 task save_drawing {
-  restart on @sketch.drawing, @sketch.cleared
+  restart on @sketch.drawing, @sketch.hand_cuts, @sketch.cleared
 
   if not is_sketch_saved() { save(@secret) }
 }
