@@ -9,6 +9,7 @@
   --cream: #fffaf0;
   --tile: #a2d6d1;
   --gold: #ffc533;
+  --chalk: #b93a24;
 }
 
 body { background: var(--cream) }
@@ -144,7 +145,22 @@ body { background: var(--cream) }
 
 /* Where the keys draw. */
 .cursor { display: none; position: absolute; width: 16px; height: 16px; margin: -8px; pointer-events: none }
-.easel:focus-visible + .cursor { display: block; border: 2px solid var(--deep); border-radius: 50%; box-shadow: 0 0 0 2px #fff }
+.cloth:not(.cutting) .easel:focus-visible + .cursor { display: block; border: 2px solid var(--deep); border-radius: 50%; box-shadow: 0 0 0 2px #fff }
+
+/* Each cut has its depth at the top, and its crease at the bottom. The scissors show all 24 columns. */
+.cut-lines { position: absolute; inset: 0; border-radius: inherit; pointer-events: none }
+.cutting .cut-lines { background: linear-gradient(to left, #17474f1f 1px, transparent 0) 0 0 / calc(100% / 24) }
+.cut-lines div { position: absolute; inset-block: 0; display: flex; flex-direction: column; align-items: center; width: 0 }
+.cut-lines div::before { content: ""; position: absolute; inset-block: 0; border-left: 2px dashed var(--chalk) }
+.cut-lines .aim::before { border-left: 8px solid #ffc53399 }
+.cut-lines :is(b, small) { position: relative; min-width: 20px; border-radius: 10px; font-size: 0.75rem; line-height: 20px; text-align: center }
+.cut-lines b { margin-top: -6px; background: var(--chalk); color: #fff }
+.cut-lines small { margin: auto 0 -6px; background: #f1e8d4; color: var(--deep) }
+
+.cut-list { display: flex; flex-wrap: wrap; gap: 8px; margin: 0; padding: 0; list-style: none; outline: none }
+.cut-list:empty { display: none }
+.cut-list li { display: flex; align-items: center; gap: 2px; margin: 0; padding-left: 12px; border-radius: var(--radius); background: #f1e8d4 }
+.cut-list .muted { min-width: 4.8em }
 
 .preview { aspect-ratio: 16 / 9; overflow: hidden; border-radius: var(--radius); background: var(--tile) }
 .preview canvas { display: block; width: 100%; height: 100% }

@@ -91,7 +91,8 @@ pub fn changed(cuts: [Cut], change: Change) -> List<Cut> {
 
 // The cuts that a drawing still has a line for.
 pub fn still_crossed(cuts: [Cut], drawing: Drawing) -> List<Cut> {
-  claim result == cuts.filter(cut => 1 <= cut.crease < 24 and is_crossed(drawing.picture(), cut.crease))
+  claim result
+    == cuts.filter(cut => 1 <= cut.crease < 24 and is_crossed(drawing.picture(), cut.crease))
 
   if cuts.is_empty() { return [] }
   crossed = crossed_creases(drawing.picture())

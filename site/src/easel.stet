@@ -2,12 +2,15 @@
 import browser
 import icons { Icon }
 import widgets/shortcuts { Command }
-import ./cloth { Ink, Stroke }
+import ./cloth { Ink, Stroke, column_width }
+import ./cuts { Change, Cut }
+import ./disguise { rail_width }
 import ./drawing { Shape }
 import ./paint/pen { fresh_pen }
 import ./paint/picture { paint_wet_picture, picture_frame }
 import ./sketch { Sketch, Tool }
 import ./surface { Surface }
+import ./tailoring { CutLines }
 import ./vector { Vector }
 
 // Choosing a stamp also picks the ink that suits it.
@@ -17,6 +20,7 @@ table Brush | label: Str | icon: icons.Drawing | shape: Shape?  | ink: Ink? {
   seaweed   | "Seaweed"  | icons.sprout        | some(:seaweed) | some(:kelp)
   fish      | "Fish"     | icons.fish          | some(:fish)    | some(:gold)
   eraser    | "Eraser"   | icons.eraser        | none           | none
+  scissors  | "Scissors" | icons.scissors      | none           | none
 }
 
 // An arrow key moves the cursor this many threads.
@@ -33,36 +37,85 @@ pub const easel_keys: List<Command<EaselKey>> = [
   Command { id: :cancel, label: "Drop an unfinished mark", keys: "escape" },
 ]
 
-pub view Easel(edit sketch: Sketch) {
+pub type ScissorsKey = step(Int) | snip | deepen(Int) | cancel
+
+pub const scissors_keys: List<Command<ScissorsKey>> = [
+  Command { id: :step(-1), label: "Go to the crease on the left", keys: "left" },
+  Command { id: :step(1), label: "Go to the crease on the right", keys: "right" },
+  Command { id: :snip, label: "Add a cut, or remove it", keys: "space" },
+  Command { id: :deepen(1), label: "Make the cut deeper", keys: "up" },
+  Command { id: :deepen(-1), label: "Make the cut shallower", keys: "down" },
+  Command { id: :cancel, label: "Drop an unfinished cut", keys: "escape" },
+]
+
+// The cloth's two edges aren't creases that can be cut.
+fn nearest_crease(x: F64) -> Int {
+  (x / F64(column_width)).round().to_int_clamped(1, rail_width - 1)
+}
+
+// `cuts` are the curtain's, whether the page or the maker made them.
+pub view Easel(edit sketch: Sketch, cuts: [Cut], on.recut: Change) {
   var brush = Brush.pen
   var ink = Ink.navy
   var pointer: Int? = none
   var cursor = picture_frame.center
+  var aim = rail_width / 2
   var listener = shortcuts.Listener()
   live tool: Tool = if @brush.shape is some(shape) { :draw(shape, @ink) } else { :erase }
+  live is_cutting = @brush == :scissors
   live picture = @sketch.shown().picture()
 
   fn choose_brush(choice: Brush) {
+    // One finger can choose a brush while another is still down, and that mustn't make a cut.
+    if @is_cutting != (choice == :scissors) {
+      @sketch.finish()
+      @pointer = none
+    }
+
     @brush = choice
     @ink = choice.ink else @ink
   }
 
   fn choose_ink(choice: Ink) {
     @ink = choice
-    if @brush == :eraser { @brush = :pen }
+    if @brush.shape is none { @brush = :pen }
   }
 
   fn press(event: PointerEvent) {
     if event.button != 0 or @pointer is not none { return }
     finish_keyed_mark()
     @pointer = event.id
-    @sketch.begin(@tool, picture_frame.point_under(event))
+    if @is_cutting { move(event) } else { @sketch.begin(@tool, picture_frame.point_under(event)) }
+  }
+
+  // The scissors only cut when they're lifted, so that a finger can slide to the right crease.
+  fn move(event: PointerEvent) {
+    point = picture_frame.point_under(event)
+    if @pointer == event.id { @sketch.move_to(point) }
+    if @is_cutting and (@pointer else event.id) == event.id { @aim = nearest_crease(point.x) }
   }
 
   fn lift(event: PointerEvent, is_finished: Bool) {
     if @pointer != event.id { return }
     @pointer = none
-    if is_finished { @sketch.finish() } else { @sketch.cancel() }
+    if not is_finished { return @sketch.cancel() }
+    if @is_cutting { snip() } else { @sketch.finish() }
+  }
+
+  fn snip() {
+    on.recut(if cuts.any(cut => cut.crease == @aim) { :remove(@aim) } else { :add(@aim) })
+  }
+
+  fn press_scissors_key(event: KeyEvent) {
+    match @listener.press(event, scissors_keys) else return {
+      :step(way) => @aim = (@aim + way).clamp(1, rail_width - 1)
+      :cancel => @pointer = none
+      :snip | :deepen(_) if event.repeat => {}
+      :snip => snip()
+      :deepen(more) => if cuts.first_where(cut => cut.crease == @aim) is some(cut) {
+        on.recut(:set_depth(cut.crease, cut.depth + more))
+      }
+    }
   }
 
   fn press_key(event: KeyEvent) {
@@ -120,17 +173,17 @@ pub view Easel(edit sketch: Sketch) {
       }
     </div>
   </div>
-  <div class="cloth">
+  <div class="cloth" class.cutting={@is_cutting}>
     <canvas
       class="easel"
       role="application"
       tabindex="0"
       aria-label="Your drawing, with {@sketch.drawing.marks.size.with_noun("mark", "marks")}"
       on.pointerdown={press(event)}
-      on.pointermove={if @pointer == event.id { @sketch.move_to(picture_frame.point_under(event)) }}
+      on.pointermove={move(event)}
       on.pointerup={lift(event, true)}
       on.pointercancel={lift(event, false)}
-      on.keydown={press_key(event)}
+      on.keydown={if @is_cutting { press_scissors_key(event) } else { press_key(event) }}
       on.blur={finish_keyed_mark()}
       on.mount={await paint(element)}
     ></canvas>
@@ -139,6 +192,10 @@ pub view Easel(edit sketch: Sketch) {
       style.left="{100.0 * @cursor.x / picture_frame.size.x}%"
       style.top="{100.0 * @cursor.y / picture_frame.size.y}%"
     ></div>
+    <CutLines cuts={cuts} aim={if @is_cutting { @aim } else { none }}/>
     if @picture.is_empty() { <p>"Draw something big and bold here"</p> }
   </div>
+  if @is_cutting {
+    <p class="muted">"Press a crease to cut it, or a cut to remove it."</p>
+  }
 }

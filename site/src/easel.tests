@@ -28,7 +28,10 @@ test "the keys do with each tool what a drag along the same path does" {
   path: List<Arrow> = [:up, :up, :left, :left, :left, :down, :right]
   turns = [
     Turn { brush: :pen, arrows: [:right, :right] },
-    Turn { brush: each(Brush.all), arrows: path[..each(0, path.size)] },
+    Turn {
+      brush: each(Brush.all.filter(brush => brush != :scissors)),
+      arrows: path[..each(0, path.size)],
+    },
   ]
   tab = open_still("/#draw")
   tab.type("What is it?", "Keyed")

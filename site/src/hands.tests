@@ -50,3 +50,45 @@ pub fn solve_duck(tab: BrowserTab) {
   drag(tab, 26, 18)
   drag(tab, 6, 12)
 }
+
+// The easel's pixel for a point that's measured in threads.
+pub fn easel_pixel(tab: BrowserTab, point: (Int, Int)) -> (F64, F64) {
+  scale = tab.bounding_box(css(".easel")).width / 2400.0
+  (F64(point.0) * scale, F64(point.1) * scale)
+}
+
+pub fn draw(tab: BrowserTab, path: [(Int, Int)]) {
+  for i, point in path {
+    (x, y) = easel_pixel(tab, point)
+    tab.point_at(css(".easel"), x, y)
+    if i == 0 { tab.pointer_down() }
+  }
+
+  tab.pointer_up()
+}
+
+pub fn marks(tab: BrowserTab) -> Text {
+  tab.name_of(css(".easel")).replace("Your drawing, with ", "")
+}
+
+pub fn summary(tab: BrowserTab) -> Text { tab.texts(css(".summary")).join("") }
+
+// The part of the studio's link that comes after its "#secret=".
+pub fn copied_code(tab: BrowserTab) -> Text {
+  tab.click("Copy a link")
+  tab.copied()?.cut_text("#secret=").1 else panic("no link was copied")
+}
+
+// Opens the studio on a drawing, as if it had been made there earlier.
+pub fn open_studio(code: Str) -> BrowserTab {
+  tab = open_still("/#draw")
+  tab.store(:local, "secret", "\"{code}\"")
+  tab
+}
+
+// The wedge with Pleats at 1, as the page cuts it, and with three cuts by hand.
+pub const wedge_code = "ABABAAAAAAACAAAEAAACD6EshmRMAAAEAAACD6cITiUU"
+pub const cut_wedge_code = "ACABAAAAAAACAAAEAAACD6EshmRMAAAEAAACD6cITiUUADAFACAMAEASAD"
+
+// The newest is at the top.
+pub fn last_toast(tab: BrowserTab) -> Text { tab.texts(css(".toast")).first()?.replace(" ×", "") else "" }

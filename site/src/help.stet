@@ -29,6 +29,8 @@ pub view Help(is_drawing: Bool, on.close) {
       <h3>"Drawing with a keyboard"</h3>
       <shortcuts.Sheet commands={easel.easel_keys}/>
       <shortcuts.Sheet commands={studio.studio_keys}/>
+      <h3>"With the scissors"</h3>
+      <shortcuts.Sheet commands={easel.scissors_keys}/>
     } else {
       <h3>"With a keyboard"</h3>
       <shortcuts.Sheet commands={keys.cloth_keys}/>

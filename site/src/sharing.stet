@@ -24,15 +24,12 @@ action copy_link(link: Text) {
   }
 }
 
-// `secret` is only read. Changes to it are sent by `on.revise`.
-pub view Sharing(secret: Secret, on.revise: Secret) {
+// `secret` is only read. Changes to it are sent by `on.revise`. `design` is the same with no title.
+pub view Sharing(secret: Secret, design: Secret, on.revise: Secret) {
   var shows_strips = false
   var page = Text(window.location.href.cut('#').0)
   live link = "{@page}#secret={secret.code()}"
-
-  // Typing a title mustn't remake the puzzle at each key.
-  live design = Secret { ..secret, title: "" }
-  live puzzle = @design.recipe().puzzle()
+  live puzzle = design.recipe().puzzle()
 
   <section>
     <header>
@@ -54,6 +51,7 @@ pub view Sharing(secret: Secret, on.revise: Secret) {
           type="range"
           min="1"
           max="6"
+          disabled={not secret.hand_cuts.is_empty()}
           value={secret.pleat_count}
           on.input={on.revise(Secret { ..secret, pleat_count: value })}
         />
@@ -97,7 +95,7 @@ fn summary(secret: Secret, puzzle: Puzzle?) -> Text {
   solution = puzzle?.solution else return "Draw something wider, so that there are lines to match."
   count = solution.pleats.size
   hidden = solution.cloth_width - solution.width()
-  shortfall = if count < secret.pleat_count {
+  shortfall = if secret.hand_cuts.is_empty() and count < secret.pleat_count {
     " A wider drawing would have room for more."
   } else {
     ""

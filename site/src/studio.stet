@@ -3,12 +3,15 @@ import icons { Icon }
 import json
 import storage
 import widgets/shortcuts { Command }
+import widgets/toasts
+import ./cuts { Change }
 import ./draft { Draft }
 import ./easel { Easel }
 import ./header { Layout }
 import ./secret { Secret }
 import ./sharing { Sharing }
 import ./sketch { Sketch }
+import ./tailoring { CutList }
 
 pub type Action = undo | redo
 
@@ -49,8 +52,16 @@ fn follow_other_tab() {
 pub view Studio() {
   var listener = shortcuts.Listener()
 
+  // Typing a title mustn't remake the cuts or the puzzle at each key.
+  live design = Secret { ..@secret, title: "" }
+  live cuts = @design.recipe().cuts()
+
   // Leaving the studio in the middle of a drag would have left it unfinished.
   task drop_old_drag { @sketch.cancel() }
+
+  fn recut(change: Change) {
+    if @sketch.recut(change, @cuts) is some(limit) { toasts.show(limit.reason, kind: :warning) }
+  }
 
   fn press_key(event: KeyEvent) {
     match @listener.press(event, studio_keys) {
@@ -67,7 +78,7 @@ pub view Studio() {
           <h2>"Draw a secret"</h2>
           <History/>
         </header>
-        <Easel sketch={edit @sketch}/>
+        <Easel sketch={edit @sketch} cuts={@cuts} on.recut={recut(value)}/>
         <p class="muted" role="status">
           if @sketch.is_out_of_ink {
             "The ink has run out. Erase something to get some back."
@@ -77,8 +88,14 @@ pub view Studio() {
             "Long lines make good clues. Stamp some seaweed and bubbles too, so that it blends in."
           }
         </p>
+        <div class="buttons">
+          <button disabled={@sketch.hand_cuts.is_empty()} on.click={@sketch.let_page_cut()}>
+            <Icon name={icons.wand_sparkles}/>"Let the page cut"
+          </button>
+        </div>
+        <CutList cuts={@cuts} on.recut={recut(value)}/>
       </section>
-      <Sharing secret={@secret} on.revise={save(value)}/>
+      <Sharing secret={@secret} design={@design} on.revise={save(value)}/>
     </main>
   </Layout>
 }

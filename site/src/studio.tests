@@ -1,34 +1,14 @@
 import test_tabs { BrowserTab, TestColor, css, open_blank_tab, open_tab, wait }
 import ./cloth { Point }
 import ./drawing { Drawing, Mark }
-import ./hands { drag, open_still, status, stored_secret, width }
+import ./hands { drag, draw, easel_pixel, marks, open_still, status, stored_secret, summary, width }
 
 with test_tabs
 
-// The easel's pixel for a point that's measured in threads.
-fn pixel(tab: BrowserTab, point: (Int, Int)) -> (F64, F64) {
-  scale = tab.bounding_box(css(".easel")).width / 2400.0
-  (F64(point.0) * scale, F64(point.1) * scale)
-}
-
-fn draw(tab: BrowserTab, path: [(Int, Int)]) {
-  for i, point in path {
-    (x, y) = pixel(tab, point)
-    tab.point_at(css(".easel"), x, y)
-    if i == 0 { tab.pointer_down() }
-  }
-
-  tab.pointer_up()
-}
-
 fn color(tab: BrowserTab, point: (Int, Int)) -> TestColor {
   wait(50ms)
-  (x, y) = pixel(tab, point)
+  (x, y) = easel_pixel(tab, point)
   tab.color_at(css(".easel"), x, y)
-}
-
-fn marks(tab: BrowserTab) -> Text {
-  tab.name_of(css(".easel")).replace("Your drawing, with ", "")
 }
 
 test "a line appears where it's drawn, in the chosen ink, and can be erased and undone" {
@@ -147,8 +127,6 @@ test "an interrupted touch leaves no mark" {
   tab.tap(css(".easel"))
   expect marks(tab) == "1 mark"
 }
-
-fn summary(tab: BrowserTab) -> Text { tab.texts(css(".summary")).join("") }
 
 test "there's nothing to share until a line crosses a crease" {
   tab = open_still("/#draw")
