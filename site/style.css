@@ -164,6 +164,13 @@ body { background: var(--cream) }
 
 .preview { aspect-ratio: 16 / 9; overflow: hidden; border-radius: var(--radius); background: var(--tile) }
 .preview canvas { display: block; width: 100%; height: 100% }
+
+/* It keeps its height, so that a verdict doesn't move the Pleats slider from under a finger. */
+.fairness { display: flex; align-items: center; justify-content: space-between; gap: 12px; min-height: 3em }
+.fairness p { font-weight: 600; color: var(--deep) }
+.fairness button { flex: none }
+.fairness [aria-pressed="true"] { background: #7b3fc4; color: #fff }
+
 .settings { display: grid; grid-template-columns: 1fr auto; align-items: end; gap: 24px }
 
 .long-link:not(:empty) { padding: 8px 12px; border-radius: var(--radius); background: #ffe9ad; color: var(--deep) }
@@ -195,7 +202,7 @@ body { background: var(--cream) }
 }
 
 @media (max-width: 359px) {
-  .bar .buttons svg { display: none }
+  .bar .buttons svg, .fairness svg { display: none }
 }
 
 @media (max-width: 500px) and (orientation: portrait) and (pointer: coarse) {

@@ -3,6 +3,7 @@ import ./cloth { Column }
 import ./pleating { Pleat, Pleating }
 import ./puzzle { Puzzle, showing }
 import ./seam { Seam }
+import ./secret { Secret }
 
 // It fits the rail, and every line meets, but it isn't the picture.
 pub spec fn is_false_fit(puzzle: Puzzle, pleating: Pleating) -> Bool {
@@ -74,4 +75,33 @@ fn whole_folds(cloth: [Column]) -> List<Pleat> {
   }
 
   folds
+}
+
+pub type Fairness = unknown | fair | unfair(Pleating)
+
+// A search takes time, so its answer is kept together with the secret that it's about.
+pub type Report { secret: Secret, fairness: Fairness }
+  claim is_true_of(@fairness, @secret)
+
+spec fn is_true_of(fairness: Fairness, secret: Secret) -> Bool {
+  match fairness {
+    :unknown => true
+    :fair => secret.recipe().puzzle() is some(puzzle)
+      and every pleating: Pleating { not is_false_fit(puzzle, pleating) }
+    :unfair(pleating) => secret.recipe().puzzle() is some(puzzle) and is_false_fit(puzzle, pleating)
+  }
+}
+
+pub fn Report.on(secret: Secret) -> Report {
+  claim (result.fairness_of(secret) == :unknown) == (secret.recipe().puzzle() is none)
+
+  puzzle = secret.recipe().puzzle() else return Report { secret, fairness: :unknown }
+  Report { secret, fairness: if false_fit(puzzle) is some(wrong) { :unfair(wrong) } else { :fair } }
+}
+
+// A report on an earlier curtain says nothing of this one.
+pub fn Report.fairness_of(self, secret: Secret) -> Fairness {
+  claim is_true_of(result, secret)
+
+  if secret == @secret { @fairness } else { :unknown }
 }

@@ -95,3 +95,11 @@ test "a level line is unfair, with one pleat or with six" {
   puzzle = Secret { drawing, pleat_count: each(1, 6) }.recipe().puzzle() else panic("no puzzle")
   expect is_called_false(puzzle, false_fit(puzzle) else panic("it was called fair"))
 }
+
+test "a report is only of its own curtain, down to the doodles" {
+  secret = Secret { drawing: wedge(), pleat_count: 1 }
+  report = Report.on(secret)
+  expect report.fairness_of(secret) == :fair
+  expect report.fairness_of(Secret { ..secret, seed: 1 }) == :unknown
+  expect Report.on(Secret {}).fairness_of(Secret {}) == :unknown
+}

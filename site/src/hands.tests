@@ -91,4 +91,6 @@ pub const wedge_code = "ABABAAAAAAACAAAEAAACD6EshmRMAAAEAAACD6cITiUU"
 pub const cut_wedge_code = "ACABAAAAAAACAAAEAAACD6EshmRMAAAEAAACD6cITiUUADAFACAMAEASAD"
 
 // The newest is at the top.
-pub fn last_toast(tab: BrowserTab) -> Text { tab.texts(css(".toast")).first()?.replace(" ×", "") else "" }
+pub fn last_toast(tab: BrowserTab) -> Text {
+  tab.texts(css(".toast")).first()?.replace(" ×", "") else ""
+}

@@ -2,9 +2,11 @@
 import browser
 import icons { Icon }
 import router
+import worker
 import widgets/toasts
 import ./cloth { Column }
 import ./disguise { rail_width }
+import ./fairness { Fairness, Report }
 import ./paint/frame { paint_preview }
 import ./pleating { Pleat }
 import ./puzzle { Puzzle }
@@ -27,9 +29,26 @@ action copy_link(link: Text) {
 // `secret` is only read. Changes to it are sent by `on.revise`. `design` is the same with no title.
 pub view Sharing(secret: Secret, design: Secret, on.revise: Secret) {
   var shows_strips = false
+  var shows_false_fit = false
+  var report: Report? = none
   var page = Text(window.location.href.cut('#').0)
   live link = "{@page}#secret={secret.code()}"
   live puzzle = design.recipe().puzzle()
+  live fairness = @report?.fairness_of(design) else Fairness.unknown
+  live false_strips: List<Pleat> = if @shows_false_fit and @fairness is :unfair(wrong) {
+    wrong.pleats
+  } else {
+    []
+  }
+
+  // The worker makes the puzzle again, since a busy one is too large to send without a pause.
+  task check_fairness {
+    restart on design
+
+    @shows_false_fit = false
+    asked = design
+    @report = await worker.run(() => Report.on(asked)) else Report.on(asked)
+  }
 
   <section>
     <header>
@@ -42,8 +61,18 @@ pub view Sharing(secret: Secret, design: Secret, on.revise: Secret) {
         <Icon name={icons.shuffle}/>"New doodles"
       </button>
     </header>
-    <Preview puzzle={@puzzle} shows_strips={@shows_strips}/>
+    <Preview puzzle={@puzzle} shows_strips={@shows_strips} false_strips={@false_strips}/>
     <p class="summary" role="status">{summary(secret, @puzzle)}</p>
+    <div class="fairness">
+      <p role="status">
+        if @puzzle is not none { {describe(@fairness)} }
+      </p>
+      if @fairness is :unfair(_) {
+        <button aria-pressed={@shows_false_fit} on.click={@shows_false_fit = not @shows_false_fit}>
+          <Icon name={icons.eye}/>"Show me"
+        </button>
+      }
+    </div>
     <div class="settings">
       <label>
         "Pleats"
@@ -104,16 +133,24 @@ fn summary(secret: Secret, puzzle: Puzzle?) -> Text {
   "{count.with_noun("pleat hides", "pleats hide")} {hidden} of its {solution.cloth_width} columns.{shortfall}"
 }
 
+table describe(fairness: Fairness) -> Str {
+  :unknown   => "Checking whether it's fair…"
+  :fair      => "Fair: only the picture fits."
+  :unfair(_) => "A wrong pleating fits too. Try Add cover, or other cuts."
+}
+
 // Until there's a puzzle, this shows plain cloth.
-view Preview(puzzle: Puzzle?, shows_strips: Bool) {
+view Preview(puzzle: Puzzle?, shows_strips: Bool, false_strips: List<Pleat>) {
   live cloth = puzzle?.cloth else List.filled(rail_width, Column {})
   live strips: List<Pleat> = if shows_strips { puzzle?.solution.pleats else [] } else { [] }
 
   fn paint(canvas: HTMLCanvasElement) {
-    var surface = Surface<(List<Column>, List<Pleat>)>()
+    var surface = Surface<(List<Column>, List<Pleat>, List<Pleat>)>()
     loop {
       _ = await Window.next_frame()
-      if surface.is_stale(canvas, (@cloth, @strips)) { paint_preview(canvas, @cloth, @strips) }
+      if surface.is_stale(canvas, (@cloth, @strips, false_strips)) {
+        paint_preview(canvas, @cloth, @strips, false_strips)
+      }
     }
   }
 

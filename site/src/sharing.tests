@@ -1,7 +1,7 @@
-import test_tabs { BrowserTab, css }
+import test_tabs { BrowserTab, becomes_true, css, wait }
 import ./cloth { Point }
 import ./drawing { Drawing, Mark }
-import ./hands { open_still, width }
+import ./hands { drag, draw, open_still, open_studio, status, wedge_code, width }
 
 with test_tabs
 
@@ -51,4 +51,99 @@ test "the warning begins when the whole link has 2,001 characters" {
     expect copied_length(tab) == 2000 + extra
     expect warning(tab) == if extra == 0 { "" } else { warning_for(2001) }
   }
+}
+
+const checking = "Checking whether it's fair…"
+const fair = "Fair: only the picture fits."
+const unfair = "A wrong pleating fits too. Try Add cover, or other cuts."
+
+fn verdict(tab: BrowserTab) -> Text { tab.texts(css(".fairness p")).join("") }
+
+fn comes_to_say(tab: BrowserTab, words: Str) -> Bool {
+  becomes_true(2s, () => verdict(tab) == words)
+}
+
+// A letter for each of the preview's 32 columns: H if it's marked as hidden, F as a false fit's, or
+// B as both. It looks at the hem, which has no print.
+fn marked_columns(tab: BrowserTab) -> Text {
+  wait(50ms)
+  preview = tab.bounding_box(css(".preview canvas"))
+  scale = min(preview.width / 3400.0, preview.height / 3160.0)
+  List
+    .filled_by(32, column => {
+      x = preview.width / 2.0 + (F64(column) - 15.5) * 100.0 * scale
+      hem = tab.color_at(css(".preview canvas"), x, preview.height / 2.0 + 1015.0 * scale)
+      if hem.g >= 245 { "." } else if hem.g >= 225 { "H" } else if hem.b >= 210 { "F" } else { "B" }
+    })
+    .join("")
+}
+
+fn open_level_line() -> BrowserTab {
+  tab = open_still("/#draw")
+  tab.type("Pleats", "1")
+  expect verdict(tab) == ""
+  draw(tab, [(50, 1000), (2350, 1000)])
+  expect comes_to_say(tab, unfair)
+  tab
+}
+
+test "the wedge is fair, and there's no verdict without a puzzle" {
+  tab = open_studio(wedge_code)
+  expect comes_to_say(tab, fair) and not tab.is_visible("Show me")
+  tab.click("Clear")
+  expect verdict(tab) == ""
+}
+
+test "a level line is unfair, and the game agrees about the strip that Show me marks" {
+  set_time_limit(120s)
+  tab = open_level_line()
+  tab.click("Mark the hidden strips")
+  expect marked_columns(tab) == "............HHHHHHHH............"
+  tab.click("Show me")
+  expect marked_columns(tab) == "............HHHHHHHH...FFFFFFFF."
+  expect tab.is_enabled("Copy a link")
+  tab.click("Try it")
+  drag(tab, 23, 31)
+  expect status(tab) == "It fits, and every line meets, but a pleat is hiding part of the picture."
+}
+
+test "the marks go when the curtain changes, but not when it's named" {
+  set_time_limit(120s)
+  tab = open_level_line()
+  tab.click("Show me")
+  tab.type("What is it?", "The sea")
+  expect marked_columns(tab).contains("F") and verdict(tab) == unfair
+  tab.click("New doodles")
+  expect comes_to_say(tab, unfair) and marked_columns(tab) == ".".repeat(32)
+  tab.click("Show me")
+  draw(tab, [(50, 100), (2350, 900)])
+  expect verdict(tab) == checking and not tab.is_visible("Show me")
+  expect comes_to_say(tab, fair) and marked_columns(tab) == ".".repeat(32)
+}
+
+test "drawing goes on during a check, whose answer is then dropped" {
+  tab = open_still("/#draw")
+  tab.type("Pleats", "1")
+  always(
+    () => verdict(tab) != unfair,
+    () => {
+      draw(tab, [(50, 1000), (2350, 1000)])
+      expect verdict(tab) == checking
+      draw(tab, [(50, 100), (2350, 900)])
+      expect comes_to_say(tab, fair)
+    },
+  )
+}
+
+test "a verdict doesn't move the settings, even on a small phone" {
+  tab = open_still("/#draw")
+  tab.resize(320, 568)
+  gap = gap_to_settings(tab)
+  draw(tab, [(50, 1000), (2350, 1000)])
+  expect comes_to_say(tab, unfair) and gap_to_settings(tab) == gap
+  expect not tab.overflows_horizontally(css("main"))
+}
+
+fn gap_to_settings(tab: BrowserTab) -> F64 {
+  tab.bounding_box(css(".settings")).y - tab.bounding_box(css(".fairness")).y
 }

@@ -32,6 +32,13 @@ pub fn mark_strip(pen: Pen, pleat: Pleat, drape: Drape) {
   dash_crease(pen, drape.crease_x(pleat.end()))
 }
 
+// It has a solid border, so that it isn't told from a hidden strip by its color alone.
+pub fn mark_false_strip(pen: Pen, pleat: Pleat, drape: Drape) {
+  trace_band(pen, drape, pleat.start, pleat.end())
+  fill(pen, "rgb(123 63 196 / 0.25)")
+  outline(pen, "#7b3fc4", 26.0)
+}
+
 fn dash_crease(pen: Pen, x: F64) {
   pen.set_line_dash([50.0, 45.0])
   line(pen, Vector { x, y: top_at(x) + 10.0 }, Vector { x, y: bottom_at(x) }, chalk, 14.0)

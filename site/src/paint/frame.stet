@@ -29,14 +29,20 @@ pub fn paint_frame(canvas: HTMLCanvasElement, puzzle: Puzzle, picture: [Stroke],
   if 0.0 < scene.shower < 1.0 { shower.paint_spray(pen, scene.shower) }
 }
 
-// A flat curtain, as the studio shows it, with some strips marked.
-pub fn paint_preview(canvas: HTMLCanvasElement, cloth: [Column], strips: [Pleat]) {
+// A flat curtain, as the studio shows it, with the hidden strips or a false fit's marked.
+pub fn paint_preview(
+  canvas: HTMLCanvasElement,
+  cloth: [Column],
+  strips: [Pleat],
+  false_strips: [Pleat],
+) {
   pen = fresh_pen(canvas, room.frame(F64(cloth.size))) else return
   drape = Drape.of(Pleating.flat(cloth.size))
   paint_dry_curtain(pen, cloth, drape)
   room.paint_rail(pen)
   curtain.paint_rings(pen, drape)
   for pleat in strips { chalk.mark_strip(pen, pleat, drape) }
+  for pleat in false_strips { chalk.mark_false_strip(pen, pleat, drape) }
 }
 
 fn paint_dry_curtain(pen: Pen, cloth: [Column], drape: Drape) {
