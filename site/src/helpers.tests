@@ -1,8 +1,10 @@
+import math { tau }
 import ./cloth { Ink, Point }
 import ./cuts { Cut }
 import ./drawing { Drawing, Mark, Shape }
 import ./pleating { Pleat, Pleating }
 import ./sketch { Sketch }
+import ./vector { Vector }
 
 // A pleating from each pleat's start and depth.
 pub fn pleated(cloth_width: Size, pleats: [(Int, Int)]) -> Pleating {
@@ -61,4 +63,17 @@ pub fn wedge() -> Drawing {
 // Cuts from each one's crease and depth.
 pub fn cuts_at(cuts: [(Int, Int)]) -> List<Cut> {
   cuts.map(((crease, depth)) => Cut { crease, depth })
+}
+
+// A pen's path round a circle of radius 500 in the middle of the cloth. One turn closes it.
+pub fn circle(turns: F64) -> List<(Int, Int)> {
+  List.filled_by(61, step => {
+    point = Point.near(Vector { x: 500.0 }.turned(tau * turns * F64(step) / 60.0))
+    (1200 + point.x, 1000 + point.y)
+  })
+}
+
+// Lines along the top edge that take all but 2360 threads of the ink, and dots that take 30 each.
+pub fn inky(dots: Int) -> Drawing {
+  penned(List.filled_by(81 + dots, i => if i < 81 { [(10, 10), (2390, 10)] } else { [(10, 10)] }))
 }

@@ -1,6 +1,7 @@
 // A drawing while it's being worked on. Each drag, or change to its cuts, is one step to undo.
 import extra/undo
 import ./cloth { Ink, Point }
+import ./cover { cover, is_cover_of }
 import ./curves
 import ./cuts { Change, Cut, Limit, are_within_limits, broken_limit, changed, still_crossed, suit }
 import ./drawing { Drawing, Mark, Shape, nearest_on_cloth }
@@ -124,6 +125,19 @@ pub fn Sketch.let_page_cut(edit self) {
   claim @drawing == old @drawing and @hand_cuts.is_empty()
 
   @change_to(Version { pattern: Pattern { drawing: @drawing } })
+}
+
+// Returns false, and changes neither the drawing nor its cuts, if there's no room or no ink for
+// any.
+pub fn Sketch.add_cover(edit self, seed: Int) -> Bool {
+  claim is_cover_of(@drawing, old @drawing) and @hand_cuts == old @hand_cuts
+  claim result == (@drawing != old @drawing)
+
+  covered = cover(@drawing, seed)
+  is_changed = covered.drawing != @drawing
+  @redraw(covered.drawing)
+  @is_out_of_ink = covered.is_out_of_ink
+  is_changed
 }
 
 pub fn Sketch.clear(edit self) {

@@ -63,6 +63,12 @@ pub view Studio() {
     if @sketch.recut(change, @cuts) is some(limit) { toasts.show(limit.reason, kind: :warning) }
   }
 
+  fn add_cover() {
+    if @sketch.add_cover(Random.below(1000000)) { return }
+    lack = if @sketch.is_out_of_ink { "ink" } else { "room" }
+    toasts.show("There's no {lack} for any cover.", kind: :warning)
+  }
+
   fn press_key(event: KeyEvent) {
     match @listener.press(event, studio_keys) {
       some(:undo) => @sketch.undo()
@@ -89,6 +95,9 @@ pub view Studio() {
           }
         </p>
         <div class="buttons">
+          <button disabled={@sketch.drawing.marks.is_empty()} on.click={add_cover()}>
+            <Icon name={icons.sprout}/>"Add cover"
+          </button>
           <button disabled={@sketch.hand_cuts.is_empty()} on.click={@sketch.let_page_cut()}>
             <Icon name={icons.wand_sparkles}/>"Let the page cut"
           </button>
