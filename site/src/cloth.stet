@@ -62,7 +62,7 @@ pub fn Stroke.is_loop(self) -> Bool {
 
 // Where a line runs off the side of a column, in its dry ink. `fall` is how far it would drop in a
 // column's width, going to the right.
-pub data LineEnd { ink: Ink, y: Int, fall: Int = 0 }
+pub data LineEnd { ink: Ink, y: Int, fall: Int = 0 } where -reach <= y <= reach
 
 // One upright strip of the print. Its strokes are measured from its own left side.
 pub data Column {

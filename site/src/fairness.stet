@@ -5,11 +5,13 @@ import ./puzzle { Puzzle, showing }
 import ./seam { Seam }
 import ./secret { Secret }
 
+part proofs/fairness
+
 // It fits the rail, and every line meets, but it isn't the picture.
 pub spec fn is_false_fit(puzzle: Puzzle, pleating: Pleating) -> Bool {
   pleating.cloth_width == puzzle.cloth.size
     and pleating.width() == puzzle.secret.size
-    and pleating.pleats.all(pleat => Seam.across(pleat, puzzle.cloth).is_whole())
+    and pleating.pleats.all(pleat => is_whole_fold(pleat, puzzle.cloth))
     and showing(puzzle.cloth, pleating) != puzzle.secret
 }
 
@@ -27,36 +29,83 @@ pub fn false_fit(puzzle: Puzzle) -> Pleating? {
   }
 
   folds = whole_folds(puzzle.cloth)
+  (start, end) =
+    (Stop { crease: 0, is_wrong: false }, Stop { crease: puzzle.cloth.size, is_wrong: true })
   var routes = Map<Stop, Pleating>()
-  routes[Stop { crease: 0, is_wrong: false }] = Pleating.flat(puzzle.cloth.size)
-  for wanted in puzzle.secret { routes = one_column_on(routes, wanted, puzzle.cloth, folds) }
-  routes.get(Stop { crease: puzzle.cloth.size, is_wrong: true })
+  routes[start] = Pleating.flat(puzzle.cloth.size)
+  prove every pleating: Pleating { comes_to(pleating, start, 0, puzzle) }
+  for place in 0..puzzle.secret.size {
+    invariant are_routes(routes, place, puzzle)
+    invariant misses_none(routes, place, puzzle)
+
+    next = one_column_on(routes, place, puzzle, folds)
+    proof still_misses_none(routes, next, place, puzzle, folds)
+    routes = next
+  }
+
+  proof ends_in_a_false_fit(routes, end, puzzle)
+  routes.get(end)
 }
 
 // Each route shows the next column of the cloth, or else folds and shows the column beyond that.
 fn one_column_on(
   routes: Map<Stop, Pleating>,
-  wanted: Column,
-  cloth: [Column],
+  place: Int,
+  puzzle: Puzzle,
   folds: [Pleat],
 ) -> Map<Stop, Pleating> {
+  proved require 0 <= place < puzzle.secret.size and are_routes(routes, place, puzzle)
+  proved require are_whole_folds(folds, puzzle.cloth)
+  claim are_routes(result, place + 1, puzzle)
+  claim every stop, _ in routes { goes_on_from(stop, result, place, puzzle, folds) }
+
   var next = Map<Stop, Pleating>()
   for stop, pleating in routes {
-    if stop.crease == cloth.size { continue }
-    keep_simpler(edit next, stop.after(stop.crease, wanted, cloth), pleating)
-    for fold in folds {
-      if fold.start != stop.crease { continue }
-      var folded = copy pleating
-      folded.pinch(fold)
-      keep_simpler(edit next, stop.after(fold.end(), wanted, cloth), folded)
+    invariant are_routes(next, place + 1, puzzle)
+    invariant every done, _ in routes {
+      _rest.has(done) or goes_on_from(done, next, place, puzzle, folds)
     }
+
+    go_on(edit next, stop, pleating, place, puzzle, folds)
   }
 
   next
 }
 
-fn Stop.after(self, column: Int, wanted: Column, cloth: [Column]) -> Stop {
-  Stop { crease: column + 1, is_wrong: @is_wrong or cloth[column] != wanted }
+fn go_on(
+  edit next: Map<Stop, Pleating>,
+  stop: Stop,
+  pleating: Pleating,
+  place: Int,
+  puzzle: Puzzle,
+  folds: [Pleat],
+) {
+  proved require 0 <= place < puzzle.secret.size and is_route(pleating, stop, place, puzzle)
+  proved require are_whole_folds(folds, puzzle.cloth) and are_routes(next, place + 1, puzzle)
+  claim are_routes(next, place + 1, puzzle) and goes_on_from(stop, next, place, puzzle, folds)
+  claim every other, _ in old next { next.has(other) }
+
+  if stop.crease == puzzle.cloth.size { return }
+  proof one_more_column(pleating, stop, stop.crease, place, puzzle)
+  keep_simpler(edit next, stop.after(stop.crease, place, puzzle), pleating)
+  for done, fold in folds {
+    invariant are_routes(next, place + 1, puzzle)
+      and goes_on_from(stop, next, place, puzzle, folds[..done])
+    invariant every other, _ in old next { next.has(other) }
+
+    if fold.start != stop.crease { continue }
+    var folded = copy pleating
+    folded.pinch(fold)
+    proof same_so_far(pleating, folded, stop.crease, puzzle.cloth)
+    proof one_more_column(folded, stop, fold.end(), place, puzzle)
+    prove is_route(folded, stop.after(fold.end(), place, puzzle), place + 1, puzzle)
+    keep_simpler(edit next, stop.after(fold.end(), place, puzzle), folded)
+  }
+}
+
+// The stop that comes of showing a column of the cloth at a place on the rail.
+fn Stop.after(self, column: Int, place: Int, puzzle: Puzzle) -> Stop {
+  Stop { crease: column + 1, is_wrong: @is_wrong or puzzle.cloth[column] != puzzle.secret[place] }
 }
 
 fn keep_simpler(edit routes: Map<Stop, Pleating>, stop: Stop, pleating: Pleating) {
@@ -64,13 +113,33 @@ fn keep_simpler(edit routes: Map<Stop, Pleating>, stop: Stop, pleating: Pleating
   routes[stop] = pleating
 }
 
-// Every pleat across which all the lines meet. One at the cloth's edge has no lines to meet.
+fn is_whole_fold(pleat: Pleat, cloth: [Column]) -> Bool {
+  claim never panics
+  claim terminates
+
+  // At the cloth's edge, there are no lines to meet.
+  claim if result { 0 < pleat.start and pleat.end() < cloth.size }
+
+  Seam.across(pleat, cloth).is_whole()
+}
+
 fn whole_folds(cloth: [Column]) -> List<Pleat> {
+  claim are_whole_folds(result, cloth)
+
   var folds = List<Pleat>()
-  for start in 1..cloth.size {
-    for depth in 1..=(cloth.size - 1 - start) / 2 {
-      pleat = Pleat { start, depth }
-      if Seam.across(pleat, cloth).is_whole() { folds.push(pleat) }
+  for start in 0..cloth.size {
+    invariant every pleat: Pleat {
+      folds.has(pleat) == (pleat.start < start and is_whole_fold(pleat, cloth))
+    }
+
+    for depth in 1..(cloth.size - start) / 2 + 1 {
+      invariant every pleat: Pleat {
+        folds.has(pleat)
+          == ((pleat.start < start or (pleat.start == start and pleat.depth < depth))
+            and is_whole_fold(pleat, cloth))
+      }
+
+      if is_whole_fold(Pleat { start, depth }, cloth) { folds.push(Pleat { start, depth }) }
     }
   }
 

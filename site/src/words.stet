@@ -1,4 +1,5 @@
 // What the page says about a game.
+import ./fairness { is_false_fit }
 import ./game { Game }
 import ./grip { Attempt, Grip }
 import ./puzzle { Puzzle, showing }
@@ -28,6 +29,16 @@ pub proof fn name_is_told(game: Game, title: Str) {
   require not game.pleating.pleats.is_empty()
 
   claim status(game, title).starts_with(title)
+}
+
+// What the studio looks for is just what the game would say this of. A name could say anything.
+pub proof fn false_fits_are_told(game: Game, title: Str) {
+  require game.grip is none and game.hint is none and game.verdict() != :solved
+  require game.puzzle.cloth.size > game.puzzle.secret.size
+
+  claim is_false_fit(game.puzzle, game.pleating)
+    == (status(game, title)
+      == "It fits, and every line meets, but a pleat is hiding part of the picture.")
 }
 
 fn invitation(game: Game) -> Text {
