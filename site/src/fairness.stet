@@ -35,8 +35,8 @@ pub fn false_fit(puzzle: Puzzle) -> Pleating? {
   routes[start] = Pleating.flat(puzzle.cloth.size)
   prove every pleating: Pleating { comes_to(pleating, start, 0, puzzle) }
   for place in 0..puzzle.secret.size {
-    invariant are_routes(routes, place, puzzle)
-    invariant misses_none(routes, place, puzzle)
+    // Each route is a real way to its stop, and every false fit passes through one of those stops.
+    invariant are_routes(routes, place, puzzle) and misses_none(routes, place, puzzle)
 
     next = one_column_on(routes, place, puzzle, folds)
     proof still_misses_none(routes, next, place, puzzle, folds)
@@ -60,14 +60,7 @@ fn one_column_on(
   claim every stop, _ in routes { goes_on_from(stop, result, place, puzzle, folds) }
 
   var next = Map<Stop, Pleating>()
-  for stop, pleating in routes {
-    invariant are_routes(next, place + 1, puzzle)
-    invariant every done, _ in routes {
-      _rest.has(done) or goes_on_from(done, next, place, puzzle, folds)
-    }
-
-    go_on(edit next, stop, pleating, place, puzzle, folds)
-  }
+  for stop, pleating in routes { go_on(edit next, stop, pleating, place, puzzle, folds) }
 
   next
 }
@@ -91,7 +84,6 @@ fn go_on(
   for done, fold in folds {
     invariant are_routes(next, place + 1, puzzle)
       and goes_on_from(stop, next, place, puzzle, folds[..done])
-    invariant every other, _ in old next { next.has(other) }
 
     if fold.start != stop.crease { continue }
     var folded = copy pleating
@@ -128,10 +120,6 @@ fn whole_folds(cloth: [Column]) -> List<Pleat> {
 
   var folds = List<Pleat>()
   for start in 0..cloth.size {
-    invariant every pleat: Pleat {
-      folds.has(pleat) == (pleat.start < start and is_whole_fold(pleat, cloth))
-    }
-
     for depth in 1..(cloth.size - start) / 2 + 1 {
       invariant every pleat: Pleat {
         folds.has(pleat)

@@ -72,8 +72,6 @@ proof fn shown_next(pleating: Pleating, column: Int, cloth: [Column]) {
   claim shown_before(pleating, column + 1, cloth)
     == shown_before(pleating, column, cloth)
       + (if pleating.hides(column) { [] } else { [cloth[column]] })
-
-  prove range_list(0, column + 1) == range_list(0, column) + [column]
 }
 
 proof fn shown_between(pleating: Pleating, from: Int, to: Int, cloth: [Column]) {
@@ -85,10 +83,7 @@ proof fn shown_between(pleating: Pleating, from: Int, to: Int, cloth: [Column]) 
 
   decreases to - from
 
-  if from < to {
-    shown_between(pleating, from, to - 1, cloth)
-    shown_next(pleating, to - 1, cloth)
-  }
+  if from < to { shown_between(pleating, from, to - 1, cloth) }
 }
 
 proof fn one_more_column(pleating: Pleating, stop: Stop, column: Int, place: Int, puzzle: Puzzle) {
@@ -99,7 +94,6 @@ proof fn one_more_column(pleating: Pleating, stop: Stop, column: Int, place: Int
 
   shown_between(pleating, stop.crease, column, puzzle.cloth)
   shown_next(pleating, column, puzzle.cloth)
-  prove puzzle.secret[..place + 1] == puzzle.secret[..place] + [puzzle.secret[place]]
 }
 
 proof fn all_is_shown(pleating: Pleating, cloth: [Column]) {
@@ -131,11 +125,9 @@ proof fn goes_to_the_edge(pleating: Pleating, stop: Stop, place: Int, puzzle: Pu
 
   all_is_shown(pleating, puzzle.cloth)
   if stop.crease < puzzle.cloth.size {
-    prove stop.crease <= column < puzzle.cloth.size and not pleating.hides(column)
     shown_between(pleating, stop.crease, column, puzzle.cloth)
     shown_next(pleating, column, puzzle.cloth)
     shown_between(pleating, column + 1, puzzle.cloth.size, puzzle.cloth)
-    one_more_column(pleating, stop, column, place, puzzle)
   }
 }
 
