@@ -199,6 +199,10 @@ body { background: var(--cream) }
   .widths div { width: 54px }
 
   .studio { grid-template-columns: minmax(0, 1fr); padding: 16px }
+
+  /* The cuts are above the Pleats slider here, so more rows of them would move it mid-drag. */
+  .cut-list { flex-wrap: nowrap; overflow-x: auto; padding-block: 4px }
+  .cut-list li { flex: none }
 }
 
 @media (max-width: 359px) {

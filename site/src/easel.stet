@@ -196,6 +196,9 @@ pub view Easel(edit sketch: Sketch, cuts: [Cut], on.recut: Change) {
     if @picture.is_empty() { <p>"Draw something big and bold here"</p> }
   </div>
   if @is_cutting {
-    <p class="muted">"Press a crease to cut it, or a cut to remove it."</p>
+    <p class="muted">
+      <span class="aimed" role="status">"At crease {@aim}."</span>
+      " Press a crease to cut it, or a cut to remove it."
+    </p>
   }
 }

@@ -7,7 +7,7 @@ import ./disguise { rail_width }
 pub view CutLines(cuts: [Cut], aim: Int?) {
   <div class="cut-lines" aria-hidden="true">
     if aim is some(crease) {
-      <div class="aim" style.left="{percent_across(crease)}%"><small>"{crease}"</small></div>
+      <div class="aim" style.left="{percent_across(crease)}%"></div>
     }
     for cut in cuts key cut.crease {
       <div class="cut" style.left="{percent_across(cut.crease)}%">

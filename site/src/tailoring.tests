@@ -139,7 +139,8 @@ test "the keyboard alone adds and removes cuts, and sets their depths" {
   tab.press_in("Scissors", "enter")
   tab.press_in("Deep navy", "tab")
   for key in ["down", "right", "right", "up", "space", "up"] { tab.press(key) }
-  expect shown_cuts(tab) == "12:3 14:3" and tab.texts(css(".aim")) == ["14"]
+  expect shown_cuts(tab) == "12:3 14:3" and tab.texts(css(".aimed")) == ["At crease 14."]
+  expect tab.bounding_box(css(".aim")).x == tab.bounding_box(css(".cut:last-child")).x
   for key in ["left", "left", "space"] { tab.press(key) }
   tab.press_in("Make the cut at crease 14 deeper", "enter")
   expect shown_cuts(tab) == "14:4" and marks(tab) == "2 marks"
@@ -157,7 +158,7 @@ test "on a phone, a finger slides to a crease, and only cuts if it's lifted" {
     (from, to) = (easel_pixel(tab, (900, 500)), easel_pixel(tab, (540, 500)))
     tab.finger_down(css(".easel"), from.0, from.1)
     tab.finger_move(css(".easel"), to.0, to.1)
-    expect tab.texts(css(".aim")) == ["5"] and shown_cuts(tab) == "12:4"
+    expect tab.texts(css(".aimed")) == ["At crease 5."] and shown_cuts(tab) == "12:4"
     if ending == "escape" { tab.press_in(css(".easel"), "escape") }
     if ending == "cancel" { tab.cancel_touch() } else { tab.finger_up() }
   }
@@ -165,4 +166,19 @@ test "on a phone, a finger slides to a crease, and only cuts if it's lifted" {
   tab.tap("Make the cut at crease 5 deeper")
   expect shown_cuts(tab) == "5:3 12:4" and marks(tab) == "2 marks"
   expect not tab.overflows_horizontally(css("main"))
+}
+
+test "on a phone, more cuts don't push the settings down, and the last can still be changed" {
+  set_time_limit(120s)
+  tab = open_studio(wedge_code)
+  tab.resize(320, 568)
+  tab.click("Scissors")
+  height = tab.bounding_box(css(".cut-list")).height
+  tab.type("Pleats", "6")
+  expect tab.count(css(".cut")) == 6 and not tab.overflows_horizontally(css("main"))
+
+  // A mouse's browser may add a scroll bar, but a second row would be 40 pixels.
+  expect tab.bounding_box(css(".cut-list")).height < height + 20.0
+  tab.click("Remove the cut at crease {tab.texts(css(".cut small"))[5]}")
+  expect tab.count(css(".cut")) == 5
 }
