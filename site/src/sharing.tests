@@ -2,6 +2,7 @@ import test_tabs { BrowserTab, becomes_true, css, wait }
 import ./cloth { Point }
 import ./drawing { Drawing, Mark }
 import ./hands { drag, draw, open_still, open_studio, status, wedge_code, width }
+import ./helpers { penned }
 
 with test_tabs
 
@@ -146,4 +147,11 @@ test "a verdict doesn't move the settings, even on a small phone" {
 
 fn gap_to_settings(tab: BrowserTab) -> F64 {
   tab.bounding_box(css(".settings")).y - tab.bounding_box(css(".fairness")).y
+}
+
+// Every fold across these lines meets, which gives the search the most to do.
+test "there's a verdict on a curtain with all of its ink in level lines" {
+  set_time_limit(120s)
+  drawing = penned(List.filled_by(81, i => [(10, 20 + 24 * i), (2390, 20 + 24 * i)]))
+  expect comes_to_say(open_studio(Secret { drawing, pleat_count: 6 }.code()), unfair)
 }

@@ -236,7 +236,7 @@ test "a secret can still be made and played if the browser can't save it" {
 
 test "a drawing that a later version of the page saved isn't written over" {
   tab = open_still("/#draw")
-  later = `"ACAEAAAAAAABAAAEAAACEsJYlMJY"`
+  later = "\"{each("AC", "AD")}AEAAAAAAABAAAEAAACEsJYlMJY\""
   tab.store(:local, "secret", later)
   tab.reload()
   tab.type("Pleats", "6")
