@@ -91,7 +91,8 @@ pub fn tailor(picture: [Stroke], cuts: [Cut], seed: Int) -> Puzzle? {
   spread(columns_of(picture), creases, depths, edit rng)
 }
 
-// Whether it hides a strip of twice each cut's depth at that cut, and nothing else.
+// Whether it hides a strip of twice each cut's depth at that cut, and nothing else. This is what a
+// link's cuts mean, so like promised.stet, it must never be edited.
 pub spec fn is_cut_at(solution: Pleating, cuts: [Cut]) -> Bool {
   (creases, depths) = (cuts.map(cut => cut.crease), cuts.map(cut => cut.depth))
   solution.cloth_width == 24 + 2 * depths.sum()
