@@ -87,7 +87,12 @@ fn Gesture.extend(edit self, point: Point, before: Drawing) -> Bool {
   true
 }
 
-pub fn Sketch.finish(edit self) { @redraw(@shown()) }
+pub fn Sketch.finish(edit self) {
+  claim @hand_cuts == still_crossed(old @hand_cuts, @drawing)
+
+  @redraw(@shown())
+}
+
 pub fn Sketch.cancel(edit self) { @gesture = none }
 
 // A cut stays just as it is, unless it has no line left.
