@@ -17,6 +17,9 @@ const margin = 10
 const last_x = disguise.rail_width * cloth.column_width - margin
 const last_y = cloth.height - margin
 
+// A fish that's stamped with a click has its nose this far to the right of its middle.
+pub const usual_fish_reach = 125
+
 pub type Shape = line | bubble | seaweed | fish
 
 // A line passes by all of its points. The other shapes stretch from the first to the last.
@@ -41,23 +44,24 @@ pub spec fn is_all_on_cloth(strokes: [Stroke]) -> Bool {
   }
 }
 
+// A click, or a drag that's too short to show, stamps a shape of the usual size.
+pub fn Mark.is_click(self) -> Bool { @drag().length() < 45.0 }
+
+fn Mark.drag(self) -> Vector { @points[@points.size - 1].vector() - @points[0].vector() }
+
 pub fn Mark.strokes(self) -> List<Stroke> {
   claim identical(result, promised.strokes(self))
   claim never panics
   claim terminates
   claim is_all_on_cloth(result)
 
-  from = @points[0].vector()
-  drag = @points[@points.size - 1].vector() - from
-
-  // A click, or a drag that's too short to show, stamps a shape of the usual size.
-  is_click = drag.length() < 45.0
+  (from, drag, is_click) = (@points[0].vector(), @drag(), @is_click())
   strokes: List<Stroke> = match @shape {
     :line => [Stroke.through(@ink, curves.smoothed(@points.map(point => point.vector())))]
     :bubble => motifs.bubble(@ink, from, if is_click { 95.0 } else { drag.length() })
     :seaweed =>
       motifs.seaweed(@ink, from, from + (if is_click { Vector { y: -650.0 } } else { drag }))
-    :fish => motifs.fish(@ink, from, if is_click { Vector { x: 125.0 } } else { drag })
+    :fish => motifs.fish(@ink, from, if is_click { Vector { x: F64(usual_fish_reach) } } else { drag })
   }
 
   strokes.map(stroke => Stroke {
@@ -81,6 +85,15 @@ pub type Drawing { pub readonly marks: List<Mark> = [], ink_used: Int = 0 }
   claim 0 <= @ink_used <= most_ink
 
 pub fn Drawing.blank() -> Drawing { Drawing {} }
+
+// It's none if the marks need too much ink.
+pub fn Drawing.of(take marks: List<Mark>) -> Drawing? {
+  claim (result is none) == (marks.sum(mark => mark.ink_needed()) > most_ink)
+  claim if result is some(drawing) { drawing.marks == marks }
+
+  ink_used = marks.sum(mark => mark.ink_needed())
+  if ink_used > most_ink { none } else { Drawing { marks, ink_used } }
+}
 
 pub fn Drawing.picture(self) -> List<Stroke> {
   claim never panics
