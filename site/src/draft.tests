@@ -1,7 +1,7 @@
 import ./cloth { Point }
 import ./sketch { Pattern }
 
-type Step = draw | erase | drop | cut | let_page_cut | clear | undo | redo | reload
+type Step = draw | erase | drop | cut | let_page_cut | flip | clear | undo | redo | reload
 
 fn Sketch.take_step(edit self, step: Step, y: Int) {
   match step {
@@ -12,6 +12,7 @@ fn Sketch.take_step(edit self, step: Step, y: Int) {
     }
     :cut => _ = @recut(:add(y % 10), [])
     :let_page_cut => @let_page_cut()
+    :flip => _ = @flip()
     :clear => @clear()
     :undo => @undo()
     :redo => @redo()

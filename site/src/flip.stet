@@ -1,17 +1,38 @@
-// Turns a drawing left to right. It stays a drawing of ordinary marks, so that a link can carry it.
+// Turns a drawing and its cuts left to right. The marks stay ordinary ones, so that a link can
+// carry them.
 import ./cloth { Point, Stroke }
+import ./cuts { Cut, still_crossed }
 import ./disguise { rail_width }
 import ./drawing { Drawing, Mark, is_on_cloth, usual_fish_reach }
 
 const cloth_width = rail_width * cloth.column_width
 
-// It's none if it would need too much ink.
-pub fn flipped(drawing: Drawing) -> Drawing? {
-  Drawing.of(drawing.marks.flat_map(mark => flipped_mark(mark)))
+// How many threads to the left of its true mirror image a mark is put.
+type Nudge = Int where 0 <= it <= 1
+
+// Where the cuts go, whether or not a line crosses there.
+pub fn flipped_cuts(cuts: [Cut]) -> List<Cut> {
+  cuts.reversed().map(cut => Cut { ..cut, crease: rail_width - cut.crease })
 }
 
-fn flipped_mark(mark: Mark) -> List<Mark> {
-  turned = mirrored(mark)
+// It's none if it would need too much ink. `cuts` are those that it should have lines for.
+pub fn flipped(drawing: Drawing, cuts: [Cut]) -> Drawing? {
+  exact = try flipped_by(drawing, 0)
+  kept = still_crossed(cuts, exact).size
+  if kept == cuts.size { return exact }
+
+  // A line that ends on a crease crosses it from the left, but not from the right. So its mirror
+  // image has to go a thread further to keep a cut there.
+  nudged = flipped_by(drawing, 1) else return exact
+  if still_crossed(cuts, nudged).size > kept { nudged } else { exact }
+}
+
+fn flipped_by(drawing: Drawing, nudge: Nudge) -> Drawing? {
+  Drawing.of(drawing.marks.flat_map(mark => flipped_mark(mark, nudge)))
+}
+
+fn flipped_mark(mark: Mark, nudge: Nudge) -> List<Mark> {
+  turned = mirrored(mark, nudge)
   if mark.shape != :fish { return [turned] }
   if not mark.is_click() { return [as_clicked(turned) else turned] }
 
@@ -20,11 +41,14 @@ fn flipped_mark(mark: Mark) -> List<Mark> {
   if is_on_cloth(nose) { return [Mark { ..turned, points: turned.points + [nose] }] }
 
   // No drag can end off the cloth, and a shorter one would make a smaller fish.
-  mark.strokes().map(stroke => mirrored(traced(stroke)))
+  mark.strokes().map(stroke => mirrored(traced(stroke), nudge))
 }
 
-fn mirrored(mark: Mark) -> Mark {
-  Mark { ..mark, points: mark.points.map(point => Point { ..point, x: cloth_width - point.x }) }
+// A mark that reaches the right edge has no room to be nudged.
+fn mirrored(mark: Mark, nudge: Nudge) -> Mark {
+  has_room = mark.points.all(point => is_on_cloth(Point { ..point, x: point.x + nudge }))
+  width = if has_room { cloth_width - nudge } else { cloth_width }
+  Mark { ..mark, points: mark.points.map(point => Point { ..point, x: width - point.x }) }
 }
 
 // Where the nose is on a fish of the usual size. `way` is 1 if it faces right, and -1 if left.

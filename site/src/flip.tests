@@ -1,10 +1,12 @@
 import ./curves
+import ./disguise { PleatCount }
 import ./drawing { Shape }
-import ./helpers { Presses, drawn, inky, penned, wedge }
+import ./helpers { Presses, cuts_at, drawn, inky, penned, wedge }
 import ./secret { Secret }
+import ./sketch { Sketch }
 import ./vector { Vector }
 
-fn flip(drawing: Drawing) -> Drawing { flipped(drawing) else panic("it needs too much ink") }
+fn flip(drawing: Drawing) -> Drawing { flipped(drawing, []) else panic("it needs too much ink") }
 
 fn stamp(shape: Shape, points: [(Int, Int)]) -> Mark {
   Mark { shape, ink: :coral, points: points.map(((x, y)) => Point { x, y }) }
@@ -73,6 +75,101 @@ test "a flip that needs more ink than there is leaves out no mark, but gives no 
       .filled_by(79, dots => dots)
       .count(dots => { Drawing.of(inky(dots).marks + [fish]) is not none })
     - 1
-  expect flipped(drawing_of(inky(most_dots).marks + [fish])) is none
+  expect flipped(drawing_of(inky(most_dots).marks + [fish]), []) is none
   expect flip(drawing_of(inky(most_dots - 1).marks + [fish])).marks.size == 81 + most_dots
+}
+
+fn flipped_sketch(drawing: Drawing, cuts: [Cut]) -> Sketch {
+  var sketch = Sketch(drawing)
+  for cut in cuts {
+    expect sketch.recut(:add(cut.crease), []) is none
+    expect sketch.recut(:set_depth(cut.crease, cut.depth), []) is none
+  }
+
+  expect sketch.flip()
+  sketch
+}
+
+test "cuts by hand follow the picture, and keep their depths" {
+  sketch = flipped_sketch(wedge(), cuts_at([(5, 2), (12, 4), (18, 3)]))
+  expect sketch.drawing == flip(wedge())
+  expect sketch.hand_cuts == cuts_at([(6, 3), (12, 4), (19, 2)])
+}
+
+test "a cut keeps a line that ends right on its crease, however often it's flipped" {
+  cuts = cuts_at([(6, 3), (9, 4)])
+  edge = stamp(:line, [(2210, 50), (2390, 50)])
+  drawing = drawing_of([
+    edge,
+    each(
+      stamp(:line, [(599, 300), (900, 300)]),
+      stamp(:line, [(10, 300), (900, 300)]),
+      stamp(:bubble, [(700, 1000), (900, 1000)]),
+      stamp(:fish, [(700, 1000), (900, 1000)]),
+    ),
+  ])
+  var sketch = flipped_sketch(drawing, cuts)
+  expect sketch.hand_cuts == cuts_at([(15, 4), (18, 3)])
+  expect sketch.drawing.marks.map(mark => mark.points[mark.points.size - 1].x) == [10, 1499]
+  once = copy sketch.drawing
+  expect sketch.flip() and sketch.hand_cuts == cuts
+  expect sketch.flip() and sketch.drawing == once
+}
+
+test "a cut keeps a clicked fish whose nose is right on its crease" {
+  (x, crease) = each((575, 7), (2175, 23))
+  fish = drawing_of([stamp(:fish, [(x, 1000)])])
+  sketch = flipped_sketch(fish, cuts_at([(crease, 2)]))
+  expect sketch.hand_cuts == cuts_at([(24 - crease, 2)]) and are_mirror_images(fish, sketch.drawing)
+}
+
+// Whether anything but seaweed goes over a crease, and doesn't just reach it.
+fn is_plainly_crossed(drawing: Drawing, crease: Int) -> Bool {
+  strokes = drawing.marks.filter(mark => mark.shape != :seaweed).flat_map(mark => mark.strokes())
+  strokes.any(stroke => {
+    stroke.points.any(it => it.x < 100 * crease) and stroke.points.any(it => it.x > 100 * crease)
+  })
+}
+
+test "whatever is drawn and cut, a flip makes a link that opens, and Undo takes it back" (
+  presses: Presses,
+  count: PleatCount,
+) {
+  set_time_limit(120s)
+  drawing = drawn(presses)
+  cuts = disguise.page_cuts(drawing.picture(), count, 0)
+  var sketch = flipped_sketch(drawing, cuts)
+  after = Secret { drawing: sketch.drawing, hand_cuts: sketch.hand_cuts }
+  expect Secret.from_code(after.code()) == after
+  followed = after.hand_cuts.map(cut => Cut { crease: 24 - cut.crease, depth: cut.depth })
+  expect followed.all(cut => cuts.has(cut))
+  expect cuts.all(cut => followed.has(cut) or not is_plainly_crossed(drawing, cut.crease))
+  sketch.undo()
+  expect sketch.drawing == drawing and sketch.hand_cuts == cuts
+  sketch.redo()
+  expect sketch.drawing == after.drawing and sketch.hand_cuts == after.hand_cuts
+}
+
+test "a flip is a step even if the drawing is the same both ways" {
+  var sketch = Sketch(Drawing.blank())
+  sketch.begin(:draw(:bubble, :sky), Vector { x: 1200.0, y: 1000.0 })
+  sketch.finish()
+  bubble = copy sketch.drawing
+  expect sketch.flip() and sketch.drawing == bubble
+  sketch.undo()
+  expect sketch.drawing == bubble and sketch.can_redo()
+}
+
+// The weed's leaves reach further on its right. The fish's tail ends half a thread short of crease
+// 9, and is rounded onto it, but its mirror image is rounded away from crease 15.
+test "a cut goes if the flipped drawing has no line there, and Undo brings it back" {
+  (mark, kept, lost) = each(
+    (stamp(:seaweed, [(1020, 1500)]), 10, 12),
+    (stamp(:fish, [(806, 1000), (696, 1000)]), 7, 9),
+  )
+  (drawing, cuts) = (drawing_of([mark]), cuts_at([(kept, 3), (lost, 2)]))
+  var sketch = flipped_sketch(drawing, cuts)
+  expect sketch.drawing == flip(drawing) and sketch.hand_cuts == cuts_at([(24 - kept, 3)])
+  sketch.undo()
+  expect sketch.hand_cuts == cuts
 }

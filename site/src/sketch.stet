@@ -5,6 +5,7 @@ import ./cover { cover, is_cover_of }
 import ./curves
 import ./cuts { Change, Cut, Limit, are_within_limits, broken_limit, changed, still_crossed, suit }
 import ./drawing { Drawing, Mark, Shape, nearest_on_cloth }
+import ./flip { flipped, flipped_cuts }
 import ./vector { Vector }
 
 // Keeping fewer of the pointer's positions steadies a line, and shortens its link.
@@ -145,14 +146,28 @@ pub fn Sketch.add_cover(edit self, seed: Int) -> Bool {
   is_changed
 }
 
+// Returns false, and changes nothing, if the flipped drawing would need too much ink.
+pub fn Sketch.flip(edit self) -> Bool {
+  if @drawing.marks.is_empty() { return true }
+  cuts = flipped_cuts(@hand_cuts)
+  drawing = flipped(@drawing, cuts) else return false
+
+  // It's a step even if the drawing is the same both ways, or Undo would take the step before it.
+  @step_to(Version { pattern: Pattern { drawing, hand_cuts: still_crossed(cuts, drawing) } })
+  true
+}
+
 pub fn Sketch.clear(edit self) {
   @is_out_of_ink = false
   @change_to(Version { pattern: Pattern { drawing: Drawing.blank() }, cleared: @pattern() })
 }
 
 fn Sketch.change_to(edit self, take version: Version) {
+  if version.pattern == @pattern() { @cancel() } else { @step_to(version) }
+}
+
+fn Sketch.step_to(edit self, take version: Version) {
   @cancel()
-  if version.pattern == @pattern() { return }
   @history.record(@version())
   @go_to(version)
 }
