@@ -114,6 +114,7 @@ body { background: var(--cream) }
 .studio header, .tools { display: flex; flex-wrap: wrap; align-items: center; justify-content: space-between; gap: 8px }
 .studio h2, .torn h2 { margin: 0; font: italic 700 1.5rem var(--font-heading); color: var(--deep) }
 .studio p { margin: 0 }
+.studio .buttons { flex-wrap: wrap }
 .tools svg { width: 20px; height: 20px }
 
 .inks { display: flex; gap: 10px; padding: 4px }

@@ -61,7 +61,8 @@ pub fn Mark.strokes(self) -> List<Stroke> {
     :bubble => motifs.bubble(@ink, from, if is_click { 95.0 } else { drag.length() })
     :seaweed =>
       motifs.seaweed(@ink, from, from + (if is_click { Vector { y: -650.0 } } else { drag }))
-    :fish => motifs.fish(@ink, from, if is_click { Vector { x: F64(usual_fish_reach) } } else { drag })
+    :fish =>
+      motifs.fish(@ink, from, if is_click { Vector { x: F64(usual_fish_reach) } } else { drag })
   }
 
   strokes.map(stroke => Stroke {

@@ -1,5 +1,5 @@
 // Plays the page as a person would.
-import test_tabs { BrowserTab, css, open_tab }
+import test_tabs { BrowserTab, TestColor, css, open_tab, wait }
 import ./secret { Secret }
 
 // Opens the page without its animations, which are slow to paint in a test.
@@ -94,3 +94,27 @@ pub const cut_wedge_code = "ACABAAAAAAACAAAEAAACD6EshmRMAAAEAAACD6cITiUUADAFACAM
 pub fn last_toast(tab: BrowserTab) -> Text {
   tab.texts(css(".toast")).first()?.replace(" ×", "") else ""
 }
+
+// Each cut on the easel, as its crease and its depth.
+pub fn shown_cuts(tab: BrowserTab) -> Text {
+  (creases, depths) = (tab.texts(css(".cut small")), tab.texts(css(".cut b")))
+  List.filled_by(creases.size, i => "{creases[i]}:{depths[i]}").join(" ")
+}
+
+pub fn hidden_columns(code: Str) -> Text {
+  puzzle = Secret.from_code(code)?.recipe().puzzle() else panic("it makes no puzzle")
+  puzzle.solution.pleats.map(pleat => "{pleat.start}-{pleat.end() - 1}").join(" ")
+}
+
+pub fn snip(tab: BrowserTab, crease: Int) {
+  tab.click("Scissors")
+  draw(tab, [(100 * crease, 1000)])
+}
+
+pub fn color(tab: BrowserTab, point: (Int, Int)) -> TestColor {
+  wait(50ms)
+  (x, y) = easel_pixel(tab, point)
+  tab.color_at(css(".easel"), x, y)
+}
+
+pub fn verdict(tab: BrowserTab) -> Text { tab.texts(css(".fairness p")).join("") }

@@ -1,7 +1,7 @@
 import test_tabs { BrowserTab, becomes_true, css, wait }
 import ./cloth { Point }
 import ./drawing { Drawing, Mark }
-import ./hands { drag, draw, open_still, open_studio, status, wedge_code, width }
+import ./hands { drag, draw, open_still, open_studio, status, verdict, wedge_code, width }
 import ./helpers { penned }
 
 with test_tabs
@@ -57,8 +57,6 @@ test "the warning begins when the whole link has 2,001 characters" {
 const checking = "Checking whether it's fair…"
 const fair = "Fair: only the picture fits."
 const unfair = "A wrong pleating fits too. Try Add cover, or other cuts."
-
-fn verdict(tab: BrowserTab) -> Text { tab.texts(css(".fairness p")).join("") }
 
 fn comes_to_say(tab: BrowserTab, words: Str) -> Bool {
   becomes_true(2s, () => verdict(tab) == words)

@@ -69,6 +69,16 @@ pub view Studio() {
     toasts.show("There's no {lack} for any cover.", kind: :warning)
   }
 
+  fn flip() {
+    cut_count = @sketch.hand_cuts.size
+    if not @sketch.flip() {
+      toasts.show("There's too little ink left to flip. Erase something first.", kind: :warning)
+    } else if @sketch.hand_cuts.size < cut_count {
+      lost = (cut_count - @sketch.hand_cuts.size).with_noun("cut was", "cuts were")
+      toasts.show("{lost} removed, since no line crosses there now.", kind: :warning)
+    }
+  }
+
   fn press_key(event: KeyEvent) {
     match @listener.press(event, studio_keys) {
       some(:undo) => @sketch.undo()
@@ -97,6 +107,9 @@ pub view Studio() {
         <div class="buttons">
           <button disabled={@sketch.drawing.marks.is_empty()} on.click={add_cover()}>
             <Icon name={icons.sprout}/>"Add cover"
+          </button>
+          <button disabled={@sketch.drawing.marks.is_empty()} on.click={flip()}>
+            <Icon name={icons.arrow_left_right}/>"Flip"
           </button>
           <button disabled={@sketch.hand_cuts.is_empty()} on.click={@sketch.let_page_cut()}>
             <Icon name={icons.wand_sparkles}/>"Let the page cut"

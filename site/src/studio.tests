@@ -1,15 +1,9 @@
 import test_tabs { BrowserTab, TestColor, css, open_blank_tab, open_tab, wait }
 import ./cloth { Point }
 import ./drawing { Drawing, Mark }
-import ./hands { drag, draw, easel_pixel, marks, open_still, status, stored_secret, summary, width }
+import ./hands { color, drag, draw, marks, open_still, status, stored_secret, summary, width }
 
 with test_tabs
-
-fn color(tab: BrowserTab, point: (Int, Int)) -> TestColor {
-  wait(50ms)
-  (x, y) = easel_pixel(tab, point)
-  tab.color_at(css(".easel"), x, y)
-}
 
 test "a line appears where it's drawn, in the chosen ink, and can be erased and undone" {
   tab = open_still("/#draw")

@@ -1,27 +1,11 @@
 import test_tabs { BrowserTab, css, open_blank_tab, open_tab }
 import ./hands {
-  copied_code, cut_wedge_code, drag, draw, easel_pixel, last_toast, marks, open_still, open_studio,
-  status, stored_secret, summary, wedge_code, width,
+  copied_code, cut_wedge_code, drag, draw, easel_pixel, hidden_columns, last_toast, marks,
+  open_still, open_studio, shown_cuts, snip, status, stored_secret, summary, wedge_code, width,
 }
 import ./secret { Secret }
 
 with test_tabs
-
-// Each cut on the easel, as its crease and its depth.
-fn shown_cuts(tab: BrowserTab) -> Text {
-  (creases, depths) = (tab.texts(css(".cut small")), tab.texts(css(".cut b")))
-  List.filled_by(creases.size, i => "{creases[i]}:{depths[i]}").join(" ")
-}
-
-fn hidden_columns(code: Str) -> Text {
-  puzzle = Secret.from_code(code)?.recipe().puzzle() else panic("it makes no puzzle")
-  puzzle.solution.pleats.map(pleat => "{pleat.start}-{pleat.end() - 1}").join(" ")
-}
-
-fn snip(tab: BrowserTab, crease: Int) {
-  tab.click("Scissors")
-  draw(tab, [(100 * crease, 1000)])
-}
 
 test "the wedge shows the page's cut, and gets the link that it always did" {
   tab = open_studio(wedge_code)
