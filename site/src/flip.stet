@@ -10,28 +10,68 @@ const cloth_width = rail_width * cloth.column_width
 // How many threads to the left of its true mirror image a mark is put.
 type Nudge = Int where 0 <= it <= 1
 
+// No mark is lost, and each but a fish is there in mirror image. With no fish, there's nothing
+// else.
+pub spec fn is_flip_of(turned: [Mark], marks: [Mark]) -> Bool {
+  turned.size >= marks.size
+    and marks.all(mark => mark.shape == :fish or turned.any(it => is_mirror_of(it, mark)))
+    and if marks.all(mark => mark.shape != :fish) {
+      turned.size == marks.size and every i, mark in marks { is_mirror_of(turned[i], mark) }
+    }
+}
+
+spec fn is_mirror_of(turned: Mark, mark: Mark) -> Bool {
+  turned.shape == mark.shape
+    and turned.ink == mark.ink
+    and turned.points.size == mark.points.size
+    and every i, point in mark.points {
+      turned.points[i].y == point.y and (turned.points[i].x - (2400 - point.x)).abs() <= 1
+    }
+}
+
 // Where the cuts go, whether or not a line crosses there.
 pub fn flipped_cuts(cuts: [Cut]) -> List<Cut> {
+  claim result.size == cuts.size and every i, cut in cuts {
+    result[cuts.size - 1 - i] == Cut { crease: 24 - cut.crease, depth: cut.depth }
+  }
+
+  claim result.sum(cut => cut.depth) == cuts.sum(cut => cut.depth)
+
   cuts.reversed().map(cut => Cut { ..cut, crease: rail_width - cut.crease })
 }
 
 // It's none if it would need too much ink. `cuts` are those that it should have lines for.
 pub fn flipped(drawing: Drawing, cuts: [Cut]) -> Drawing? {
-  exact = try flipped_by(drawing, 0)
+  claim if result is some(turned) { is_flip_of(turned.marks, drawing.marks) }
+  claim (result is none) == (Drawing.of(flipped_marks(drawing.marks, 0)) is none)
+
+  exact = try Drawing.of(flipped_marks(drawing.marks, 0))
   kept = still_crossed(cuts, exact).size
   if kept == cuts.size { return exact }
 
   // A line that ends on a crease crosses it from the left, but not from the right. So its mirror
   // image has to go a thread further to keep a cut there.
-  nudged = flipped_by(drawing, 1) else return exact
+  nudged = Drawing.of(flipped_marks(drawing.marks, 1)) else return exact
   if still_crossed(cuts, nudged).size > kept { nudged } else { exact }
 }
 
-fn flipped_by(drawing: Drawing, nudge: Nudge) -> Drawing? {
-  Drawing.of(drawing.marks.flat_map(mark => flipped_mark(mark, nudge)))
+fn flipped_marks(marks: [Mark], nudge: Nudge) -> List<Mark> {
+  claim is_flip_of(result, marks)
+
+  var turned = List<Mark>()
+  for done, mark in marks {
+    invariant is_flip_of(turned, marks[..done])
+
+    turned += flipped_mark(mark, nudge)
+  }
+
+  turned
 }
 
 fn flipped_mark(mark: Mark, nudge: Nudge) -> List<Mark> {
+  claim result.size >= 1
+  claim mark.shape == :fish or (result.size == 1 and is_mirror_of(result[0], mark))
+
   turned = mirrored(mark, nudge)
   if mark.shape != :fish { return [turned] }
   if not mark.is_click() { return [as_clicked(turned) else turned] }
@@ -46,6 +86,9 @@ fn flipped_mark(mark: Mark, nudge: Nudge) -> List<Mark> {
 
 // A mark that reaches the right edge has no room to be nudged.
 fn mirrored(mark: Mark, nudge: Nudge) -> Mark {
+  claim never panics
+  claim is_mirror_of(result, mark)
+
   has_room = mark.points.all(point => is_on_cloth(Point { ..point, x: point.x + nudge }))
   width = if has_room { cloth_width - nudge } else { cloth_width }
   Mark { ..mark, points: mark.points.map(point => Point { ..point, x: width - point.x }) }

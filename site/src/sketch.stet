@@ -5,7 +5,7 @@ import ./cover { cover, is_cover_of }
 import ./curves
 import ./cuts { Change, Cut, Limit, are_within_limits, broken_limit, changed, still_crossed, suit }
 import ./drawing { Drawing, Mark, Shape, nearest_on_cloth }
-import ./flip { flipped, flipped_cuts }
+import ./flip { flipped, flipped_cuts, is_flip_of }
 import ./vector { Vector }
 
 // Keeping fewer of the pointer's positions steadies a line, and shortens its link.
@@ -148,12 +148,23 @@ pub fn Sketch.add_cover(edit self, seed: Int) -> Bool {
 
 // Returns false, and changes nothing, if the flipped drawing would need too much ink.
 pub fn Sketch.flip(edit self) -> Bool {
+  spec wanted = flipped_cuts(old @hand_cuts)
+  claim result == ((old @drawing.marks).is_empty() or flipped(old @drawing, wanted) is not none)
+  claim if result {
+    is_flip_of(@drawing.marks, old @drawing.marks) and @hand_cuts == still_crossed(wanted, @drawing)
+  } else {
+    identical(self, old self)
+  }
+
   if @drawing.marks.is_empty() { return true }
   cuts = flipped_cuts(@hand_cuts)
   drawing = flipped(@drawing, cuts) else return false
+  hand_cuts = still_crossed(cuts, drawing)
+  prove cuts.all(cut => 2 <= cut.depth <= 4)
+  prove hand_cuts.sum(cut => cut.depth) <= cuts.sum(cut => cut.depth)
 
   // It's a step even if the drawing is the same both ways, or Undo would take the step before it.
-  @step_to(Version { pattern: Pattern { drawing, hand_cuts: still_crossed(cuts, drawing) } })
+  @step_to(Version { pattern: Pattern { drawing, hand_cuts } })
   true
 }
 

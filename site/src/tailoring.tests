@@ -3,7 +3,6 @@ import ./hands {
   copied_code, cut_wedge_code, drag, draw, easel_pixel, hidden_columns, last_toast, marks,
   open_still, open_studio, shown_cuts, snip, status, stored_secret, summary, wedge_code, width,
 }
-import ./secret { Secret }
 
 with test_tabs
 
