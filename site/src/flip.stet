@@ -58,14 +58,7 @@ pub fn flipped(drawing: Drawing, cuts: [Cut]) -> Drawing? {
 fn flipped_marks(marks: [Mark], nudge: Nudge) -> List<Mark> {
   claim is_flip_of(result, marks)
 
-  var turned = List<Mark>()
-  for done, mark in marks {
-    invariant is_flip_of(turned, marks[..done])
-
-    turned += flipped_mark(mark, nudge)
-  }
-
-  turned
+  marks.flat_map(mark => flipped_mark(mark, nudge))
 }
 
 fn flipped_mark(mark: Mark, nudge: Nudge) -> List<Mark> {
