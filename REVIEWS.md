@@ -55,3 +55,56 @@ large drawings were quick. No proved rule failed, and nothing panicked.
      fish adds about 300 characters to the link.
    - With that fish and 81 lines from (10, 10) to (2390, 10), Flip is refused for lack of ink,
      though the ink hadn't run out.
+
+## 2027-01-09, second review, at 8e00faf
+
+I played the built site in Chromium, where the review above hadn't looked. Phones were emulated. The
+numbers go on from that review's, whose bugs and questions are all still open.
+
+Tried, and found right: 400 random steps on the eight curtains by mouse and 400 by touch, against a
+model of the pleats; 450 random steps in the studio by each, across two tabs and reloads, against a
+model of Undo and Redo; cover on 50 random drawings, checked by its pixels; storage that's blocked
+or full; going offline; hosting in a subfolder; a drag that ends outside the window; Ctrl+Z in the
+name and in the help; a name typed by an input method; and 40 quick presses of New doodles. Seven
+other kinds of busy drawing paused the page for at most 1.2 s. No proved rule failed, and nothing
+panicked.
+
+### Bugs
+
+**3. Ctrl+Z in the middle of a keyed line loses that line for good, and undoes another mark too.**
+
+- Input: draw one line with the mouse. With the easel still focused, press Space, Right 12 times,
+  and Ctrl+Z. Then press Redo.
+- Right: one Undo takes back one thing, and Redo brings it back. The Undo button does so at the same
+  point: it takes only the keyed line, and Redo gives both lines. The help calls Ctrl+Z "Undo", and
+  gives Escape for dropping a mark. Someone who draws by keys would press it after one wrong arrow.
+- Seen: both lines go. Redo brings back only the first, and is then disabled. Ctrl+Shift+Z also
+  drops a keyed line, even with nothing to redo.
+
+**4. On a small phone, "Turn your phone sideways for a closer look" halves the curtain.**
+
+- Input: open curtain 1 on a touch screen of 320 × 568, and turn it to 568 × 320 as the page says.
+  Drag from crease 6 to 12, and then drag the peg one column to the right.
+- Right: the curtain is at least as large as it was upright, and the pleat slides, as it does there.
+- Seen: the header and the bar leave the stage 92 pixels of height, and a column goes from 6.7
+  pixels to 2.9. The peg's drag is taken for a click, and lets the pleat out. It's the same at
+  592 × 336, 592 × 360 and 599 × 360, but at 600 × 360 a column is 8.2 pixels and the pleat slides.
+
+**5. A spiky shape inside another loop is colored in with the outer one's ink.**
+
+- Input: drag a yellow bubble from (1200, 1000) to (1900, 1000). Inside it, draw a closed red star
+  with eight points, which are 600 from the middle, with its dents 300 from it. Or open this code,
+  and drag from 12 to 16:
+  `ACAEAAAAAAACABACAAACSwPodsPoAAADAAAiSwGQSwGQUjLTUjLTZYJAZYJAXFN1XFN1cIPocIPoXFRbXFRbZYWQZYWQUjT9UjT9SwZASwZAQ9T9Q9T9MIWQMIWQObRbObRbJYPoJYPoObN1ObN1MIJAMIJAQ9LTQ9LTSwGQSwGQABAMAC`
+- Right: the star is pale red inside, as the same star is at two thirds of the size. README.md says
+  that the easel colors in such a line, and that the shower shows the ink's true colors.
+- Seen: it's yellow inside, on the easel and on the solved curtain. Its outline is still red.
+
+### For the owner to decide
+
+4. **May Add cover move every cut off the drawing?** README.md says that it may move the page's
+   cuts. But they can all land on cover, and then the secret is whole on the flat curtain, where
+   SPEC.md has the page spread it apart. With a bubble of radius 350 at (1200, 1000) and Pleats at
+   2, the cuts are at 9 and 15, and 12 of 20 covers left neither on it. So did 14 of 20 with radius
+   180 and Pleats at 4, and none with radius 500 and Pleats at 2. Each such curtain was called fair,
+   with no warning. The easel does show the cuts, and they can be moved by hand.
