@@ -2,7 +2,10 @@ import test_tabs
 import ./cloth { Stroke }
 import ./curves
 import ./drawing { Shape }
-import ./hands { copied_code, cut_wedge_code, last_toast, marks, open_still, open_studio, summary }
+import ./hands {
+  copied_code, cut_wedge_code, drag, hidden_columns, last_toast, marks, open_still, open_studio,
+  shown_cuts, status, summary,
+}
 import ./helpers { Presses, circle, drawn, inky, penned }
 import ./secret { Secret }
 import ./vector { Vector }
@@ -146,11 +149,46 @@ test "Add cover needs a drawing, and one Undo gives back the link from before it
   expect copied_code(tab) == before and tab.is_disabled("Undo")
 }
 
+// A yellow bubble that's seven columns wide, with Pleats at 2.
+const bubble_code = "ABACAAAAAAABABACAAACSwPoYOPo"
+const cuts_are_kept = "The cuts are now set by hand, so that cover can't move them."
+
+test "the page's cuts stay on a small drawing, and become cuts by hand" with test_tabs {
+  set_time_limit(120s)
+  tab = open_studio(bubble_code)
+  expect shown_cuts(tab) == "9:4 15:3" and tab.is_enabled("Pleats")
+  tab.click("Add cover")
+  expect shown_cuts(tab) == "9:4 15:3" and tab.is_disabled("Pleats")
+  expect last_toast(tab) == cuts_are_kept and summary(tab) == "2 pleats hide 14 of its 38 columns."
+  code = copied_code(tab)
+  expect hidden_columns(code) == "9-16 23-28"
+  tab.click("Undo")
+  expect copied_code(tab) == bubble_code and tab.is_enabled("Pleats") and tab.is_disabled("Undo")
+  tab.click("Redo")
+  expect copied_code(tab) == code
+  tab.click("Flip")
+  expect shown_cuts(tab) == "9:3 15:4"
+
+  friend = open_still("/#secret={code}")
+  for (from, to) in [(9, 17), (15, 21)] { drag(friend, from, to) }
+  expect status(friend) == "You found it!"
+}
+
+test "if there was no cut, the page cuts the covered drawing" with test_tabs {
+  set_time_limit(120s)
+  tab = open_studio(Secret { drawing: penned([[(1250, 500), (1250, 1500)]]) }.code())
+  expect shown_cuts(tab) == ""
+  tab.click("Add cover")
+  expect summary(tab).starts_with("4 pleats hide") and tab.is_enabled("Pleats")
+  expect not tab.screen().contains(cuts_are_kept)
+}
+
 test "cover keeps the cuts, and is in the picture that a friend finds" with test_tabs {
   set_time_limit(120s)
   tab = open_studio(cut_wedge_code)
   tab.click("Add cover")
   expect summary(tab) == "3 pleats hide 18 of its 42 columns."
+  expect not tab.screen().contains(cuts_are_kept)
   puzzle = Secret.from_code(copied_code(tab))?.recipe().puzzle() else panic("it makes no puzzle")
   expect puzzle.solution.pleats.map(pleat => pleat.start) == [5, 16, 30]
   inks = puzzle.secret.flat_map(column => column.strokes.map(stroke => stroke.ink))
@@ -165,5 +203,5 @@ test "with no room or no ink for cover, the studio says so and changes nothing" 
   tab = open_studio(code)
   tab.click("Add cover")
   expect last_toast(tab) == "There's no {lack} for any cover."
-  expect copied_code(tab) == code and tab.is_disabled("Undo")
+  expect copied_code(tab) == code and tab.is_disabled("Undo") and tab.is_enabled("Pleats")
 }
