@@ -6,6 +6,7 @@ import ./curves
 import ./cuts { Change, Cut, Limit, are_within_limits, broken_limit, changed, still_crossed, suit }
 import ./drawing { Drawing, Mark, Shape, nearest_on_cloth }
 import ./flip { flipped, flipped_cuts, is_flip_of }
+import ./secret { Secret }
 import ./vector { Vector }
 
 // Keeping fewer of the pointer's positions steadies a line, and shortens its link.
@@ -42,6 +43,11 @@ pub fn Sketch.new(take drawing: Drawing, take hand_cuts: List<Cut> = []) -> Sket
 }
 
 pub fn Sketch.pattern(self) -> Pattern { Pattern { drawing: @drawing, hand_cuts: @hand_cuts } }
+
+// The cuts that the easel shows, whoever made them. `settings` gives Pleats and the seed.
+fn Sketch.cuts(self, settings: Secret) -> List<Cut> {
+  Secret { ..settings, drawing: @drawing, hand_cuts: @hand_cuts }.recipe().cuts()
+}
 
 // The drawing, with the drag that's under way.
 pub fn Sketch.shown(self) -> Drawing { @gesture?.result else @drawing }
@@ -135,9 +141,13 @@ pub fn Sketch.let_page_cut(edit self) {
 
 // Returns false, and changes neither the drawing nor its cuts, if there's no room or no ink for
 // any.
-pub fn Sketch.add_cover(edit self, seed: Int) -> Bool {
+pub fn Sketch.add_cover(edit self, seed: Int, settings: Secret) -> Bool {
+  spec showing = (old self).cuts(settings)
   claim is_cover_of(@drawing, old @drawing) and @hand_cuts == old @hand_cuts
   claim result == (@drawing != old @drawing)
+
+  // A cut that moved onto the cover would leave the secret whole on the flat curtain.
+  claim if not showing.is_empty() { @cuts(settings) == showing }
 
   covered = cover(@drawing, seed)
   is_changed = covered.drawing != @drawing

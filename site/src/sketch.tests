@@ -224,7 +224,7 @@ test "a cut goes with its last line, and the page cuts once none is left" {
 test "cover is one step, which keeps the cuts, and its stamps can be erased singly" {
   set_time_limit(120s)
   var sketch = cut_wedge()
-  expect sketch.add_cover(1) and sketch.hand_cuts == cut_wedge().hand_cuts
+  expect sketch.add_cover(1, Secret {}) and sketch.hand_cuts == cut_wedge().hand_cuts
   marks = copy sketch.drawing.marks
   sketch.drag(:erase, [marks[marks.size - 1].points[1].vector()])
   expect sketch.drawing.marks == marks[..marks.size - 1]

@@ -64,7 +64,7 @@ pub view Studio() {
   }
 
   fn add_cover() {
-    if @sketch.add_cover(Random.below(1000000)) { return }
+    if @sketch.add_cover(Random.below(1000000), @design) { return }
     lack = if @sketch.is_out_of_ink { "ink" } else { "room" }
     toasts.show("There's no {lack} for any cover.", kind: :warning)
   }
