@@ -24,6 +24,14 @@ pub spec fn suit(hand_cuts: [Cut], drawing: Drawing) -> Bool {
   hand_cuts.is_empty() or are_within_limits(hand_cuts, drawing.picture())
 }
 
+pub proof fn suit_with_more_marks(hand_cuts: [Cut], drawing: Drawing, fuller: Drawing) {
+  require suit(hand_cuts, drawing) and drawing.marks.is_prefix_of(fuller.marks)
+  claim suit(hand_cuts, fuller)
+
+  prove fuller.marks == drawing.marks + fuller.marks[drawing.marks.size..]
+  prove drawing.picture().is_prefix_of(fuller.picture())
+}
+
 spec fn are_apart(cuts: [Cut]) -> Bool {
   every later in 0..cuts.size {
     every earlier in 0..later { cuts[earlier].crease + 2 <= cuts[later].crease }

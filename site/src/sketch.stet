@@ -3,7 +3,10 @@ import extra/undo
 import ./cloth { Ink, Point }
 import ./cover { cover, is_cover_of }
 import ./curves
-import ./cuts { Change, Cut, Limit, are_within_limits, broken_limit, changed, still_crossed, suit }
+import ./cuts {
+  Change, Cut, Limit, are_within_limits, broken_limit, changed, still_crossed, suit,
+  suit_with_more_marks,
+}
 import ./drawing { Drawing, Mark, Shape, nearest_on_cloth }
 import ./flip { flipped, flipped_cuts, is_flip_of }
 import ./secret { Secret }
@@ -46,6 +49,9 @@ pub fn Sketch.pattern(self) -> Pattern { Pattern { drawing: @drawing, hand_cuts:
 
 // The cuts that the easel shows, whoever made them. `settings` gives Pleats and the seed.
 fn Sketch.cuts(self, settings: Secret) -> List<Cut> {
+  claim suit(result, @drawing)
+  claim if not @hand_cuts.is_empty() { result == @hand_cuts }
+
   Secret { ..settings, drawing: @drawing, hand_cuts: @hand_cuts }.recipe().cuts()
 }
 
@@ -139,21 +145,28 @@ pub fn Sketch.let_page_cut(edit self) {
   @change_to(Version { pattern: Pattern { drawing: @drawing } })
 }
 
-// Returns false, and changes neither the drawing nor its cuts, if there's no room or no ink for
-// any.
+// The page's cuts become cuts by hand. It returns false, and changes neither the drawing nor its
+// cuts, if there's no room or no ink for any cover.
 pub fn Sketch.add_cover(edit self, seed: Int, settings: Secret) -> Bool {
   spec showing = (old self).cuts(settings)
-  claim is_cover_of(@drawing, old @drawing) and @hand_cuts == old @hand_cuts
+  claim is_cover_of(@drawing, old @drawing)
   claim result == (@drawing != old @drawing)
+  claim @hand_cuts == if result { showing } else { old @hand_cuts }
 
   // A cut that moved onto the cover would leave the secret whole on the flat curtain.
   claim if not showing.is_empty() { @cuts(settings) == showing }
 
   covered = cover(@drawing, seed)
-  is_changed = covered.drawing != @drawing
-  @redraw(covered.drawing)
   @is_out_of_ink = covered.is_out_of_ink
-  is_changed
+  if covered.drawing == @drawing { return false }
+  cuts = @cuts(settings)
+  hand_cuts = still_crossed(cuts, covered.drawing)
+
+  // More ink leaves every cut its line.
+  proof suit_with_more_marks(cuts, @drawing, covered.drawing)
+  prove hand_cuts == cuts
+  @step_to(Version { pattern: Pattern { drawing: covered.drawing, hand_cuts } })
+  true
 }
 
 // Returns false, and changes nothing, if the flipped drawing would need too much ink.

@@ -64,9 +64,13 @@ pub view Studio() {
   }
 
   fn add_cover() {
-    if @sketch.add_cover(Random.below(1000000), @design) { return }
-    lack = if @sketch.is_out_of_ink { "ink" } else { "room" }
-    toasts.show("There's no {lack} for any cover.", kind: :warning)
+    cut_count = @sketch.hand_cuts.size
+    if not @sketch.add_cover(Random.below(1000000), @design) {
+      lack = if @sketch.is_out_of_ink { "ink" } else { "room" }
+      toasts.show("There's no {lack} for any cover.", kind: :warning)
+    } else if @sketch.hand_cuts.size > cut_count {
+      toasts.show("The cuts are now set by hand, so that cover can't move them.")
+    }
   }
 
   fn flip() {
