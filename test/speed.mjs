@@ -1,38 +1,12 @@
 #!/usr/bin/env node
-// Times the built site on drawings that use their ink in the most laborious ways.
+// Times the built site on drawings that use their ink in the most laborious ways. An argument
+// picks those that have it in their names.
 import { withTab } from "./chromium.mjs"
+import { codeOf, drawings } from "./drawings.mjs"
 
 // These are README.md's promises, in milliseconds.
 const longestWait = 2000
 const longestPause = 1000
-
-const letters = "ABCDEFGHIJKLMNOPQRSTUVWXYZabcdefghijklmnopqrstuvwxyz0123456789-_"
-const [line, navy] = [0, 4]
-
-// A link's code, as secret.stet writes it.
-function codeOf(marks, pleats) {
-  const size = list => [list.length >> 12, list.length % 4096]
-  const numbers = marks.flatMap(({ shape, points }) => [shape, navy, ...size(points), ...points.flat()])
-  return [1, pleats, 0, 0, ...size(marks), ...numbers].map(n => letters[n >> 6] + letters[n % 64]).join("")
-}
-
-const times = (count, make) => Array.from({ length: count }, (_, i) => make(i))
-
-// One pen line that goes back and forth in level rows, with a point every 200 threads.
-function shading(rows, left, right, apart) {
-  const points = times(rows, row => times((right - left) / 200 + 1, step => [
-    row % 2 ? right - 200 * step : left + 200 * step,
-    200 + apart * row,
-  ]))
-
-  return [{ shape: line, points: points.flat() }]
-}
-
-const drawings = [
-  { name: "80 rows", marks: shading(80, 200, 2200, 20), pleats: 4, cuts: "5:3 9:2 14:4 18:4", width: 50 },
-  { name: "75 rows", marks: shading(75, 100, 2300, 22), pleats: 6 },
-  { name: "150 rows", marks: shading(150, 700, 1700, 11), pleats: 4 },
-]
 
 // This runs in the page before its own code. A pause is the time from one frame to the next.
 function watchFrames() {
@@ -98,6 +72,8 @@ await withTab(async (site, { send, run }) => {
   }, label)
 
   for (const { name, marks, pleats, cuts, width } of drawings) {
+    if (!name.includes(process.argv[2] ?? "")) continue
+
     async function time(what, ending, act) {
       const start = performance.now()
       await act()
@@ -110,6 +86,7 @@ await withTab(async (site, { send, run }) => {
     const code = codeOf(marks, pleats)
     await time("the link", curtain, () => open(`secret=${code}`))
     if (width) expect((await run(() => textsOf(".widths dd")))[0] == width, `it's ${width} wide`)
+    await time("a pinch", curtain, () => drag(".stage", [[0.5, 0.5], [0.55, 0.5]]))
 
     await run(code => localStorage.setItem("secret", JSON.stringify(code)), code)
     await time("the studio", verdict, () => open("draw"))
@@ -117,7 +94,14 @@ await withTab(async (site, { send, run }) => {
     if (cuts) expect(shown.join(" ") === cuts, `its cuts are ${cuts}`)
 
     await time("a stroke", verdict, () => drag(".easel", [[0.5, 0.96], [0.53, 0.96]]))
-    expect((await run(() => document.querySelector(".easel").ariaLabel)).includes(` ${marks.length + 1} `), "it's drawn")
-    for (const label of ["New doodles", "Flip"]) await time(label, verdict, () => press(label))
+    const label = await run(() => document.querySelector(".easel").ariaLabel)
+    expect(label.replace(/\D/g, "") == marks.length + 1, "the stroke is drawn")
+    for (const button of ["New doodles", "Flip", "Undo", "Add cover"]) {
+      await time(button, verdict, () => press(button))
+    }
+
+    // One long move of the eraser is the most work that it can be given at once.
+    await press("Eraser")
+    await time("the eraser", [".summary", "."], () => drag(".easel", [[0.01, 0.99], [0.99, 0.99]]))
   }
 })
