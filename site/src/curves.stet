@@ -64,9 +64,11 @@ pub fn smoothed(path: [Vector]) -> List<Vector> {
 }
 
 pub fn passes_near(path: [Vector], spot: Vector, reach: F64) -> Bool {
-  any i in 0..path.size {
-    nearest_between(path[max(i - 1, 0)], path[i], spot).distance_to(spot) <= reach
-  }
+  any i in 0..path.size { is_near_line(path[max(i - 1, 0)], path[i], spot, reach) }
+}
+
+pub fn is_near_line(from: Vector, to: Vector, spot: Vector, reach: F64) -> Bool {
+  nearest_between(from, to, spot).distance_to(spot) <= reach
 }
 
 fn nearest_between(from: Vector, to: Vector, spot: Vector) -> Vector {

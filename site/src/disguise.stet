@@ -6,6 +6,7 @@ import ./doodles
 import ./pleating { Pleat, Pleating }
 import ./promised
 import ./puzzle { Puzzle }
+import ./smudge { Smudge }
 import ./tracing { lines_in }
 
 // Every secret is this many columns wide, and so is the rail.
@@ -126,8 +127,9 @@ fn spread(secret: [Column], cuts: [Int], depths: [Int], edit rng: Rng) -> Puzzle
   }
 
   var doodled = cloth.cut_into_columns(strokes, solution.cloth_width)
+  smudges = secret.map(column => Smudge.of(column))
   for column in 0..solution.cloth_width {
-    if solution.hides(column) { doodles.set_apart(edit doodled[column], secret, edit rng) }
+    if solution.hides(column) { doodles.set_apart(edit doodled[column], smudges, edit rng) }
   }
 
   Puzzle(secret, solution, doodled)

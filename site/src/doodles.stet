@@ -5,6 +5,7 @@ import random { Rng }
 import ./cloth { Column, Ink, LineEnd, Stroke }
 import ./curves
 import ./motifs
+import ./smudge { Smudge }
 import ./strip { Strip, between }
 import ./vector { Vector }
 
@@ -59,10 +60,10 @@ pub fn fill_strip(left: Int, right: Int, ends: [LineEnd], edit rng: Rng) -> List
 
 // Adds a bubble to a column of doodles that could pass for one of the secret's. Otherwise a
 // pleating that showed it would look right, and still be refused.
-pub fn set_apart(edit column: Column, secret: [Column], edit rng: Rng) {
+pub fn set_apart(edit column: Column, secret: [Smudge], edit rng: Rng) {
   var strip = Strip(0, cloth.column_width)
   strip.add(column.strokes)
-  if not secret.any(other => strip.lies_along(other.strokes)) { return }
+  if not secret.any(smudge => strip.lies_along(smudge)) { return }
   spot = strip.quiet_spot(0.0, cloth_height, strip.width() / 2.0, edit rng)
   column.strokes += motifs.bubble(:sky, spot, 35.0)
 }

@@ -2,13 +2,12 @@
 // in the gaps.
 import random { Rng }
 import ./cloth { Point, Stroke }
-import ./curves
+import ./smudge { Smudge, cell_size }
 import ./vector { Vector }
 
 // Keeps a line's thickness from spilling onto the secret.
 const side_margin = 14.0
 const hem_margin = 20.0
-const cell_size = 25
 
 pub type Strip {
   pub readonly left: F64,
@@ -51,14 +50,9 @@ fn Strip.is_near_ink(self, point: Point) -> Bool {
   }))))
 }
 
-// Whether all of its ink runs over or beside these strokes.
-pub fn Strip.lies_along(self, strokes: [Stroke]) -> Bool {
-  paths = strokes.map(stroke => stroke.path())
-  for cell in @inked_cells {
-    if not paths.any(path => curves.passes_near(path, cell.vector(), 40.0)) { return false }
-  }
-
-  true
+// Whether all of its ink runs over or beside a column's.
+pub fn Strip.lies_along(self, smudge: Smudge) -> Bool {
+  @inked_cells.all(cell => smudge.covers(cell))
 }
 
 // The middle of the grid's cell that holds a point.
