@@ -74,19 +74,21 @@ await withTab(async (site, { send, run }) => {
   for (const { name, marks, pleats, cuts, width } of drawings) {
     if (!name.includes(process.argv[2] ?? "")) continue
 
-    async function time(what, ending, act) {
+    async function time(what, ending, act, mostWait = longestWait) {
       const start = performance.now()
       await act()
       const pause = Math.round(await run((...ending) => settle(...ending), ...ending))
       const wait = Math.round(performance.now() - start)
-      const isQuick = wait < longestWait && pause < longestPause
+      const isQuick = wait < mostWait && pause < longestPause
       expect(isQuick, `${name}, ${what}: took ${wait} ms, and paused for ${pause} ms`)
     }
 
     const code = codeOf(marks, pleats)
     await time("the link", curtain, () => open(`secret=${code}`))
     if (width) expect((await run(() => textsOf(".widths dd")))[0] == width, `it's ${width} wide`)
-    await time("a pinch", curtain, () => drag(".stage", [[0.5, 0.5], [0.55, 0.5]]))
+
+    // A drag lasts as long as the hand takes, so only its pauses count.
+    await time("a pinch", curtain, () => drag(".stage", [[0.5, 0.5], [0.55, 0.5]]), Infinity)
 
     await run(code => localStorage.setItem("secret", JSON.stringify(code)), code)
     await time("the studio", verdict, () => open("draw"))

@@ -30,7 +30,7 @@ pub fn Ink.dry(self) -> Ink {
 pub data Point { x: Int, y: Int }
 
 // No stroke goes further than this, which is far off any cloth, so that sums can't overflow.
-const reach = 1000000
+pub const reach = 1000000
 
 pub fn Point.is_in_reach(self) -> Bool { -reach <= @x <= reach and -reach <= @y <= reach }
 

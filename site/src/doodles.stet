@@ -15,6 +15,9 @@ const curl_radius = 75.0
 // A strip has no room for more vines than this on each side, and seeking it would be slow.
 const most_vines = 20
 
+// This many lines make solid ink, so any more go straight across, which is much quicker to paint.
+const most_curves = 200
+
 // A stalk is left bare for this many points before a curl, which a leaf would grow into.
 const bare_points = 8
 
@@ -40,7 +43,7 @@ fn Vine.leaves(self, ink: Ink) -> List<Stroke> {
 pub fn fill_strip(left: Int, right: Int, ends: [LineEnd], edit rng: Rng) -> List<Stroke> {
   var strip = Strip(left, right)
   vine_count = min(ends.size, most_vines)
-  for end in ends[vine_count..] { carry_across(edit strip, end, edit rng) }
+  for i in vine_count..ends.size { carry_across(edit strip, ends[i], i < most_curves, edit rng) }
 
   var loose = ends[..vine_count].map(end => loose_end(end, strip.left, 1.0))
     + ends[..vine_count].map(end => loose_end(end, strip.right, -1.0))
@@ -74,9 +77,14 @@ fn loose_end(end: LineEnd, x: F64, inward: F64) -> Loose {
   Loose { ink: end.ink, at: Vector { x, y: F64(end.y) }, heading }
 }
 
-fn carry_across(edit strip: Strip, end: LineEnd, edit rng: Rng) {
+fn carry_across(edit strip: Strip, end: LineEnd, is_curved: Bool, edit rng: Rng) {
   (from, to) = (loose_end(end, strip.left, 1.0), loose_end(end, strip.right, -1.0))
-  path = join(from, to, strip, edit rng)
+  path: List<Vector> = if is_curved {
+    join(from, to, strip, edit rng)
+  } else {
+    [just_outside(from), just_outside(to)]
+  }
+
   strip.add([Stroke.through(end.ink, path)])
 }
 

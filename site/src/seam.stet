@@ -14,20 +14,31 @@ pub fn Seam.across(pleat: Pleat, cloth: [Column]) -> Seam {
   Seam.between(left, right)
 }
 
-// Going from the top down pairs as many ends as can be paired.
+// Going down each ink from the top pairs as many ends as can be paired. A scribble can have
+// thousands, so no end is looked at again once it has been passed.
 fn Seam.between(left: [LineEnd], right: [LineEnd]) -> Seam {
-  var seam = Seam { met: [], loose_left: [], loose_right: right.sorted_by(end => end.y) }
-  for end in left.sorted_by(end => end.y) {
-    if seam.loose_right.find_where(other => are_one_line(end, other)) is some(partner) {
-      _ = seam.loose_right.remove(partner)
+  var seam = Seam { met: [], loose_left: [], loose_right: [] }, next = 0
+  others = right.sorted_by(rank)
+  for end in left.sorted_by(rank) {
+    while next < others.size and rank(others[next]) < rank(end) - tolerance {
+      seam.loose_right.push(others[next])
+      next += 1
+    }
+
+    if next < others.size and are_one_line(end, others[next]) {
       seam.met.push(end)
+      next += 1
     } else {
       seam.loose_left.push(end)
     }
   }
 
+  seam.loose_right.extend(others[next..])
   seam
 }
+
+// Orders ends by their ink, and then by their height.
+fn rank(end: LineEnd) -> Int { Int(end.ink) * 4 * cloth.reach + end.y }
 
 fn are_one_line(a: LineEnd, b: LineEnd) -> Bool {
   a.ink == b.ink and (a.y - b.y).abs() <= tolerance

@@ -25,3 +25,30 @@ test "a seam joins the columns just outside its pleat" {
   expect Seam.across(Pleat { start: 2, depth: 1 }, cloth).summary() == "no lines cross"
   expect not Seam.across(Pleat { start: 0, depth: 2 }, cloth).is_whole()
 }
+
+// There are few heights, so that many ends are near each other.
+type Height = Int where 0 <= it <= 60
+
+test "each end, from the top down, meets the highest one of its ink that's near and free" (
+  lefts: List<(Bool, Height)>,
+  rights: List<(Bool, Height)>,
+) {
+  (left, right) = (in_two_inks(lefts), in_two_inks(rights))
+  var met = List<LineEnd>(), loose = List<LineEnd>(), free = right.sorted_by(end => end.y)
+  for end in left.sorted_by(end => end.y) {
+    if free.find_where(it => it.ink == end.ink and (it.y - end.y).abs() <= 12) is some(partner) {
+      _ = free.remove(partner)
+      met.push(end)
+    } else {
+      loose.push(end)
+    }
+  }
+
+  by_ink = [met, loose, free].map(list => list.sorted_by(end => Int(end.ink)))
+  seam = Seam.between(left, right)
+  expect [seam.met, seam.loose_left, seam.loose_right] == by_ink
+}
+
+fn in_two_inks(ends: [(Bool, Height)]) -> List<LineEnd> {
+  ends.map(((is_blue, y)) => LineEnd { ink: if is_blue { :sky } else { :kelp }, y })
+}
