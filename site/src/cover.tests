@@ -129,6 +129,22 @@ test "a loop is closed if its ends nearly meet or cross, or if it's made of seve
   expect spots.any(spot => spot.distance_to(middle) < 350.0) != is_closed
 }
 
+test "a box whose ink overlaps at every corner gets no cover inside, and an open one does" {
+  set_time_limit(120s)
+  (top, end, is_closed) =
+    each((509, 520, true), (505, 520, true), (505, 523, true), (505, 905, false))
+  box = penned([
+    [(600, top), (1800, top)],
+    [(1800, top), (1800, 1600)],
+    [(1800, 1600), (600, 1600)],
+    [(600, 1600), (600, end)],
+  ])
+  stamps = stamps_added(box, cover(box, 0).drawing)
+  inside = stamps.count(mark => 600 < mark.points[0].x < 1800 and top < mark.points[0].y < 1600)
+  expect stamps.size - inside > 20
+  expect if is_closed { inside == 0 } else { inside > 5 }
+}
+
 test "cover stops when the ink runs out, with too little left for a bubble" {
   set_time_limit(120s)
   covered = cover(inky(each(0, 66)), 0)
