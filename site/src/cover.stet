@@ -7,8 +7,8 @@ import ./ground { Ground }
 
 const cloth_width = rail_width * cloth.column_width
 
-// A stamp keeps this far from other ink, and this far from the cloth's edges.
-const gap = 55
+// A stamp keeps this far from the edge of other ink, and this far from the cloth's edges.
+const gap = 45
 const edge_gap = 20
 
 // These are about the sizes of the doodles' bubbles. The largest has no room inside for another.

@@ -1,15 +1,23 @@
 // The bare cloth around a drawing, as a grid of small cells. A cell isn't bare if it has ink, or if
 // ink shuts it in, whether that's one line or several.
 import ./cloth { Point, Stroke }
+import ./curves
 import ./disguise { rail_width }
 import ./drawing { is_on_cloth }
 
-// This is about half of a line's thickness, so any gap that can be seen lets the outside in.
 const cell_size = 10
 
-// Ink keeps a cell's width from the cloth's edges, so the grid's border is always bare.
-const across = rail_width * cloth.column_width / cell_size + 1
-const down = cloth.height / cell_size + 1
+// A cell has ink if its middle is this near a line. A line is 19 thick, so a step from one middle
+// to the next can't pass over any of it without an end that's within 11. The rest closes a crack
+// that's too thin to see.
+const ink_reach = 13.0
+
+// The grid goes a little past the cloth's edges, so its border is always bare.
+const across = cell_of(rail_width * cloth.column_width) + 2
+const down = cell_of(cloth.height) + 2
+
+fn cell_of(threads: Int) -> Int { threads / cell_size + 1 }
+fn middle_of(cell: Int) -> Int { cell * cell_size - cell_size / 2 }
 
 pub type Ground { is_bare: List<Bool> } where is_bare.size == across * down
 
@@ -43,9 +51,17 @@ fn Ground.add_line(edit self, from: Point, to: Point) {
 
   steps = max((to.x - from.x).abs(), (to.y - from.y).abs()) / cell_size + 1
   for step in 0..=steps {
-    x = from.x + (to.x - from.x) * step / steps
-    y = from.y + (to.y - from.y) * step / steps
-    @is_bare[y / cell_size * across + x / cell_size] = false
+    column = cell_of(from.x + (to.x - from.x) * step / steps)
+    row = cell_of(from.y + (to.y - from.y) * step / steps)
+
+    // The steps are under a cell apart, so all that's in reach is within two cells of one of them.
+    for y in row - 2..=row + 2 {
+      for x in column - 2..=column + 2 {
+        middle = Point { x: middle_of(x), y: middle_of(y) }
+        @is_bare[y * across + x] = @is_bare[y * across + x]
+          and not curves.is_near_line(from.vector(), to.vector(), middle.vector(), ink_reach)
+      }
+    }
   }
 }
 
@@ -53,10 +69,10 @@ fn Ground.add_line(edit self, from: Point, to: Point) {
 // further than `most`. The cloth's edges don't count.
 pub fn Ground.room_at(self, at: Point, most: Int) -> F64 {
   var nearest = most * most
-  for y in max(at.y - most, 0) / cell_size..min((at.y + most) / cell_size + 1, down) {
-    for x in max(at.x - most, 0) / cell_size..min((at.x + most) / cell_size + 1, across) {
+  for y in cell_of(max(at.y - most, 0))..min(cell_of(at.y + most) + 1, down) {
+    for x in cell_of(max(at.x - most, 0))..min(cell_of(at.x + most) + 1, across) {
       if @is_bare[y * across + x] { continue }
-      (dx, dy) = (x * cell_size + cell_size / 2 - at.x, y * cell_size + cell_size / 2 - at.y)
+      (dx, dy) = (middle_of(x) - at.x, middle_of(y) - at.y)
       nearest = min(nearest, dx * dx + dy * dy)
     }
   }
