@@ -1,6 +1,6 @@
-import test_tabs { css }
+import test_tabs { BrowserTab, css }
 import ./drawing { Drawing }
-import ./hands { open_still, stored_secret, width }
+import ./hands { color, draw, easel_pixel, marks, open_still, stored_secret, width }
 
 with test_tabs
 
@@ -62,6 +62,61 @@ test "a line that's being keyed is kept on Tab or a click, and dropped by Escape
   if ending == "click" { tab.click(css(".easel")) } else { tab.press(ending) }
   tab.focus("Pen")
   expect stored_secret(tab).drawing.marks.map(mark => "{mark.points.size}").join(" ") == lengths
+}
+
+type Hand = keys | mouse
+
+// Draws one line, and goes on to another from (1200, 1000) to (1800, 1000), without finishing it.
+fn begin_second_line(hand: Hand) -> BrowserTab {
+  tab = open_still("/#draw")
+  draw(tab, [(300, 600), (2000, 600)])
+  if hand == :keys {
+    tab.press("space")
+    for _ in 0..12 { tab.press("right") }
+  } else {
+    point_at(tab, (1200, 1000))
+    tab.pointer_down()
+    point_at(tab, (1800, 1000))
+  }
+
+  tab
+}
+
+fn point_at(tab: BrowserTab, point: (Int, Int)) {
+  (x, y) = easel_pixel(tab, point)
+  tab.point_at(css(".easel"), x, y)
+}
+
+// The mouse moves on before it's let go, which mustn't draw any more.
+fn let_go(tab: BrowserTab, hand: Hand) {
+  if hand == :keys { return }
+  point_at(tab, (1800, 1500))
+  tab.pointer_up()
+}
+
+fn lines_shown(tab: BrowserTab) -> List<Bool> {
+  [(1500, 600), (1500, 1000)].map(point => color(tab, point).a > 0)
+}
+
+test "Ctrl+Z in the middle of a line takes back just that line, and Redo brings it back" {
+  set_time_limit(120s)
+  hand = each(Hand.all)
+  tab = begin_second_line(hand)
+  tab.press("ctrl+z")
+  let_go(tab, hand)
+  expect lines_shown(tab) == [true, false] and marks(tab) == "1 mark"
+  tab.click("Redo")
+  expect lines_shown(tab) == [true, true] and marks(tab) == "2 marks" and tab.is_disabled("Redo")
+}
+
+test "Ctrl+Shift+Z in the middle of a line keeps it, and Escape drops it for good" {
+  set_time_limit(120s)
+  (hand, key) = (each(Hand.all), each("ctrl+shift+z", "escape"))
+  tab = begin_second_line(hand)
+  tab.press(key)
+  let_go(tab, hand)
+  expect lines_shown(tab) == [true, key != "escape"] and tab.is_disabled("Redo")
+  expect marks(tab) == if key == "escape" { "1 mark" } else { "2 marks" }
 }
 
 test "the cursor shows where the keys will draw, and stays on the easel" {
