@@ -1,6 +1,9 @@
 import test_tabs { BrowserTab, css }
 import ./drawing { Drawing }
-import ./hands { color, draw, easel_pixel, marks, open_still, stored_secret, width }
+import ./hands {
+  color, cut_wedge_code, draw, easel_pixel, marks, open_still, open_studio, shown_cuts,
+  stored_secret, width,
+}
 
 with test_tabs
 
@@ -117,6 +120,20 @@ test "Ctrl+Shift+Z in the middle of a line keeps it, and Escape drops it for goo
   let_go(tab, hand)
   expect lines_shown(tab) == [true, key != "escape"] and tab.is_disabled("Redo")
   expect marks(tab) == if key == "escape" { "1 mark" } else { "2 marks" }
+}
+
+// A second finger can press a button too.
+test "a button that's pressed while the mouse is down comes after the line, which isn't lost" {
+  set_time_limit(120s)
+  button = each("Flip", "Add cover", "Clear", "Make the cut at crease 5 deeper", "Let the page cut")
+  tab = open_studio(cut_wedge_code)
+  point_at(tab, (1200, 1000))
+  tab.pointer_down()
+  point_at(tab, (1800, 1000))
+  tab.press_in(button, "enter")
+  let_go(tab, :mouse)
+  tab.click("Undo")
+  expect marks(tab) == "3 marks" and shown_cuts(tab) == "5:2 12:4 18:3"
 }
 
 test "the cursor shows where the keys will draw, and stays on the easel" {

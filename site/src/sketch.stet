@@ -119,6 +119,7 @@ fn Sketch.redraw(edit self, take drawing: Drawing) {
 // Changes the cuts that were made by hand, or else starts from the page's own. If that would break
 // a limit, it returns the limit.
 pub fn Sketch.recut(edit self, change: Change, page_cuts: [Cut]) -> Limit? {
+  proved require not @is_dragging()
   spec was = if (old @hand_cuts).is_empty() { page_cuts } else { old @hand_cuts }
   spec wanted = changed(was, change)
   claim (result is none) == are_within_limits(wanted, @drawing.picture())
@@ -140,6 +141,7 @@ pub fn Sketch.recut(edit self, change: Change, page_cuts: [Cut]) -> Limit? {
 }
 
 pub fn Sketch.let_page_cut(edit self) {
+  proved require not @is_dragging()
   claim @drawing == old @drawing and @hand_cuts.is_empty()
 
   @change_to(Version { pattern: Pattern { drawing: @drawing } })
@@ -148,6 +150,7 @@ pub fn Sketch.let_page_cut(edit self) {
 // The page's cuts become cuts by hand. It returns false, and changes neither the drawing nor its
 // cuts, if there's no room or no ink for any cover.
 pub fn Sketch.add_cover(edit self, seed: Int, settings: Secret) -> Bool {
+  proved require not @is_dragging()
   spec showing = (old self).cuts(settings)
   claim is_cover_of(@drawing, old @drawing)
   claim result == (@drawing != old @drawing)
@@ -171,6 +174,7 @@ pub fn Sketch.add_cover(edit self, seed: Int, settings: Secret) -> Bool {
 
 // Returns false, and changes nothing, if the flipped drawing would need too much ink.
 pub fn Sketch.flip(edit self) -> Bool {
+  proved require not @is_dragging()
   spec wanted = flipped_cuts(old @hand_cuts)
   claim result == ((old @drawing.marks).is_empty() or flipped(old @drawing, wanted) is not none)
   claim if result {
@@ -192,15 +196,22 @@ pub fn Sketch.flip(edit self) -> Bool {
 }
 
 pub fn Sketch.clear(edit self) {
+  proved require not @is_dragging()
+
   @is_out_of_ink = false
   @change_to(Version { pattern: Pattern { drawing: Drawing.blank() }, cleared: @pattern() })
 }
 
 fn Sketch.change_to(edit self, take version: Version) {
+  proved require not @is_dragging()
+
   if version.pattern == @pattern() { @cancel() } else { @step_to(version) }
 }
 
 fn Sketch.step_to(edit self, take version: Version) {
+  // A mark that was still in hand would be lost, so every change has to finish that first.
+  proved require not @is_dragging()
+
   @cancel()
   @history.record(@version())
   @go_to(version)

@@ -1,4 +1,4 @@
-import ./helpers { Offset, Presses, Swipe, cuts_at, drawn, wedge }
+import ./helpers { Offset, Presses, Spot, Swipe, cuts_at, drawn, wedge }
 
 fn at(x: Int, y: Int) -> Vector { Point { x, y }.vector() }
 
@@ -54,6 +54,38 @@ test "a drag that's canceled, or erases nothing, leaves no step" {
   sketch.finish()
   sketch.drag(:erase, [at(100, 100)])
   expect sketch.drawing.marks.is_empty() and not sketch.can_undo()
+}
+
+type Step = draw(Shape, Spot) | erase(Spot) | move(Spot) | lift | escape | undo | redo
+
+// The model is a list of all that the easel has shown, and a place in it.
+test "only Escape loses a mark, one Undo takes back one thing, and Redo brings it back" (
+  steps: List<Step>,
+) {
+  set_time_limit(120s)
+  var sketch = Sketch(wedge()), drawings: List<Drawing> = [wedge()], place = 0
+  for step in steps {
+    if step is :lift | :undo | :redo and sketch.shown() != drawings[place] {
+      drawings = drawings[..place + 1] + [sketch.shown()]
+      place += 1
+    }
+
+    match step {
+      :draw(_, _) | :erase(_) if sketch.is_dragging() => {}
+      :draw(shape, spot) => sketch.begin(:draw(shape, :navy), spot.point().vector())
+      :erase(spot) => sketch.begin(:erase, spot.point().vector())
+      :move(spot) => sketch.move_to(spot.point().vector())
+      :lift => sketch.finish()
+      :escape => sketch.cancel()
+      :undo => sketch.undo()
+      :redo => sketch.redo()
+    }
+
+    if step == :undo and place > 0 { place -= 1 }
+    if step == :redo and place < drawings.size - 1 { place += 1 }
+    expect sketch.drawing == drawings[place] and sketch.can_redo() == (place < drawings.size - 1)
+    if step is :lift | :escape | :undo | :redo { expect sketch.shown() == drawings[place] }
+  }
 }
 
 test "a line stops when the ink runs out, and erasing gets the ink back" {
