@@ -100,36 +100,37 @@ fn Gesture.extend(edit self, point: Point, before: Drawing) -> Bool {
   true
 }
 
-pub fn Sketch.finish(edit self) {
-  claim @hand_cuts == still_crossed(old @hand_cuts, @drawing)
-
-  @redraw(@shown())
-}
-
-pub fn Sketch.cancel(edit self) { @gesture = none }
-
 // A cut stays just as it is, unless it has no line left.
-fn Sketch.redraw(edit self, take drawing: Drawing) {
-  claim @drawing == drawing and @hand_cuts == still_crossed(old @hand_cuts, drawing)
+pub fn Sketch.finish(edit self) {
+  claim @drawing == (old self).shown() and not @is_dragging()
+  claim @hand_cuts == still_crossed(old @hand_cuts, @drawing)
+  claim if not (old self).is_dragging() { identical(self, old self) }
 
+  drawing = @gesture.take()?.result else @drawing
   hand_cuts = still_crossed(@hand_cuts, drawing)
   @change_to(Version { pattern: Pattern { drawing, hand_cuts } })
 }
 
+// Every other change begins by finishing the mark that's in hand, so its claims start from here.
+fn Sketch.finished(self) -> Sketch {
+  var sketch = copy self
+  sketch.finish()
+  sketch
+}
+
+pub fn Sketch.cancel(edit self) { @gesture = none }
+
 // Changes the cuts that were made by hand, or else starts from the page's own. If that would break
 // a limit, it returns the limit.
 pub fn Sketch.recut(edit self, change: Change, page_cuts: [Cut]) -> Limit? {
-  proved require not @is_dragging()
-  spec was = if (old @hand_cuts).is_empty() { page_cuts } else { old @hand_cuts }
+  spec start = (old self).finished()
+  spec was = if start.hand_cuts.is_empty() { page_cuts } else { start.hand_cuts }
   spec wanted = changed(was, change)
   claim (result is none) == are_within_limits(wanted, @drawing.picture())
-  claim @drawing == old @drawing
-  claim if result is none and wanted != was {
-    @hand_cuts == wanted
-  } else {
-    identical(self, old self)
-  }
+  claim @drawing == start.drawing
+  claim if result is none and wanted != was { @hand_cuts == wanted } else { identical(self, start) }
 
+  @finish()
   before: List<Cut> = if @hand_cuts.is_empty() { page_cuts } else { @hand_cuts }
   hand_cuts = changed(before, change)
   if broken_limit(hand_cuts, @drawing.picture()) is some(limit) { return limit }
@@ -141,24 +142,26 @@ pub fn Sketch.recut(edit self, change: Change, page_cuts: [Cut]) -> Limit? {
 }
 
 pub fn Sketch.let_page_cut(edit self) {
-  proved require not @is_dragging()
-  claim @drawing == old @drawing and @hand_cuts.is_empty()
+  spec start = (old self).finished()
+  claim @drawing == start.drawing and @hand_cuts.is_empty()
 
+  @finish()
   @change_to(Version { pattern: Pattern { drawing: @drawing } })
 }
 
 // The page's cuts become cuts by hand. It returns false, and changes neither the drawing nor its
 // cuts, if there's no room or no ink for any cover.
 pub fn Sketch.add_cover(edit self, seed: Int, settings: Secret) -> Bool {
-  proved require not @is_dragging()
-  spec showing = (old self).cuts(settings)
-  claim is_cover_of(@drawing, old @drawing)
-  claim result == (@drawing != old @drawing)
-  claim @hand_cuts == if result { showing } else { old @hand_cuts }
+  spec start = (old self).finished()
+  spec showing = start.cuts(settings)
+  claim is_cover_of(@drawing, start.drawing)
+  claim result == (@drawing != start.drawing)
+  claim @hand_cuts == if result { showing } else { start.hand_cuts }
 
   // A cut that moved onto the cover would leave the secret whole on the flat curtain.
   claim if not showing.is_empty() { @cuts(settings) == showing }
 
+  @finish()
   covered = cover(@drawing, seed)
   @is_out_of_ink = covered.is_out_of_ink
   if covered.drawing == @drawing { return false }
@@ -174,15 +177,17 @@ pub fn Sketch.add_cover(edit self, seed: Int, settings: Secret) -> Bool {
 
 // Returns false, and changes nothing, if the flipped drawing would need too much ink.
 pub fn Sketch.flip(edit self) -> Bool {
-  proved require not @is_dragging()
-  spec wanted = flipped_cuts(old @hand_cuts)
-  claim result == ((old @drawing.marks).is_empty() or flipped(old @drawing, wanted) is not none)
+  spec start = (old self).finished()
+  spec wanted = flipped_cuts(start.hand_cuts)
+  claim result == (start.drawing.marks.is_empty() or flipped(start.drawing, wanted) is not none)
   claim if result {
-    is_flip_of(@drawing.marks, old @drawing.marks) and @hand_cuts == still_crossed(wanted, @drawing)
+    is_flip_of(@drawing.marks, start.drawing.marks)
+      and @hand_cuts == still_crossed(wanted, @drawing)
   } else {
-    identical(self, old self)
+    identical(self, start)
   }
 
+  @finish()
   if @drawing.marks.is_empty() { return true }
   cuts = flipped_cuts(@hand_cuts)
   drawing = flipped(@drawing, cuts) else return false
@@ -196,8 +201,7 @@ pub fn Sketch.flip(edit self) -> Bool {
 }
 
 pub fn Sketch.clear(edit self) {
-  proved require not @is_dragging()
-
+  @finish()
   @is_out_of_ink = false
   @change_to(Version { pattern: Pattern { drawing: Drawing.blank() }, cleared: @pattern() })
 }
@@ -205,14 +209,13 @@ pub fn Sketch.clear(edit self) {
 fn Sketch.change_to(edit self, take version: Version) {
   proved require not @is_dragging()
 
-  if version.pattern == @pattern() { @cancel() } else { @step_to(version) }
+  if version.pattern != @pattern() { @step_to(version) }
 }
 
 fn Sketch.step_to(edit self, take version: Version) {
   // A mark that was still in hand would be lost, so every change has to finish that first.
   proved require not @is_dragging()
 
-  @cancel()
   @history.record(@version())
   @go_to(version)
 }
@@ -228,8 +231,9 @@ fn Sketch.go_to(edit self, take version: Version) {
 pub fn Sketch.can_undo(self) -> Bool { @history.can_undo() }
 pub fn Sketch.can_redo(self) -> Bool { @history.can_redo() }
 
+// A mark that's in hand is the latest step, so it alone is taken back.
 pub fn Sketch.undo(edit self) {
-  @cancel()
+  @finish()
   @is_out_of_ink = false
   var version = @version()
   @history.undo(edit version)
@@ -237,7 +241,7 @@ pub fn Sketch.undo(edit self) {
 }
 
 pub fn Sketch.redo(edit self) {
-  @cancel()
+  @finish()
   @is_out_of_ink = false
   var version = @version()
   @history.redo(edit version)

@@ -185,6 +185,7 @@ test "the ink hasn't run out once a stamp is pulled back, or Redo gets some back
   sketch.undo()
   sketch.begin(pen, at(0, 0))
   sketch.move_to(at(2400, 2000))
+  sketch.cancel()
   expect sketch.is_out_of_ink
   sketch.redo()
   expect not sketch.is_out_of_ink and sketch.drawing.marks.is_empty()
