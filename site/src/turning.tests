@@ -40,3 +40,45 @@ test "on a small phone's side, the curtain is no smaller, and a peg slides by on
   tab.tap("Hint")
   expect status(tab).starts_with("The ringed pleat isn't right.")
 }
+
+// The page suggests turning any touch screen that's up to 500 pixels wide.
+type ShortSide = Int where 320 <= it <= 500
+type Percent = Int where 150 <= it <= 230
+
+// Each control is whole on the screen with no scrolling, is big enough to press, and is clear of
+// the others.
+fn expect_in_reach(tab: BrowserTab, across: Int, down: Int) {
+  boxes = tab.bounding_boxes(css(".top :is(a, button), .bar :is(a, button, dl, p)"))
+  for i, box in boxes {
+    expect 0.0 <= box.x and box.x + box.width <= F64(across) and box.width >= 32.0
+    expect 0.0 <= box.y and box.y + box.height <= F64(down)
+    expect boxes[..i].all(it => it.x + it.width <= box.x or it.y + it.height <= box.y)
+  }
+
+  expect not tab.overflows_horizontally(css("html, .top, .bar, .bar :is(a, button)"))
+}
+
+fn expect_closer_look(short: Int, long: Int) {
+  tab = open_upright(short, long)
+  upright = flat_width(tab)
+  tab.resize(long, short)
+  expect flat_width(tab) >= upright
+  expect_in_reach(tab, long, short)
+  for (from, to) in [(32, 40), (18, 26), (6, 12)] { swipe(tab, from, to) }
+  expect status(tab) == "A rubber duck!"
+  expect_in_reach(tab, long, short)
+}
+
+test "any phone that's told to turn gets a closer look, with every button in reach" (
+  short: ShortSide,
+  length: Percent,
+) {
+  set_time_limit(120s)
+  expect_closer_look(short, short * length / 100)
+}
+
+test "so do the smallest, and those on either side of each change of layout" {
+  set_time_limit(120s)
+  (short, long) = each((320, 480), (320, 568), (360, 599), (320, 600), (480, 720), (500, 750))
+  expect_closer_look(short, long)
+}
