@@ -18,7 +18,11 @@ body { background: var(--cream) }
   display: grid;
   grid-template: auto minmax(0, 1fr) / minmax(0, 1fr);
   height: 100dvh;
-  min-height: 340px;
+}
+
+/* Below the height of the smallest phone on its side, the page scrolls to keep the curtain's size. */
+@media (max-height: 319px) {
+  .layout { min-height: 340px }
 }
 
 .top {
@@ -227,8 +231,9 @@ body { background: var(--cream) }
   .play:has(.fits) .turn-tip { display: none }
 }
 
-/* A phone on its side, where the curtain needs all the height that it can get. */
-@media (max-height: 480px) and (min-width: 600px) {
+/* A phone on its side, where the curtain needs all the height that it can get. This has to take in
+   every phone that's told to turn. */
+@media (max-height: 500px) and (min-width: 480px) {
   .top { flex-wrap: nowrap; padding-block: 4px }
   .top h1 { font-size: 1rem }
   .top nav { order: 0; width: auto }
@@ -243,4 +248,21 @@ body { background: var(--cream) }
   .widths div { padding: 0 }
 
   .cloth { width: min(100%, (100svh - 100px) * 6 / 5) }
+}
+
+/* A small one has no room for the title. */
+@media (max-height: 500px) and (min-width: 480px) and (max-width: 599px) {
+  .top h1 { position: absolute; width: 1px; overflow: hidden; clip-path: inset(50%); white-space: nowrap }
+  .top nav { flex: 1 }
+  .tile { flex: 1 }
+}
+
+/* It also needs a tighter bar, or a long message wouldn't fit. */
+@media (max-height: 500px) and (min-width: 480px) and (max-width: 659px) {
+  .bar { gap: 8px; padding: 0 8px }
+  .bar p { font-size: 0.75rem; line-height: 1.15 }
+  .bar .buttons { gap: 4px }
+  .bar .buttons > * { padding-inline: 8px }
+  .bar .buttons svg { display: none }
+  .widths div { width: 46px }
 }

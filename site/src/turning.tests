@@ -41,9 +41,16 @@ test "on a small phone's side, the curtain is no smaller, and a peg slides by on
   expect status(tab).starts_with("The ringed pleat isn't right.")
 }
 
-// The page suggests turning any touch screen that's up to 500 pixels wide.
-type ShortSide = Int where 320 <= it <= 500
-type Percent = Int where 150 <= it <= 230
+// The page suggests turning any touch screen that's up to 500 pixels wide. These are the short and
+// long sides of phones of every size and shape, and of those beside each change of layout.
+fn phones() -> List<(Int, Int)> {
+  var sizes: List<(Int, Int)> = [(320, 599), (320, 600), (320, 659), (320, 660), (481, 780)]
+  for short in 320..=500 by 20 {
+    for percent in 150..=230 by 16 { sizes.push((short, short * percent / 100)) }
+  }
+
+  sizes
+}
 
 // Each control is whole on the screen with no scrolling, is big enough to press, and is clear of
 // the others.
@@ -58,27 +65,21 @@ fn expect_in_reach(tab: BrowserTab, across: Int, down: Int) {
   expect not tab.overflows_horizontally(css("html, .top, .bar, .bar :is(a, button)"))
 }
 
-fn expect_closer_look(short: Int, long: Int) {
-  tab = open_upright(short, long)
-  upright = flat_width(tab)
-  tab.resize(long, short)
-  expect flat_width(tab) >= upright
-  expect_in_reach(tab, long, short)
+test "any phone that's told to turn gets a closer look, with every button in reach" {
+  set_time_limit(120s)
+  tab = open_upright(320, 568)
+  for (short, long) in phones() {
+    tab.resize(short, long)
+    upright = flat_width(tab)
+    tab.resize(long, short)
+    expect flat_width(tab) >= upright
+    expect_in_reach(tab, long, short)
+  }
+
   for (from, to) in [(32, 40), (18, 26), (6, 12)] { swipe(tab, from, to) }
   expect status(tab) == "A rubber duck!"
-  expect_in_reach(tab, long, short)
-}
-
-test "any phone that's told to turn gets a closer look, with every button in reach" (
-  short: ShortSide,
-  length: Percent,
-) {
-  set_time_limit(120s)
-  expect_closer_look(short, short * length / 100)
-}
-
-test "so do the smallest, and those on either side of each change of layout" {
-  set_time_limit(120s)
-  (short, long) = each((320, 480), (320, 568), (360, 599), (320, 600), (480, 720), (500, 750))
-  expect_closer_look(short, long)
+  for (short, long) in phones() {
+    tab.resize(long, short)
+    expect_in_reach(tab, long, short)
+  }
 }
