@@ -1,5 +1,8 @@
 # Reviews
 
+Bugs 1 to 4 below have since been fixed, and the owner has settled bug 5 and all four questions.
+README.md says what holds today.
+
 ## 2027-01-09, at b7a6d87
 
 I played the built site in Chromium. Points are in threads, from the drawing's top left.
