@@ -29,7 +29,6 @@ pub proof fn suit_with_more_marks(hand_cuts: [Cut], drawing: Drawing, fuller: Dr
   claim suit(hand_cuts, fuller)
 
   prove fuller.marks == drawing.marks + fuller.marks[drawing.marks.size..]
-  prove drawing.picture().is_prefix_of(fuller.picture())
 }
 
 spec fn are_apart(cuts: [Cut]) -> Bool {
