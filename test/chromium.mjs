@@ -1,7 +1,7 @@
 // Serves the built site, and drives it in Chromium by the DevTools protocol. Page tests can't be
 // used for timing, since their clock stands still while the page works.
 import { spawn } from "node:child_process"
-import { once } from "node:events"
+import { EventEmitter, once } from "node:events"
 import { mkdtemp, readFile, rm } from "node:fs/promises"
 import { createServer } from "node:http"
 import { tmpdir } from "node:os"
@@ -21,26 +21,29 @@ async function serve(folder) {
   return server
 }
 
-// Returns a function that sends one command, and waits for its result.
+// `command` sends one command, and waits for its result. `next` waits for an event, by its name.
 function connect(browser) {
-  const waiting = new Map()
+  const messages = new EventEmitter()
   let unread = "", lastId = 0
   browser.stdio[4].setEncoding("utf8").on("data", text => {
-    const messages = (unread + text).split("\0")
-    unread = messages.pop()
-    for (const reply of messages.map(JSON.parse)) waiting.get(reply.id)?.(reply)
+    const parts = (unread + text).split("\0")
+    unread = parts.pop()
+    for (const message of parts.map(JSON.parse)) messages.emit(`${message.id ?? message.method}`, message)
   })
 
-  return async (method, params = {}, sessionId) => {
+  const next = name => once(messages, name, { signal: AbortSignal.timeout(90000) })
+  async function command(method, params = {}, sessionId) {
     const id = ++lastId
     browser.stdio[3].write(JSON.stringify({ id, method, params, sessionId }) + "\0")
-    const reply = await new Promise(resolve => waiting.set(id, resolve))
+    const [reply] = await next(`${id}`)
     if (reply.error) throw new Error(`${method}: ${reply.error.message}`)
     return reply.result
   }
+
+  return { command, next }
 }
 
-// Calls `use` with the site's address and a desktop-sized tab, and then closes everything.
+// Calls `use` with a desktop-sized tab, and then closes everything.
 export async function withTab(use) {
   const server = await serve(process.env.SITE)
   const profile = await mkdtemp(join(tmpdir(), "curtain-"))
@@ -52,7 +55,7 @@ export async function withTab(use) {
     stdio: ["ignore", "ignore", "ignore", "pipe", "pipe"],
   })
 
-  const closed = once(browser, "close"), command = connect(browser)
+  const closed = once(browser, "close"), { command, next } = connect(browser)
   try {
     const { targetId } = await command("Target.createTarget", { url: "about:blank" })
     const { sessionId } = await command("Target.attachToTarget", { targetId, flatten: true })
@@ -70,6 +73,13 @@ export async function withTab(use) {
       return result.value
     }
 
+    // Loads the page afresh. With the same query, only the fragment would change.
+    let visits = 0
+    async function open(fragment) {
+      const url = `http://127.0.0.1:${server.address().port}/?visit=${++visits}#${fragment}`
+      await Promise.all([next("Page.loadEventFired"), send("Page.navigate", { url })])
+    }
+
     await send("Page.enable")
     await send("Emulation.setDeviceMetricsOverride", {
       width: 1280,
@@ -78,9 +88,9 @@ export async function withTab(use) {
       mobile: false,
     })
 
-    await use(`http://127.0.0.1:${server.address().port}/`, { send, run })
+    await use({ send, run, open })
   } finally {
-    command("Browser.close")
+    browser.kill()
     await closed
     server.close()
     await rm(profile, { recursive: true, maxRetries: 5 })

@@ -66,17 +66,26 @@ function scribble() {
   return { name: `${marks.length} scribbles in ${width} by ${height}`, marks, pleats: 1 + below(6) }
 }
 
-export const drawings = [
+export const shadedBlocks = [
   { name: "80 rows", marks: shading(80, 200, 2200, 20), pleats: 4, cuts: "5:3 9:2 14:4 18:4", width: 50 },
   { name: "75 rows", marks: shading(75, 100, 2300, 22), pleats: 6 },
   { name: "150 rows", marks: shading(150, 700, 1700, 11), pleats: 4 },
-  { name: "a zigzag", marks: [zigzag(12, 6350, 100, 1700)], pleats: 6 },
-  { name: "zigzags in two inks", marks: [zigzag(9, 3150, 900, 0), zigzag(15, 3150, 900, 0, sky)], pleats: 6 },
-  { name: "zigzags at six heights", marks: times(6, i => zigzag(4 + 3 * i, 1050, 100 + 300 * i, 250)), pleats: 6 },
-  { name: "dots", marks: [zigzag(12, 2, 900, 0), ...times(6600, () => ({ points: [spot()] }))], pleats: 6 },
-  { name: "small bubbles", marks: stamps(bubble, 580, 45), pleats: 6 },
-  { name: "small weeds", marks: stamps(seaweed, 1780, 45), pleats: 6 },
-  { name: "small fish", marks: stamps(fish, 630, 45), pleats: 6 },
-  { name: "squashed weeds", marks: times(325, () => ({ shape: seaweed, points: [[10, 10]] })), pleats: 6 },
-  ...times(4, scribble),
 ]
+
+export const sixZigzags = {
+  name: "zigzags at six heights",
+  marks: times(6, i => zigzag(4 + 3 * i, 1050, 100 + 300 * i, 250)),
+  pleats: 6,
+}
+
+export const extremes = [
+  { name: "a zigzag", marks: [zigzag(12, 6350, 100, 1700)] },
+  { name: "zigzags in two inks", marks: [zigzag(9, 3150, 900, 0), zigzag(15, 3150, 900, 0, sky)] },
+  { name: "dots", marks: [zigzag(12, 2, 900, 0), ...times(6600, () => ({ points: [spot()] }))] },
+  { name: "small bubbles", marks: stamps(bubble, 580, 45) },
+  { name: "small weeds", marks: stamps(seaweed, 1780, 45) },
+  { name: "small fish", marks: stamps(fish, 630, 45) },
+  { name: "squashed weeds", marks: times(325, () => ({ shape: seaweed, points: [[10, 10]] })) },
+].map(drawing => ({ ...drawing, pleats: 6 }))
+
+export const scribbles = count => times(count, scribble)
