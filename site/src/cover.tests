@@ -190,6 +190,21 @@ test "the page's cuts stay on a small drawing, and become cuts by hand" with tes
   expect status(friend) == "You found it!"
 }
 
+test "a second Add cover has no room, and Undo goes back through the page's cuts" with test_tabs {
+  set_time_limit(120s)
+  tab = open_studio(bubble_code)
+  tab.click("Add cover")
+  covered = copied_code(tab)
+  tab.click("Add cover")
+  expect last_toast(tab) == "There's no room for any cover." and copied_code(tab) == covered
+  tab.click("Let the page cut")
+  expect tab.is_enabled("Pleats")
+  tab.click("Undo")
+  expect copied_code(tab) == covered and shown_cuts(tab) == "9:4 15:3" and tab.is_disabled("Pleats")
+  tab.click("Undo")
+  expect copied_code(tab) == bubble_code and tab.is_disabled("Undo")
+}
+
 test "if there was no cut, the page cuts the covered drawing" with test_tabs {
   set_time_limit(120s)
   tab = open_studio(Secret { drawing: penned([[(1250, 500), (1250, 1500)]]) }.code())
@@ -219,5 +234,6 @@ test "with no room or no ink for cover, the studio says so and changes nothing" 
   tab = open_studio(code)
   tab.click("Add cover")
   expect last_toast(tab) == "There's no {lack} for any cover."
+  expect tab.screen().contains("The ink has run out.") == (lack == "ink")
   expect copied_code(tab) == code and tab.is_disabled("Undo") and tab.is_enabled("Pleats")
 }

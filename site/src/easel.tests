@@ -1,11 +1,31 @@
 import test_tabs { BrowserTab, css }
 import ./drawing { Drawing }
 import ./hands {
-  color, cut_wedge_code, draw, easel_pixel, marks, open_still, open_studio, shown_cuts,
-  stored_secret, width,
+  color, copied_code, cut_wedge_code, draw, easel_pixel, marks, open_still, open_studio, shown_cuts,
+  stored_secret, wedge_code, width,
 }
 
 with test_tabs
+
+// The tool and the ink whose buttons are pressed.
+fn chosen(tab: BrowserTab) -> Text {
+  ["Tool", "Ink"]
+    .map(group => tab.name_of(css("[aria-label={group}] [aria-pressed=true]")))
+    .join(", ")
+}
+
+test "the pen keeps a stamp's ink, and an ink only picks the pen if the tool doesn't draw" {
+  (first, second, expected) = each(
+    ("Fish", "Pen", "Pen, Duck yellow"),
+    ("Eraser", "Coral red", "Pen, Coral red"),
+    ("Scissors", "Coral red", "Pen, Coral red"),
+    ("Seaweed", "Coral red", "Seaweed, Coral red"),
+  )
+  tab = open_still("/#draw")
+  tab.click(first)
+  tab.click(second)
+  expect chosen(tab) == expected
+}
 
 test "a secret can be drawn and tried with the keyboard alone" {
   tab = open_still("/#draw")
@@ -122,6 +142,20 @@ test "Ctrl+Shift+Z in the middle of a line keeps it, and Escape drops it for goo
   expect marks(tab) == if key == "escape" { "1 mark" } else { "2 marks" }
 }
 
+test "Ctrl+Z with the eraser down brings back a line and its cut, and Redo erases both" {
+  set_time_limit(120s)
+  tab = open_studio(cut_wedge_code)
+  tab.click("Eraser")
+  point_at(tab, (1675, 900))
+  tab.pointer_down()
+  tab.press("ctrl+z")
+  tab.pointer_up()
+  expect marks(tab) == "2 marks" and shown_cuts(tab) == "5:2 12:4 18:3" and tab.is_disabled("Undo")
+  tab.click("Redo")
+  expect marks(tab) == "1 mark" and shown_cuts(tab) == "5:2 12:4"
+  expect copied_code(tab) == "ACABAAAAAAABAAAEAAACD6cITiUUACAFACAMAE"
+}
+
 // A second finger can press a button too.
 test "a button that's pressed while the mouse is down comes after the line, which isn't lost" {
   set_time_limit(120s)
@@ -134,6 +168,25 @@ test "a button that's pressed while the mouse is down comes after the line, whic
   let_go(tab, :mouse)
   tab.click("Undo")
   expect marks(tab) == "3 marks" and shown_cuts(tab) == "5:2 12:4 18:3"
+}
+
+// The page cuts the wedge differently once the line in hand is part of it.
+test "with a mark in hand, a cut's button changes the cuts that show, but cover keeps the new ones" {
+  set_time_limit(120s)
+  (button, cuts) = each(
+    ("Pen", "6:4 12:4 18:2"),
+    ("Add cover", "6:4 12:4 18:2"),
+    ("Make the cut at crease 6 deeper", "6:3 12:3 18:4"),
+  )
+  tab = open_studio(wedge_code)
+  tab.type("Pleats", "3")
+  point_at(tab, (50, 1000))
+  tab.pointer_down()
+  point_at(tab, (350, 1000))
+  expect shown_cuts(tab) == "6:2 12:3 18:4"
+  tab.press_in(button, "enter")
+  tab.pointer_up()
+  expect shown_cuts(tab) == cuts
 }
 
 test "the cursor shows where the keys will draw, and stays on the easel" {

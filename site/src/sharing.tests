@@ -1,10 +1,32 @@
 import test_tabs { BrowserTab, becomes_true, css, wait }
 import ./cloth { Point }
 import ./drawing { Drawing, Mark }
-import ./hands { drag, draw, open_still, open_studio, status, verdict, wedge_code, width }
+import ./hands {
+  copied_code, drag, draw, open_still, open_studio, shown_cuts, status, verdict, wedge_code, width,
+}
 import ./helpers { penned }
 
 with test_tabs
+
+test "New doodles goes round from the last set to the first, and Pleats cuts afresh" {
+  set_time_limit(120s)
+  tab = open_studio("ABAD__AAAAACAAAEAAACD6EshmRMAAAEAAACD6cITiUU")
+  expect shown_cuts(tab) == "6:4 12:3 18:4"
+  tab.click("New doodles")
+  expect copied_code(tab) == "ABADAAAAAAACAAAEAAACD6EshmRMAAAEAAACD6cITiUU"
+  expect shown_cuts(tab) == "6:2 12:3 18:4"
+  tab.type("Pleats", "6")
+  expect shown_cuts(tab) == "4:3 7:2 10:4 13:2 16:2 19:2"
+}
+
+test "a name loses the spaces round it, and one that's all spaces isn't used" {
+  (name, greeting) = each(("   ", "You found it!"), ("  A wedge  ", "A wedge!"))
+  tab = open_studio(wedge_code)
+  tab.type("What is it?", name)
+  tab.click("Try it")
+  drag(tab, 12, 20)
+  expect status(tab) == greeting
+}
 
 // Saves a drawing of one pen line, and returns the length of its code.
 fn store_line(tab: BrowserTab, point_count: Int) -> Int {

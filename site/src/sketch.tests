@@ -1,4 +1,4 @@
-import ./helpers { Offset, Presses, Spot, Swipe, cuts_at, drawn, wedge }
+import ./helpers { Offset, Presses, Spot, Swipe, cuts_at, drawn, penned, wedge }
 
 fn at(x: Int, y: Int) -> Vector { Point { x, y }.vector() }
 
@@ -54,6 +54,17 @@ test "a drag that's canceled, or erases nothing, leaves no step" {
   sketch.finish()
   sketch.drag(:erase, [at(100, 100)])
   expect sketch.drawing.marks.is_empty() and not sketch.can_undo()
+}
+
+test "Undo goes back 200 steps, and no further" {
+  var sketch = Sketch(Drawing.blank())
+  for dot in 0..201 { sketch.drag(pen, [at(100 + 10 * dot, 100)]) }
+  for _ in 0..200 {
+    expect sketch.can_undo()
+    sketch.undo()
+  }
+
+  expect not sketch.can_undo() and sketch.drawing == penned([[(100, 100)]])
 }
 
 type Step = draw(Shape, Spot) | erase(Spot) | move(Spot) | lift | escape | undo | redo

@@ -1,7 +1,10 @@
 import test_tabs { BrowserTab, TestColor, css, open_blank_tab, open_tab, wait }
 import ./cloth { Point }
 import ./drawing { Drawing, Mark }
-import ./hands { color, drag, draw, marks, open_still, status, stored_secret, summary, width }
+import ./hands {
+  color, drag, draw, marks, open_still, open_studio, status, stored_secret, summary, width,
+}
+import ./helpers { inky, penned }
 
 with test_tabs
 
@@ -27,6 +30,17 @@ test "a stamp brings its own ink, and Clear can be undone" {
   expect marks(tab) == "0 marks"
   tab.click("Undo")
   expect marks(tab) == "1 mark"
+}
+
+test "a line stops where the ink runs out, and the studio says so until that's undone" {
+  set_time_limit(120s)
+  warning = "The ink has run out. Erase something to get some back."
+  tab = open_studio(Secret { drawing: inky(0) }.code())
+  draw(tab, [(100, 500), (1800, 500), (1800, 1900)])
+  expect stored_secret(tab).drawing.marks[81..] == penned([[(100, 500), (1800, 500)]]).marks
+  expect tab.is_visible(warning)
+  tab.click("Undo")
+  expect stored_secret(tab).drawing == inky(0) and not tab.is_visible(warning)
 }
 
 test "the drawing outlasts a reload, and two tabs add to the same one" {
