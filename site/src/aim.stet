@@ -1,5 +1,6 @@
 // Works out what a pointer is on.
-import ./drape { Drape, column_width, print_height }
+import ./cloth { column_width }
+import ./drape { Drape, print_height }
 import ./game { Game }
 import ./grip { Hold }
 import ./pleating { Pleating }
@@ -34,11 +35,11 @@ pub fn hold_at(point: Vector, pleating: Pleating, is_finger: Bool) -> Hold? {
   }
 
   if not (-hem_reach < point.y < print_height + hem_reach) { return none }
-  place = ((point.x - drape.left) / column_width).round().to_int_clamped()
+  place = ((point.x - drape.left) / F64(column_width)).round().to_int_clamped()
   if 0 <= place <= pleating.width() { :crease(place) } else { none }
 }
 
 // How many steps a hand has pulled, once it has gone this many threads.
 pub fn steps_for(distance: F64, hold: Hold) -> Int {
-  (distance / (F64(hold.stride()) * column_width)).round().to_int_clamped(-1000, 1000)
+  (distance / F64(hold.stride() * column_width)).round().to_int_clamped(-1000, 1000)
 }

@@ -12,6 +12,12 @@ part proofs/cloth
 pub const column_width = 100
 pub const height = 2000
 
+// Every picture is this many columns wide, and so is the rail.
+pub const rail_width = 24
+
+// The same width in threads.
+pub const picture_width = rail_width * column_width
+
 // Inks are printed in this order, so the later ones lie on top.
 pub table Ink | label: Str    | color: Literal | wash: Str {
   kelp        | "Kelp green"  | "#1f8a62"      | "#b5e0c4"

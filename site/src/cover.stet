@@ -1,11 +1,8 @@
 // Stamps seaweed and bubbles around a drawing, so that its columns are as busy as the hidden ones.
 import random { Rng }
-import ./cloth { Point }
-import ./disguise { rail_width }
+import ./cloth { Point, picture_width }
 import ./drawing { Drawing, Mark, is_on_cloth }
 import ./ground { Ground }
-
-const cloth_width = rail_width * cloth.column_width
 
 // A stamp keeps this far from the edge of other ink, and this far from the cloth's edges.
 const gap = 45
@@ -60,7 +57,7 @@ fn stamp(mark: Mark, edit drawing: Drawing, edit ground: Ground) -> Bool {
 
 // It's none if it would grow off the cloth.
 fn any_weed(tallness: Int, edit rng: Rng) -> Mark? {
-  root = Point { x: rng.below(cloth_width), y: tallness + rng.below(cloth.height - tallness) }
+  root = Point { x: rng.below(picture_width), y: tallness + rng.below(cloth.height - tallness) }
   tip = Point { x: root.x - 150 + rng.below(301), y: root.y - tallness }
   if not (is_on_cloth(root) and is_on_cloth(tip)) { return none }
   Mark { shape: :seaweed, ink: :kelp, points: [root, tip] }
@@ -77,13 +74,13 @@ fn bubble(center: Point, radius: Int) -> Mark {
 }
 
 fn room_to_edge(at: Point) -> Int {
-  min(min(at.x, cloth_width - at.x), min(at.y, cloth.height - at.y)) - edge_gap
+  min(min(at.x, picture_width - at.x), min(at.y, cloth.height - at.y)) - edge_gap
 }
 
 fn shuffled_spots(edit rng: Rng) -> List<Point> {
   var spots = List<Point>()
   for y in 0..cloth.height by spot_spacing {
-    for x in 0..cloth_width by spot_spacing { spots.push(Point { x, y }) }
+    for x in 0..picture_width by spot_spacing { spots.push(Point { x, y }) }
   }
 
   rng.shuffle(edit spots)

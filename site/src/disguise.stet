@@ -9,8 +9,8 @@ import ./puzzle { Puzzle }
 import ./smudge { Smudge }
 import ./tracing { lines_in }
 
-// Every secret is this many columns wide, and so is the rail.
-pub const rail_width = 24
+// promised.stet looks for this here, and can't be edited. Other files take it from cloth.stet.
+pub const rail_width = cloth.rail_width
 
 // With more cloth than this, the columns would be too thin to pinch on a small screen.
 pub const most_total_depth = 15

@@ -1,9 +1,8 @@
 // Where the cloth is at one moment. Positions are in threads, from the middle of the rail across
 // and from the top of the print down.
-import ./cloth
+import ./cloth { column_width }
 import ./pleating { Pleat, Pleating }
 
-pub const column_width = F64(cloth.column_width)
 pub const print_height = F64(cloth.height)
 
 // `openness` has each column's share of its full width, which is 0 once it's tucked away.
@@ -12,7 +11,7 @@ pub data Drape { left: F64, openness: List<F64> }
 // The curtain at rest, in the middle of the rail.
 pub fn Drape.of(pleating: Pleating) -> Drape {
   Drape {
-    left: -F64(pleating.width()) * column_width / 2.0,
+    left: -F64(pleating.width()) * F64(column_width) / 2.0,
     openness: List.filled_by(pleating.cloth_width, column => {
       if pleating.hides(column) { 0.0 } else { 1.0 }
     }),
@@ -37,5 +36,8 @@ pub fn Drape.fold_x(self, pleat: Pleat) -> F64 {
   (@crease_x(pleat.start) + @crease_x(pleat.end())) / 2.0
 }
 
-pub fn Drape.crease_x(self, crease: Int) -> F64 { @left + @openness[..crease].sum() * column_width }
+pub fn Drape.crease_x(self, crease: Int) -> F64 {
+  @left + @openness[..crease].sum() * F64(column_width)
+}
+
 pub fn Drape.right(self) -> F64 { @crease_x(@openness.size) }

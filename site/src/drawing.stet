@@ -1,7 +1,6 @@
 // A secret that someone has drawn.
 import ./cloth { Ink, Point, Stroke }
 import ./curves
-import ./disguise
 import ./motifs
 import ./promised
 import ./vector { Vector }
@@ -14,7 +13,7 @@ const ink_per_point = 30
 
 // Keeps a line's thickness on the cloth.
 const margin = 10
-const last_x = disguise.rail_width * cloth.column_width - margin
+const last_x = cloth.picture_width - margin
 const last_y = cloth.height - margin
 
 // A fish that's stamped with a click has its nose this far to the right of its middle.
@@ -38,7 +37,7 @@ pub fn nearest_on_cloth(point: Point) -> Point {
 
 // This goes by the cloth's own size, and not by the limits that the code keeps to.
 pub spec fn is_all_on_cloth(strokes: [Stroke]) -> Bool {
-  width = disguise.rail_width * cloth.column_width
+  width = cloth.rail_width * cloth.column_width
   every stroke in strokes {
     stroke.points.all(point => 0 <= point.x < width and 0 <= point.y <= cloth.height)
   }

@@ -2,9 +2,8 @@
 import browser
 import icons { Icon }
 import widgets/shortcuts { Command }
-import ./cloth { Ink, Stroke, column_width }
+import ./cloth { Ink, Stroke, column_width, rail_width }
 import ./cuts { Change, Cut }
-import ./disguise { rail_width }
 import ./drawing { Shape }
 import ./paint/pen { fresh_pen }
 import ./paint/picture { paint_wet_picture, picture_frame }

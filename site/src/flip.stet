@@ -1,11 +1,8 @@
 // Turns a drawing and its cuts left to right. The marks stay ordinary ones, so that a link can
 // carry them.
-import ./cloth { Point, Stroke }
+import ./cloth { Point, Stroke, picture_width, rail_width }
 import ./cuts { Cut, still_crossed }
-import ./disguise { rail_width }
 import ./drawing { Drawing, Mark, is_on_cloth, usual_fish_reach }
-
-const cloth_width = rail_width * cloth.column_width
 
 // How many threads to the left of its true mirror image a mark is put.
 type Nudge = Int where 0 <= it <= 1
@@ -83,7 +80,7 @@ fn mirrored(mark: Mark, nudge: Nudge) -> Mark {
   claim is_mirror_of(result, mark)
 
   has_room = mark.points.all(point => is_on_cloth(Point { ..point, x: point.x + nudge }))
-  width = if has_room { cloth_width - nudge } else { cloth_width }
+  width = if has_room { picture_width - nudge } else { picture_width }
   Mark { ..mark, points: mark.points.map(point => Point { ..point, x: width - point.x }) }
 }
 

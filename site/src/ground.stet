@@ -2,7 +2,6 @@
 // ink shuts it in, whether that's one line or several.
 import ./cloth { Point, Stroke }
 import ./curves
-import ./disguise { rail_width }
 import ./drawing { is_on_cloth }
 
 const cell_size = 10
@@ -13,7 +12,7 @@ const cell_size = 10
 const ink_reach = 13.0
 
 // The grid goes a little past the cloth's edges, so its border is always bare.
-const across = cell_of(rail_width * cloth.column_width) + 2
+const across = cell_of(cloth.picture_width) + 2
 const down = cell_of(cloth.height) + 2
 
 fn cell_of(threads: Int) -> Int { threads / cell_size + 1 }

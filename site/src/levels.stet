@@ -1,7 +1,7 @@
 // The curtains that come with the page, from the easiest to the hardest.
-import ./cloth { Column, Stroke }
+import ./cloth { Column, Stroke, rail_width }
 import ./cuts { Cut, are_within_limits }
-import ./disguise { PleatCount, rail_width }
+import ./disguise { PleatCount }
 import ./outline
 import ./pictures
 import ./promised

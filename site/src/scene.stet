@@ -1,5 +1,6 @@
 // What the stage shows in one frame. It trails the game a little, so that the cloth seems to move.
-import ./drape { Drape, column_width, ease }
+import ./cloth { column_width }
+import ./drape { Drape, ease }
 import ./game { Game }
 import ./hint { Hint }
 import ./pleating { Pleat }
@@ -33,7 +34,7 @@ pub fn Scene.of(game: Game, place: Int?) -> Scene {
   // During a pinch, the side that's held follows the hand, and the other side stays still.
   drape.left = Drape.of(game.pleating).left
   if game.grip is some(held) and held.steps > 0 {
-    drape.left += F64(game.pleating.width() - attempt.pleating.width()) * column_width
+    drape.left += F64(game.pleating.width() - attempt.pleating.width()) * F64(column_width)
   }
 
   Scene {

@@ -4,8 +4,7 @@ import icons { Icon }
 import router
 import worker
 import widgets/toasts
-import ./cloth { Column }
-import ./disguise { rail_width }
+import ./cloth { Column, rail_width }
 import ./fairness { Fairness, Report }
 import ./paint/frame { paint_preview }
 import ./pleating { Pleat }

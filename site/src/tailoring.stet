@@ -1,7 +1,7 @@
 // The cuts, as the easel shows them, and their buttons.
 import icons { Icon }
+import ./cloth { rail_width }
 import ./cuts { Change, Cut }
-import ./disguise { rail_width }
 
 // This lies over the easel. `aim` is the crease that the scissors are at.
 pub view CutLines(cuts: [Cut], aim: Int?) {

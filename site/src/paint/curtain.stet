@@ -1,8 +1,8 @@
 // The curtain itself: its cloth, its print and its rings.
 import browser
 import math
-import ../cloth { Column }
-import ../drape { Drape, column_width, print_height }
+import ../cloth { Column, column_width }
+import ../drape { Drape, print_height }
 import ../vector { Vector }
 import ./pen { Pen, circle, fill, follow, ink_width, line, outline, print_inks }
 import ./room { rail_end, rail_y }
@@ -73,7 +73,7 @@ pub fn paint_print(pen: Pen, cloth: [Column], drape: Drape) {
 
 // There's a ring for every two columns, and those that miss the rail dangle.
 pub fn paint_rings(pen: Pen, drape: Drape) {
-  var x = drape.left + column_width
+  var x = drape.left + F64(column_width)
   while x < drape.right() {
     eyelet = Vector { x, y: top_at(x) + 42.0 }
     circle(pen, eyelet, 17.0)
@@ -88,6 +88,6 @@ pub fn paint_rings(pen: Pen, drape: Drape) {
     }
 
     outline(pen, "#5d7c86", 11.0)
-    x += 2.0 * column_width
+    x += 2.0 * F64(column_width)
   }
 }

@@ -1,7 +1,7 @@
 // Paints a whole frame of the game, from the back to the front.
 import browser
-import ../cloth { Column, Stroke }
-import ../drape { Drape, column_width }
+import ../cloth { Column, Stroke, column_width }
+import ../drape { Drape }
 import ../pleating { Pleat, Pleating }
 import ../puzzle { Puzzle }
 import ../scene { Scene }
@@ -21,7 +21,7 @@ pub fn paint_frame(canvas: HTMLCanvasElement, puzzle: Puzzle, picture: [Stroke],
   room.paint_rail(pen)
   curtain.paint_rings(pen, scene.drape)
   if scene.place is some(place) {
-    folds.paint_cursor(pen, scene.drape.left + F64(place) * column_width)
+    folds.paint_cursor(pen, scene.drape.left + F64(place * column_width))
   }
 
   if scene.hint is some(hint) { chalk.paint_hint(pen, hint, scene.drape) }

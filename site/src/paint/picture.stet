@@ -1,14 +1,13 @@
 // A whole picture, as it looks once it's wet.
 import browser
 import ../camera { Frame }
-import ../cloth { Stroke }
+import ../cloth { Stroke, picture_width }
 import ../curves
-import ../disguise
-import ../drape { column_width, print_height }
+import ../drape { print_height }
 import ../vector { Vector }
 import ./pen { Pen, fill, follow, fresh_pen, ink_width, print_inks }
 
-const size = Vector { x: F64(disguise.rail_width) * column_width, y: print_height }
+const size = Vector { x: F64(picture_width), y: print_height }
 
 pub const picture_frame = Frame { center: size / 2.0, size }
 

@@ -2,13 +2,12 @@
 import browser
 import math { pi }
 import ../camera { Frame }
-import ../disguise
-import ../drape { column_width }
+import ../cloth { column_width, picture_width, rail_width }
 import ../vector { Vector }
 import ./pen { Pen, area_in_view, box, circle, fill, line, outline }
 
 pub const rail_y = -330.0
-pub const rail_end = F64(disguise.rail_width) * column_width / 2.0
+pub const rail_end = F64(picture_width) / 2.0
 
 const tile_size = 300.0
 const tub_top = 1900.0
@@ -16,7 +15,7 @@ const floor_y = 2520.0
 
 // Takes in the room's height, and a curtain of this many columns.
 pub fn frame(columns: F64) -> Frame {
-  width = (max(columns, F64(disguise.rail_width) + 2.0) + 2.0) * column_width
+  width = (max(columns, F64(rail_width) + 2.0) + 2.0) * F64(column_width)
   Frame { center: Vector { y: 1020.0 }, size: Vector { x: width, y: 3160.0 } }
 }
 
