@@ -1,4 +1,5 @@
 import ./pleating { Pleat, Pleating }
+import ./puzzle { Puzzle }
 import ./seam { Seam }
 
 // Every pleating that can be made of pleats whose lines all meet.

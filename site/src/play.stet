@@ -4,8 +4,8 @@ import widgets/shortcuts { Command }
 import ./game { Game }
 import ./header { Layout }
 import ./kept { Curtain }
-import ./levels { Recipe }
 import ./puzzle { Puzzle }
+import ./recipe { Recipe }
 import ./stage { Stage }
 import ./words
 

@@ -13,7 +13,7 @@ fn Progress.has(self, level: Level) -> Bool { @solved.has(level.name) }
 
 // It's given the game itself, so that no slip in a view can record a curtain that wasn't won.
 fn Progress.record(edit self, level: Level, game: Game) {
-  spec secret = level.recipe().secret()
+  spec secret = level.recipe().picture_columns()
   spec is_showing = showing(game.puzzle.cloth, game.pleating) == secret
   claim every name in @solved {
     (old @solved).has(name) or (name == level.name and is_showing and game.grip is none)
@@ -29,7 +29,10 @@ fn Progress.record(edit self, level: Level, game: Game) {
     other == level or @solved.has(other.name) == (old @solved).has(other.name)
   }
 
-  if @has(level) or not game.is_won() or game.puzzle.secret != level.recipe().secret() { return }
+  if @has(level) or not game.is_won() or game.puzzle.secret != level.recipe().picture_columns() {
+    return
+  }
+
   @solved.push(level.name)
 }
 

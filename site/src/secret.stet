@@ -4,7 +4,7 @@ import ./cloth { Ink, Point }
 import ./cuts { Cut, broken_limit, suit }
 import ./disguise { PleatCount }
 import ./drawing { Drawing, Mark, Shape, is_on_cloth }
-import ./levels { Recipe }
+import ./recipe { Recipe }
 
 const letters = "ABCDEFGHIJKLMNOPQRSTUVWXYZabcdefghijklmnopqrstuvwxyz0123456789-_"
 
