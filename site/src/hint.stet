@@ -1,5 +1,5 @@
 // The next step toward a puzzle's own solution.
-import ./pleating { Pleat, Pleating, same_pleats_same_view }
+import ./pleating { Pleat, Pleating, same_hidden_same_view }
 import ./puzzle { Puzzle }
 
 pub type Hint = let_out(Pleat) | pinch(Pleat)
@@ -33,6 +33,6 @@ pub fn next_hint(puzzle: Puzzle, pleating: Pleating) -> Hint? {
     return :let_out(wrong)
   }
 
-  proof same_pleats_same_view(pleating, puzzle.solution)
+  proof same_hidden_same_view(pleating, puzzle.solution)
   :pinch(try right_pleats.first_where(pleat => not pleating.pleats.has(pleat)))
 }

@@ -22,7 +22,7 @@ pub fn hints_lead_to_a_win(take game: Game) -> Bool {
     }
   }
 
-  proof pleating.same_pleats_same_view(game.pleating, game.puzzle.solution)
+  proof same_hidden_same_view(game.pleating, game.puzzle.solution)
   game.verdict() == :solved
 }
 

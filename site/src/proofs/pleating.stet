@@ -40,22 +40,7 @@ pub proof fn place_in_view(pleating: Pleating, column: Int) {
   }
 }
 
-// Two pleatings that have the same pleats show the same columns.
-pub proof fn same_pleats_same_view(a: Pleating, b: Pleating) {
-  require a.cloth_width == b.cloth_width
-  claim if a.pleats.all(pleat => b.pleats.has(pleat))
-      and b.pleats.all(pleat => a.pleats.has(pleat)) {
-    a.in_view() == b.in_view()
-  } by {
-    filter_same(
-      range_list(0, a.cloth_width),
-      column => not a.hides(column),
-      column => not b.hides(column),
-    )
-  }
-}
-
-// So do two that hide the same columns.
+// Two pleatings that hide the same columns show the same ones.
 pub proof fn same_hidden_same_view(a: Pleating, b: Pleating) {
   claim if a.cloth_width == b.cloth_width and b.hides_just(a.pleats) {
     a.in_view() == b.in_view()
