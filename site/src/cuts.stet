@@ -1,11 +1,20 @@
-// Where a picture is cut to let a hidden strip in, and the limits that cuts made by hand keep to.
-import ./cloth { Stroke }
-import ./disguise { crossed_creases, is_crossed, most_total_depth }
+// Where a picture is cut to let a hidden strip in, and the limits that every cut keeps to, whether
+// the page makes it or it's made by hand.
+import ./cloth { Column, Stroke, rail_width }
 import ./drawing { Drawing }
+import ./tracing { lines_in }
 
-const most_cuts = 6
-const least_depth = 2
-const most_depth = 4
+pub const most_cuts = 6
+
+// Two cuts are at least this many columns apart.
+pub const least_spacing = 2
+
+// A shallower pleat has no room for doodles.
+pub const least_depth = 2
+pub const most_depth = 4
+
+// With more cloth than this, the columns would be too thin to pinch on a small screen.
+pub const most_total_depth = 15
 
 // The crease is one of the picture's, and not of the cloth that's spread from it.
 pub data Cut { crease: Int, depth: Int }
@@ -31,10 +40,42 @@ pub proof fn suit_with_more_marks(hand_cuts: [Cut], drawing: Drawing, fuller: Dr
   prove fuller.marks == drawing.marks + fuller.marks[drawing.marks.size..]
 }
 
-spec fn are_apart(cuts: [Cut]) -> Bool {
+pub spec fn are_apart(cuts: [Cut]) -> Bool {
   every later in 0..cuts.size {
     every earlier in 0..later { cuts[earlier].crease + 2 <= cuts[later].crease }
   }
+}
+
+pub spec fn is_crossed(picture: [Stroke], crease: Int) -> Bool {
+  any line in lines_in(picture, 0) { line.crosses(crease) }
+}
+
+// The picture's columns, whose ends show which creases its lines cross.
+pub fn columns_of(picture: [Stroke]) -> List<Column> {
+  claim result == cloth.cut_into_columns(picture, rail_width)
+  claim every crease in 1..rail_width {
+    result[crease].left_ends.is_empty() != is_crossed(picture, crease)
+  } by {
+    tracing.ends_where_crossed(lines_in(picture, 0), crease)
+  }
+
+  cloth.cut_into_columns(picture, rail_width)
+}
+
+fn crossed_creases(picture: [Stroke]) -> List<Int> {
+  claim never panics
+  claim terminates
+  claim every crease: Int {
+    result.has(crease) == (1 <= crease < rail_width and is_crossed(picture, crease))
+  }
+
+  columns = columns_of(picture)
+  var crossed = List<Int>()
+  for crease in 1..rail_width {
+    if not columns[crease].left_ends.is_empty() { crossed.push(crease) }
+  }
+
+  crossed
 }
 
 pub table Limit | reason: Str {
@@ -69,7 +110,10 @@ pub fn broken_limit(cuts: [Cut], picture: [Stroke]) -> Limit? {
   if cuts.size > most_cuts { return :too_many }
   crossed = crossed_creases(picture)
   if not cuts.all(cut => crossed.has(cut.crease)) { return :no_line }
-  if any i in 1..cuts.size { cuts[i].crease < cuts[i - 1].crease + 2 } { return :too_close }
+  if any i in 1..cuts.size { cuts[i].crease < cuts[i - 1].crease + least_spacing } {
+    return :too_close
+  }
+
   if cuts.any(cut => cut.depth < least_depth) { return :too_shallow }
   if cuts.any(cut => cut.depth > most_depth) { return :too_deep }
   if cuts.sum(cut => cut.depth) > most_total_depth { return :too_much }

@@ -1,7 +1,7 @@
 // All that's needed to make a curtain, whether it's one of the eight or a link's. The same recipe
 // always gives the same one.
 import ./cloth { Column, Stroke, rail_width }
-import ./cuts { Cut, are_within_limits }
+import ./cuts { Cut, are_within_limits, is_crossed }
 import ./disguise { PleatCount }
 import ./promised
 import ./puzzle { Puzzle }
@@ -18,7 +18,7 @@ pub data Recipe {
 pub fn Recipe.puzzle(self) -> Puzzle? {
   claim (result is not none)
     == if @hand_cuts.is_empty() {
-      any crease in 1..rail_width { disguise.is_crossed(@picture, crease) }
+      any crease in 1..rail_width { is_crossed(@picture, crease) }
     } else {
       are_within_limits(@hand_cuts, @picture)
     }

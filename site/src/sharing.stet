@@ -5,6 +5,7 @@ import router
 import worker
 import widgets/toasts
 import ./cloth { Column, rail_width }
+import ./cuts { most_cuts }
 import ./fairness { Fairness, Report }
 import ./paint/frame { paint_preview }
 import ./pleating { Pleat }
@@ -78,7 +79,7 @@ pub view Sharing(secret: Secret, design: Secret, on.revise: Secret) {
         <input
           type="range"
           min="1"
-          max="6"
+          max={most_cuts}
           disabled={not secret.hand_cuts.is_empty()}
           value={secret.pleat_count}
           on.input={on.revise(Secret { ..secret, pleat_count: value })}
