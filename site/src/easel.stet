@@ -5,9 +5,10 @@ import widgets/shortcuts { Command }
 import ./cloth { Ink, Stroke, column_width, rail_width }
 import ./cuts { Change, Cut }
 import ./drawing { Shape }
+import ./gesture { Tool }
 import ./paint/pen { fresh_pen }
 import ./paint/picture { paint_wet_picture, picture_frame }
-import ./sketch { Sketch, Tool }
+import ./sketch { Sketch }
 import ./surface { Surface }
 import ./tailoring { CutLines }
 import ./vector { Vector }

@@ -1,25 +1,15 @@
 // A drawing while it's being worked on. Each drag, or change to its cuts, is one step to undo.
 import extra/undo
-import ./cloth { Ink, Point }
 import ./cover { cover, is_cover_of }
-import ./curves
 import ./cuts {
   Change, Cut, Limit, are_within_limits, broken_limit, changed, still_crossed, suit,
   suit_with_more_marks,
 }
-import ./drawing { Drawing, Mark, Shape, nearest_on_cloth }
+import ./drawing { Drawing }
 import ./flip { flipped, flipped_cuts, is_flip_of }
+import ./gesture { Gesture, Tool }
 import ./secret { Secret }
 import ./vector { Vector }
-
-// Keeping fewer of the pointer's positions steadies a line, and shortens its link.
-const point_spacing = 35.0
-const eraser_reach = 55.0
-
-pub type Tool = draw(Shape, Ink) | erase
-
-// A drag that's under way. `result` is what the drawing becomes if it's finished now.
-data Gesture { tool: Tool, points: List<Point>, result: Drawing }
 
 // A drawing, and the cuts that were made in it by hand.
 pub type Pattern { pub readonly drawing: Drawing, pub readonly hand_cuts: List<Cut> = [] }
@@ -61,43 +51,15 @@ pub fn Sketch.shown(self) -> Drawing { @gesture?.result else @drawing }
 pub fn Sketch.is_dragging(self) -> Bool { @gesture is not none }
 
 pub fn Sketch.begin(edit self, tool: Tool, at: Vector) {
-  @is_out_of_ink = false
-  @gesture = Gesture { tool, points: [], result: @drawing }
+  @gesture = Gesture(tool, @drawing)
   @move_to(at)
 }
 
 pub fn Sketch.move_to(edit self, at: Vector) {
   if edit @gesture is some(gesture) {
-    // A line can't go on from where it ran dry, but a stamp can still be made smaller.
-    if @is_out_of_ink and gesture.tool is :draw(:line, _) { return }
-
-    // Ink has to stay on the cloth, but the eraser goes wherever the hand does.
-    point = if gesture.tool == :erase { Point.near(at) } else { nearest_on_cloth(Point.near(at)) }
-    @is_out_of_ink = not gesture.extend(point, @drawing)
+    gesture.move_to(at, @drawing)
+    @is_out_of_ink = gesture.has_run_dry
   }
-}
-
-// Returns false if the ink ran out, which leaves the mark as it was.
-fn Gesture.extend(edit self, point: Point, before: Drawing) -> Bool {
-  (last, here) = ((@points.last() else point).vector(), point.vector())
-  :draw(shape, ink) = @tool else {
-    @result.erase(
-      curves.trace_curve(last.distance_to(here), t => last.toward(here, t)),
-      eraser_reach,
-    )
-    @points = [point]
-    return true
-  }
-
-  points: List<Point> = if @points.last() == point { @points } else { @points + [point] }
-  var result = before
-  if not result.add(Mark { shape, ink, points }) { return false }
-  @result = result
-
-  // A mark always ends at the hand, but that point only stays once a line has gone far enough.
-  is_kept = @points.is_empty() or (shape == :line and last.distance_to(here) >= point_spacing)
-  if is_kept { @points = points }
-  true
 }
 
 // A cut stays just as it is, unless it has no line left.

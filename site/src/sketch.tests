@@ -1,3 +1,6 @@
+import ./cloth { Point }
+import ./curves
+import ./drawing { Mark, Shape }
 import ./helpers { Offset, Presses, Spot, Swipe, cuts_at, drawn, penned, wedge }
 
 fn at(x: Int, y: Int) -> Vector { Point { x, y }.vector() }
