@@ -15,10 +15,10 @@ pub fn Draft.blank() -> Draft { Draft {} }
 
 // Takes the name and the settings from a secret, and the drawing and its cuts from a sketch.
 pub fn Draft.of(secret: Secret, sketch: Sketch) -> Draft {
-  kept = sketch.cleared else sketch.pattern()
+  kept = sketch.cleared() else sketch.pattern()
   Draft {
     secret: Secret { ..secret, drawing: kept.drawing, hand_cuts: kept.hand_cuts },
-    is_cleared: sketch.cleared is not none,
+    is_cleared: sketch.cleared() is not none,
   }
 }
 

@@ -24,7 +24,7 @@ fn reloaded(sketch: Sketch) -> Sketch {
   saved = Draft.of(Secret { title: "Kept" }, sketch).text()
   draft = Draft.from_text(saved) else panic("what was saved can't be read")
   expect draft.shown()
-    == Secret { title: "Kept", drawing: sketch.drawing, hand_cuts: sketch.hand_cuts }
+    == Secret { title: "Kept", drawing: sketch.drawing(), hand_cuts: sketch.hand_cuts() }
   draft.sketch()
 }
 
@@ -33,7 +33,7 @@ test "until something is drawn, Undo brings back what was cleared, even after a 
 ) {
   var sketch = Sketch(Drawing.blank()), cleared: Pattern? = none
   for y, step in steps {
-    before = sketch.pattern()
+    before = copy sketch.pattern()
     sketch.take_step(step, y)
     if step == :clear and not before.drawing.marks.is_empty() { cleared = before }
     if step == :draw or (step is :undo | :redo and sketch.pattern() != before) { cleared = none }
@@ -59,7 +59,7 @@ test "a Clear that's redone, or come back to by Undo, outlasts a reload too" {
     sketch.take_step(step, y)
   }
 
-  expect sketch.drawing.marks.size == 2
+  expect sketch.drawing().marks.size == 2
 }
 
 // If this changes, the drawings that people have saved won't open.

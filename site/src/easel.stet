@@ -178,7 +178,7 @@ pub view Easel(edit sketch: Sketch, cuts: [Cut], on.recut: Change) {
       class="easel"
       role="application"
       tabindex="0"
-      aria-label="Your drawing, with {@sketch.drawing.marks.size.with_noun("mark", "marks")}"
+      aria-label="Your drawing, with {@sketch.drawing().marks.size.with_noun("mark", "marks")}"
       on.pointerdown={press(event)}
       on.pointermove={move(event)}
       on.pointerup={lift(event, true)}

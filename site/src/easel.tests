@@ -72,7 +72,7 @@ test "the keys do with each tool what a drag along the same path does" {
 
     tab.press("space")
     dragged.finish()
-    expect stored_secret(tab).drawing == dragged.drawing
+    expect stored_secret(tab).drawing == dragged.drawing()
   }
 }
 

@@ -92,8 +92,8 @@ fn flipped_sketch(drawing: Drawing, cuts: [Cut]) -> Sketch {
 
 test "cuts by hand follow the picture, and keep their depths" {
   sketch = flipped_sketch(wedge(), cuts_at([(5, 2), (12, 4), (18, 3)]))
-  expect sketch.drawing == flip(wedge())
-  expect sketch.hand_cuts == cuts_at([(6, 3), (12, 4), (19, 2)])
+  expect sketch.drawing() == flip(wedge())
+  expect sketch.hand_cuts() == cuts_at([(6, 3), (12, 4), (19, 2)])
 }
 
 test "a cut keeps a line that ends right on its crease, however often it's flipped" {
@@ -109,18 +109,19 @@ test "a cut keeps a line that ends right on its crease, however often it's flipp
     ),
   ])
   var sketch = flipped_sketch(drawing, cuts)
-  expect sketch.hand_cuts == cuts_at([(15, 4), (18, 3)])
-  expect sketch.drawing.marks.map(mark => mark.points[mark.points.size - 1].x) == [10, 1499]
-  once = copy sketch.drawing
-  expect sketch.flip() and sketch.hand_cuts == cuts
-  expect sketch.flip() and sketch.drawing == once
+  expect sketch.hand_cuts() == cuts_at([(15, 4), (18, 3)])
+  expect sketch.drawing().marks.map(mark => mark.points[mark.points.size - 1].x) == [10, 1499]
+  once = copy sketch.drawing()
+  expect sketch.flip() and sketch.hand_cuts() == cuts
+  expect sketch.flip() and sketch.drawing() == once
 }
 
 test "a cut keeps a clicked fish whose nose is right on its crease" {
   (x, crease) = each((575, 7), (2175, 23))
   fish = drawing_of([stamp(:fish, [(x, 1000)])])
   sketch = flipped_sketch(fish, cuts_at([(crease, 2)]))
-  expect sketch.hand_cuts == cuts_at([(24 - crease, 2)]) and are_mirror_images(fish, sketch.drawing)
+  expect sketch.hand_cuts() == cuts_at([(24 - crease, 2)])
+    and are_mirror_images(fish, sketch.drawing())
 }
 
 // Whether anything but seaweed goes over a crease, and doesn't just reach it.
@@ -139,25 +140,25 @@ test "whatever is drawn and cut, a flip makes a link that opens, and Undo takes 
   drawing = drawn(presses)
   cuts = disguise.page_cuts(drawing.picture(), count, 0)
   var sketch = flipped_sketch(drawing, cuts)
-  after = Secret { drawing: sketch.drawing, hand_cuts: sketch.hand_cuts }
+  after = Secret { drawing: sketch.drawing(), hand_cuts: sketch.hand_cuts() }
   expect Secret.from_code(after.code()) == after
   followed = after.hand_cuts.map(cut => Cut { crease: 24 - cut.crease, depth: cut.depth })
   expect followed.all(cut => cuts.has(cut))
   expect cuts.all(cut => followed.has(cut) or not is_plainly_crossed(drawing, cut.crease))
   sketch.undo()
-  expect sketch.drawing == drawing and sketch.hand_cuts == cuts
+  expect sketch.drawing() == drawing and sketch.hand_cuts() == cuts
   sketch.redo()
-  expect sketch.drawing == after.drawing and sketch.hand_cuts == after.hand_cuts
+  expect sketch.drawing() == after.drawing and sketch.hand_cuts() == after.hand_cuts
 }
 
 test "a flip is a step even if the drawing is the same both ways" {
   var sketch = Sketch(Drawing.blank())
   sketch.begin(:draw(:bubble, :sky), Vector { x: 1200.0, y: 1000.0 })
   sketch.finish()
-  bubble = copy sketch.drawing
-  expect sketch.flip() and sketch.drawing == bubble
+  bubble = copy sketch.drawing()
+  expect sketch.flip() and sketch.drawing() == bubble
   sketch.undo()
-  expect sketch.drawing == bubble and sketch.can_redo()
+  expect sketch.drawing() == bubble and sketch.can_redo()
 }
 
 // The weed's leaves reach further on its right. The fish's tail ends half a thread short of crease
@@ -169,7 +170,7 @@ test "a cut goes if the flipped drawing has no line there, and Undo brings it ba
   )
   (drawing, cuts) = (drawing_of([mark]), cuts_at([(kept, 3), (lost, 2)]))
   var sketch = flipped_sketch(drawing, cuts)
-  expect sketch.drawing == flip(drawing) and sketch.hand_cuts == cuts_at([(24 - kept, 3)])
+  expect sketch.drawing() == flip(drawing) and sketch.hand_cuts() == cuts_at([(24 - kept, 3)])
   sketch.undo()
-  expect sketch.hand_cuts == cuts
+  expect sketch.hand_cuts() == cuts
 }

@@ -39,7 +39,7 @@ pub fn drawn(presses: [Press]) -> Drawing {
     sketch.finish()
   }
 
-  sketch.drawing
+  sketch.drawing()
 }
 
 pub fn Spot.point(self) -> Point { Point { x: 100 * @crease + @right, y: 100 * @row + @down } }

@@ -11,66 +11,74 @@ import ./gesture { Gesture, Tool }
 import ./secret { Secret }
 import ./vector { Vector }
 
+const most_steps = 200
+
 // A drawing, and the cuts that were made in it by hand.
 pub type Pattern { pub readonly drawing: Drawing, pub readonly hand_cuts: List<Cut> = [] }
   claim suit(@hand_cuts, @drawing)
 
-// What Undo goes back to.
+// What one step leaves, and so what Undo goes back to. If the step was a Clear, `cleared` is what
+// that took.
 data Version { pattern: Pattern, cleared: Pattern? = none }
 
-// `cleared` is what Clear took, for as long as nothing has been drawn since.
+// `is_out_of_ink` says that the latest mark, or the latest cover, stopped for want of ink.
 pub type Sketch {
-  pub readonly drawing: Drawing,
-  pub readonly hand_cuts: List<Cut>,
-  pub readonly cleared: Pattern? = none,
-  pub readonly is_out_of_ink: Bool = false,
-  gesture: Gesture? = none,
+  version: Version,
   history: undo.History<Version>,
+  gesture: Gesture? = none,
+  pub readonly is_out_of_ink: Bool = false,
 }
-  claim suit(@hand_cuts, @drawing)
 
 pub fn Sketch.new(take drawing: Drawing, take hand_cuts: List<Cut> = []) -> Sketch {
   proved require suit(hand_cuts, drawing)
 
-  Sketch { drawing, hand_cuts, history: undo.History<Version>.new(max_steps: 200) }
+  Sketch {
+    version: Version { pattern: Pattern { drawing, hand_cuts } },
+    history: undo.History<Version>.new(max_steps: most_steps),
+  }
 }
 
-pub fn Sketch.pattern(self) -> Pattern { Pattern { drawing: @drawing, hand_cuts: @hand_cuts } }
+pub fn Sketch.pattern(self) -> read Pattern { @version.pattern }
+pub fn Sketch.drawing(self) -> read Drawing { @version.pattern.drawing }
+pub fn Sketch.hand_cuts(self) -> [Cut] { @version.pattern.hand_cuts }
+
+// What Clear took, for as long as nothing has been drawn since.
+pub fn Sketch.cleared(self) -> read Pattern? { @version.cleared }
 
 // The cuts that the easel shows, whoever made them. `settings` gives Pleats and the seed.
 fn Sketch.cuts(self, settings: Secret) -> List<Cut> {
-  claim suit(result, @drawing)
-  claim if not @hand_cuts.is_empty() { result == @hand_cuts }
+  claim suit(result, @drawing())
+  claim if not @hand_cuts().is_empty() { result == @hand_cuts() }
 
-  Secret { ..settings, drawing: @drawing, hand_cuts: @hand_cuts }.recipe().cuts()
+  Secret { ..settings, drawing: @drawing(), hand_cuts: @hand_cuts() }.recipe().cuts()
 }
 
 // The drawing, with the drag that's under way.
-pub fn Sketch.shown(self) -> Drawing { @gesture?.result else @drawing }
+pub fn Sketch.shown(self) -> Drawing { @gesture?.result else @drawing() }
 
 pub fn Sketch.is_dragging(self) -> Bool { @gesture is not none }
 
 pub fn Sketch.begin(edit self, tool: Tool, at: Vector) {
-  @gesture = Gesture(tool, @drawing)
+  @gesture = Gesture(tool, @drawing())
   @move_to(at)
 }
 
 pub fn Sketch.move_to(edit self, at: Vector) {
   if edit @gesture is some(gesture) {
-    gesture.move_to(at, @drawing)
+    gesture.move_to(at, @version.pattern.drawing)
     @is_out_of_ink = gesture.has_run_dry
   }
 }
 
 // A cut stays just as it is, unless it has no line left.
 pub fn Sketch.finish(edit self) {
-  claim @drawing == (old self).shown() and not @is_dragging()
-  claim @hand_cuts == still_crossed(old @hand_cuts, @drawing)
+  claim @drawing() == (old self).shown() and not @is_dragging()
+  claim @hand_cuts() == still_crossed((old self).hand_cuts(), @drawing())
   claim if not (old self).is_dragging() { identical(self, old self) }
 
-  drawing = @gesture.take()?.result else @drawing
-  hand_cuts = still_crossed(@hand_cuts, drawing)
-  @change_to(Version { pattern: Pattern { drawing, hand_cuts } })
+  drawing = @gesture.take()?.result else @drawing()
+  pattern = Pattern { drawing, hand_cuts: still_crossed(@hand_cuts(), drawing) }
+  if pattern != @pattern() { @add_step(pattern) }
 }
 
 // Every other change begins by finishing the mark that's in hand, so its claims start from here.
@@ -86,29 +94,30 @@ pub fn Sketch.cancel(edit self) { @gesture = none }
 // a limit, it returns the limit.
 pub fn Sketch.recut(edit self, change: Change, page_cuts: [Cut]) -> Limit? {
   spec start = (old self).finished()
-  spec was = if start.hand_cuts.is_empty() { page_cuts } else { start.hand_cuts }
+  spec was = if start.hand_cuts().is_empty() { page_cuts } else { start.hand_cuts() }
   spec wanted = changed(was, change)
-  claim (result is none) == are_within_limits(wanted, @drawing.picture())
-  claim @drawing == start.drawing
-  claim if result is none and wanted != was { @hand_cuts == wanted } else { identical(self, start) }
-
-  @finish()
-  before: List<Cut> = if @hand_cuts.is_empty() { page_cuts } else { @hand_cuts }
-  hand_cuts = changed(before, change)
-  if broken_limit(hand_cuts, @drawing.picture()) is some(limit) { return limit }
-  if hand_cuts != before {
-    @change_to(Version { pattern: Pattern { drawing: @drawing, hand_cuts } })
+  claim (result is none) == are_within_limits(wanted, @drawing().picture())
+  claim @drawing() == start.drawing()
+  claim if result is none and wanted != was {
+    @hand_cuts() == wanted
+  } else {
+    identical(self, start)
   }
 
+  @finish()
+  before = if @hand_cuts().is_empty() { page_cuts } else { @hand_cuts() }
+  hand_cuts = changed(before, change)
+  if broken_limit(hand_cuts, @drawing().picture()) is some(limit) { return limit }
+  if hand_cuts != before { @add_step(Pattern { drawing: @drawing(), hand_cuts }) }
   none
 }
 
 pub fn Sketch.let_page_cut(edit self) {
   spec start = (old self).finished()
-  claim @drawing == start.drawing and @hand_cuts.is_empty()
+  claim @drawing() == start.drawing() and @hand_cuts().is_empty()
 
   @finish()
-  @change_to(Version { pattern: Pattern { drawing: @drawing } })
+  if not @hand_cuts().is_empty() { @add_step(Pattern { drawing: @drawing() }) }
 }
 
 // The page's cuts become cuts by hand. It returns false, and changes neither the drawing nor its
@@ -116,78 +125,64 @@ pub fn Sketch.let_page_cut(edit self) {
 pub fn Sketch.add_cover(edit self, seed: Int, settings: Secret) -> Bool {
   spec start = (old self).finished()
   spec showing = start.cuts(settings)
-  claim is_cover_of(@drawing, start.drawing)
-  claim result == (@drawing != start.drawing)
-  claim @hand_cuts == if result { showing } else { start.hand_cuts }
+  claim is_cover_of(@drawing(), start.drawing())
+  claim result == (@drawing() != start.drawing())
+  claim @hand_cuts() == if result { showing } else { start.hand_cuts() }
 
   // A cut that moved onto the cover would leave the secret whole on the flat curtain.
   claim if not showing.is_empty() { @cuts(settings) == showing }
 
   @finish()
-  covered = cover(@drawing, seed)
+  covered = cover(@drawing(), seed)
   @is_out_of_ink = covered.is_out_of_ink
-  if covered.drawing == @drawing { return false }
+  if covered.drawing == @drawing() { return false }
   cuts = @cuts(settings)
   hand_cuts = still_crossed(cuts, covered.drawing)
 
   // More ink leaves every cut its line.
-  proof suit_with_more_marks(cuts, @drawing, covered.drawing)
+  proof suit_with_more_marks(cuts, @drawing(), covered.drawing)
   prove hand_cuts == cuts
-  @step_to(Version { pattern: Pattern { drawing: covered.drawing, hand_cuts } })
+  @add_step(Pattern { drawing: covered.drawing, hand_cuts })
   true
 }
 
 // Returns false, and changes nothing, if the flipped drawing would need too much ink.
 pub fn Sketch.flip(edit self) -> Bool {
   spec start = (old self).finished()
-  spec wanted = flipped_cuts(start.hand_cuts)
-  claim result == (start.drawing.marks.is_empty() or flipped(start.drawing, wanted) is not none)
+  spec wanted = flipped_cuts(start.hand_cuts())
+  claim result == (start.drawing().marks.is_empty() or flipped(start.drawing(), wanted) is not none)
   claim if result {
-    is_flip_of(@drawing.marks, start.drawing.marks)
-      and @hand_cuts == still_crossed(wanted, @drawing)
+    is_flip_of(@drawing().marks, start.drawing().marks)
+      and @hand_cuts() == still_crossed(wanted, @drawing())
   } else {
     identical(self, start)
   }
 
   @finish()
-  if @drawing.marks.is_empty() { return true }
-  cuts = flipped_cuts(@hand_cuts)
-  drawing = flipped(@drawing, cuts) else return false
+  if @drawing().marks.is_empty() { return true }
+  cuts = flipped_cuts(@hand_cuts())
+  drawing = flipped(@drawing(), cuts) else return false
   hand_cuts = still_crossed(cuts, drawing)
   prove cuts.all(cut => 2 <= cut.depth <= 4)
   prove hand_cuts.sum(cut => cut.depth) <= cuts.sum(cut => cut.depth)
 
   // It's a step even if the drawing is the same both ways, or Undo would take the step before it.
-  @step_to(Version { pattern: Pattern { drawing, hand_cuts } })
+  @add_step(Pattern { drawing, hand_cuts })
   true
 }
 
 pub fn Sketch.clear(edit self) {
-  @finish()
-  @is_out_of_ink = false
-  @change_to(Version { pattern: Pattern { drawing: Drawing.blank() }, cleared: @pattern() })
+  @settle()
+  if @drawing().marks.is_empty() { return }
+  @add_step(Pattern { drawing: Drawing.blank() }, cleared: @pattern())
 }
 
-fn Sketch.change_to(edit self, take version: Version) {
-  proved require not @is_dragging()
-
-  if version.pattern != @pattern() { @step_to(version) }
-}
-
-fn Sketch.step_to(edit self, take version: Version) {
+// Every change comes through here, and is one step to undo.
+fn Sketch.add_step(edit self, take pattern: Pattern, take cleared: Pattern? = none) {
   // A mark that was still in hand would be lost, so every change has to finish that first.
   proved require not @is_dragging()
 
-  @history.record(@version())
-  @go_to(version)
-}
-
-fn Sketch.version(self) -> Version { Version { pattern: @pattern(), cleared: @cleared } }
-
-fn Sketch.go_to(edit self, take version: Version) {
-  @drawing = version.pattern.drawing
-  @hand_cuts = version.pattern.hand_cuts
-  @cleared = version.cleared
+  @history.record(replace(edit @version, Version { pattern, cleared }))
 }
 
 pub fn Sketch.can_undo(self) -> Bool { @history.can_undo() }
@@ -195,17 +190,17 @@ pub fn Sketch.can_redo(self) -> Bool { @history.can_redo() }
 
 // A mark that's in hand is the latest step, so it alone is taken back.
 pub fn Sketch.undo(edit self) {
-  @finish()
-  @is_out_of_ink = false
-  var version = @version()
-  @history.undo(edit version)
-  @go_to(version)
+  @settle()
+  @history.undo(edit @version)
 }
 
 pub fn Sketch.redo(edit self) {
+  @settle()
+  @history.redo(edit @version)
+}
+
+// Clear, Undo and Redo begin with this. They may give ink back, so it no longer counts as run out.
+fn Sketch.settle(edit self) {
   @finish()
   @is_out_of_ink = false
-  var version = @version()
-  @history.redo(edit version)
-  @go_to(version)
 }

@@ -16,14 +16,14 @@ const pen = Tool.draw(:line, :navy)
 test "a line drops jitter, and stays on the cloth" {
   var sketch = Sketch(Drawing.blank())
   sketch.drag(pen, [at(100, 100), at(104, 98), at(500, 100), at(9000, -70)])
-  expect sketch.drawing.marks.map(mark => mark.points.map(point => (point.x, point.y)))
+  expect sketch.drawing().marks.map(mark => mark.points.map(point => (point.x, point.y)))
     == [[(100, 100), (500, 100), (2390, 10)]]
 }
 
 test "a line's corners are rounded, however fast it was drawn" {
   var sketch = Sketch(Drawing.blank())
   sketch.drag(pen, [at(100, 100), at(900, 100), at(900, 900)])
-  path = sketch.drawing.picture()[0].path()
+  path = sketch.drawing().picture()[0].path()
   expect path.first() == at(100, 100) and path.last() == at(900, 900)
   expect curves.passes_near(path, at(800, 200), 2.0)
   for i in 2..path.size {
@@ -34,7 +34,7 @@ test "a line's corners are rounded, however fast it was drawn" {
 test "a stamp takes its size from where the drag ends, and is squashed at the edge" {
   var sketch = Sketch(Drawing.blank())
   sketch.drag(:draw(:bubble, :sky), [at(1000, 100), at(1900, 100), at(1300, 100)])
-  rim = sketch.drawing.picture()[0].points
+  rim = sketch.drawing().picture()[0].points
   expect rim.map(point => point.x).max() == 1300 and rim.map(point => point.y).min() == 10
 }
 
@@ -42,21 +42,21 @@ test "a quick swipe of the eraser takes what it crosses, in one step" {
   var sketch = Sketch(Drawing.blank())
   for x in [300, 600, 1500] { sketch.drag(pen, [at(x, 100), at(x, 1900)]) }
   sketch.drag(:erase, [at(100, 1000), at(1000, 1000)])
-  expect sketch.drawing.marks.map(mark => mark.points[0].x) == [1500]
+  expect sketch.drawing().marks.map(mark => mark.points[0].x) == [1500]
   sketch.undo()
-  expect sketch.drawing.marks.size == 3
+  expect sketch.drawing().marks.size == 3
   sketch.redo()
-  expect sketch.drawing.marks.size == 1
+  expect sketch.drawing().marks.size == 1
 }
 
 test "a drag that's canceled, or erases nothing, leaves no step" {
   var sketch = Sketch(Drawing.blank())
   sketch.begin(pen, at(100, 100))
-  expect sketch.shown().marks.size == 1 and sketch.drawing.marks.is_empty()
+  expect sketch.shown().marks.size == 1 and sketch.drawing().marks.is_empty()
   sketch.cancel()
   sketch.finish()
   sketch.drag(:erase, [at(100, 100)])
-  expect sketch.drawing.marks.is_empty() and not sketch.can_undo()
+  expect sketch.drawing().marks.is_empty() and not sketch.can_undo()
 }
 
 test "Undo goes back 200 steps, and no further" {
@@ -67,7 +67,7 @@ test "Undo goes back 200 steps, and no further" {
     sketch.undo()
   }
 
-  expect not sketch.can_undo() and sketch.drawing == penned([[(100, 100)]])
+  expect not sketch.can_undo() and sketch.drawing() == penned([[(100, 100)]])
 }
 
 type Step = draw(Shape, Spot) | erase(Spot) | move(Spot) | lift | escape | undo | redo
@@ -97,7 +97,7 @@ test "only Escape loses a mark, one Undo takes back one thing, and Redo brings i
 
     if step == :undo and place > 0 { place -= 1 }
     if step == :redo and place < drawings.size - 1 { place += 1 }
-    expect sketch.drawing == drawings[place] and sketch.can_redo() == (place < drawings.size - 1)
+    expect sketch.drawing() == drawings[place] and sketch.can_redo() == (place < drawings.size - 1)
     if step is :lift | :escape | :undo | :redo { expect sketch.shown() == drawings[place] }
   }
 }
@@ -105,17 +105,17 @@ test "only Escape loses a mark, one Undo takes back one thing, and Redo brings i
 test "a line stops when the ink runs out, and erasing gets the ink back" {
   var sketch = Sketch(Drawing.blank())
   sketch.drag(pen, List.filled_by(200, i => at(2400 * (i % 2), 10 * i)))
-  expect sketch.is_out_of_ink and 80 < sketch.drawing.marks[0].points.size < 200
+  expect sketch.is_out_of_ink and 80 < sketch.drawing().marks[0].points.size < 200
   sketch.drag(:erase, [at(1200, 300)])
   sketch.drag(pen, [at(0, 0), at(2400, 2000)])
-  expect not sketch.is_out_of_ink and sketch.drawing.marks.map(mark => mark.points.size) == [2]
+  expect not sketch.is_out_of_ink and sketch.drawing().marks.map(mark => mark.points.size) == [2]
 }
 
 test "an eraser that goes round outside the cloth leaves what's drawn at its edge" {
   var sketch = Sketch(Drawing.blank())
   sketch.drag(pen, [at(300, 600), at(2380, 600)])
   sketch.drag(:erase, [at(2000, 1400), at(3200, 1400), at(3200, 200)])
-  expect sketch.drawing.marks.size == 1
+  expect sketch.drawing().marks.size == 1
 }
 
 // Whether a mark's ink, looked at every five threads, comes this near to a hand's path.
@@ -138,7 +138,7 @@ test "the eraser takes the marks that the hand passes over, and no others" (
   var sketch = Sketch(before)
   sketch.drag(:erase, hand)
   for mark in before.marks {
-    if sketch.drawing.marks.has(mark) {
+    if sketch.drawing().marks.has(mark) {
       expect not comes_near(mark, hand, 50.0)
     } else {
       expect comes_near(mark, hand, 60.0)
@@ -150,7 +150,7 @@ test "a line keeps its last few threads, and a short dash isn't a dot" {
   var sketch = Sketch(Drawing.blank())
   sketch.drag(pen, [at(300, 600), at(1000, 600), at(1032, 600)])
   sketch.drag(pen, [at(1185, 900), at(1200, 900), at(1215, 900)])
-  expect sketch.drawing.picture().map(stroke => stroke.points.last()?.x else 0) == [1032, 1215]
+  expect sketch.drawing().picture().map(stroke => stroke.points.last()?.x else 0) == [1032, 1215]
 }
 
 test "a mark runs from where the hand pressed to where it let go" (
@@ -165,7 +165,7 @@ test "a mark runs from where the hand pressed to where it let go" (
   sketch.drag(:draw(shape, :navy), hand)
   on_cloth =
     hand.map(spot => Vector { x: spot.x.clamp(10.0, 2390.0), y: spot.y.clamp(10.0, 1990.0) })
-  kept = sketch.drawing.marks[0].points.map(point => point.vector())
+  kept = sketch.drawing().marks[0].points.map(point => point.vector())
   expect kept.first() == on_cloth.first()
   expect kept.last() == on_cloth.last()
   if shape == :line {
@@ -187,7 +187,7 @@ fn nearly_dry() -> Sketch {
 test "a line that has run out of ink doesn't jump to where the hand comes back" {
   var sketch = nearly_dry()
   sketch.drag(pen, [at(100, 500), at(1800, 500), at(1800, 1900), at(1400, 900)])
-  expect sketch.drawing.marks[81].points.map(point => point.vector())
+  expect sketch.drawing().marks[81].points.map(point => point.vector())
     == [at(100, 500), at(1800, 500)]
 }
 
@@ -202,7 +202,7 @@ test "the ink hasn't run out once a stamp is pulled back, or Redo gets some back
   sketch.cancel()
   expect sketch.is_out_of_ink
   sketch.redo()
-  expect not sketch.is_out_of_ink and sketch.drawing.marks.is_empty()
+  expect not sketch.is_out_of_ink and sketch.drawing().marks.is_empty()
 }
 
 test "with little ink, a line is the start of the whole one, and a mark is whole unless it says so" (
@@ -214,7 +214,7 @@ test "with little ink, a line is the start of the whole one, and a mark is whole
   hand = swipe.map(spot => spot.point().vector())
   short.drag(:draw(shape, :navy), hand)
   full.drag(:draw(shape, :navy), hand)
-  (made, whole) = (short.drawing.marks[81].points, full.drawing.marks[0].points)
+  (made, whole) = (short.drawing().marks[81].points, full.drawing().marks[0].points)
   if shape == :line { expect made[..made.size - 1] == whole[..made.size - 1] }
   expect short.is_out_of_ink == (made != whole)
 }
@@ -232,12 +232,12 @@ test "the first change starts from the page's cuts, and each is one step" {
   sketch.let_page_cut()
   steps = [cuts_at([]), cuts_at([(5, 2), (12, 4)]), cuts_at([(5, 2), (12, 3)]), cuts_at([])]
   for cuts in reverse steps {
-    expect sketch.hand_cuts == cuts
+    expect sketch.hand_cuts() == cuts
     sketch.undo()
   }
 
   for cuts in steps {
-    expect sketch.hand_cuts == cuts
+    expect sketch.hand_cuts() == cuts
     sketch.redo()
   }
 }
@@ -247,34 +247,34 @@ test "a change that's refused, or changes nothing, leaves the cutting to the pag
   expect sketch.recut(:remove(12), page_cuts) == :too_few
   expect sketch.recut(:set_depth(12, 4), page_cuts) is none
   sketch.let_page_cut()
-  expect sketch.hand_cuts.is_empty() and not sketch.can_undo()
+  expect sketch.hand_cuts().is_empty() and not sketch.can_undo()
 }
 
 test "drawing more never moves the cuts" (shape: Shape, swipe: Swipe) {
   var sketch = cut_wedge()
   sketch.drag(:draw(shape, :navy), swipe.map(spot => spot.point().vector()))
-  expect sketch.drawing.marks.size == 3 and sketch.hand_cuts == cut_wedge().hand_cuts
+  expect sketch.drawing().marks.size == 3 and sketch.hand_cuts() == cut_wedge().hand_cuts()
 }
 
 test "a cut goes with its last line, and the page cuts once none is left" {
   var sketch = cut_wedge()
   sketch.drag(pen, [at(2200, 100), at(2390, 100)])
   sketch.drag(:erase, [at(1200, 700)])
-  expect sketch.hand_cuts == cuts_at([(5, 2), (12, 4)])
+  expect sketch.hand_cuts() == cuts_at([(5, 2), (12, 4)])
   sketch.drag(:erase, [at(750, 1550)])
-  expect sketch.hand_cuts.is_empty() and sketch.drawing.marks.size == 1
+  expect sketch.hand_cuts().is_empty() and sketch.drawing().marks.size == 1
   sketch.undo()
   sketch.undo()
-  expect sketch.hand_cuts == cut_wedge().hand_cuts and sketch.drawing.marks.size == 3
+  expect sketch.hand_cuts() == cut_wedge().hand_cuts() and sketch.drawing().marks.size == 3
 }
 
 test "cover is one step, which keeps the cuts, and its stamps can be erased singly" {
   set_time_limit(120s)
   var sketch = cut_wedge()
-  expect sketch.add_cover(1, Secret {}) and sketch.hand_cuts == cut_wedge().hand_cuts
-  marks = copy sketch.drawing.marks
+  expect sketch.add_cover(1, Secret {}) and sketch.hand_cuts() == cut_wedge().hand_cuts()
+  marks = copy sketch.drawing().marks
   sketch.drag(:erase, [marks[marks.size - 1].points[1].vector()])
-  expect sketch.drawing.marks == marks[..marks.size - 1]
+  expect sketch.drawing().marks == marks[..marks.size - 1]
   sketch.undo()
   sketch.undo()
   expect sketch.pattern() == cut_wedge().pattern() and not sketch.can_undo()

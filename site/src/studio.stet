@@ -29,7 +29,7 @@ live secret = @draft.shown()
 var sketch: Sketch = @draft.sketch()
 
 task save_drawing {
-  restart on @sketch.drawing, @sketch.hand_cuts, @sketch.cleared
+  restart on @sketch.drawing(), @sketch.hand_cuts(), @sketch.cleared()
 
   if not is_sketch_saved() { save(@secret) }
 }
@@ -64,21 +64,21 @@ pub view Studio() {
   }
 
   fn add_cover() {
-    cut_count = @sketch.hand_cuts.size
+    cut_count = @sketch.hand_cuts().size
     if not @sketch.add_cover(Random.below(1000000), @design) {
       lack = if @sketch.is_out_of_ink { "ink" } else { "room" }
       toasts.show("There's no {lack} for any cover.", kind: :warning)
-    } else if @sketch.hand_cuts.size > cut_count {
+    } else if @sketch.hand_cuts().size > cut_count {
       toasts.show("The cuts are now set by hand, so that cover can't move them.")
     }
   }
 
   fn flip() {
-    cut_count = @sketch.hand_cuts.size
+    cut_count = @sketch.hand_cuts().size
     if not @sketch.flip() {
       toasts.show("There's too little ink left to flip. Erase something first.", kind: :warning)
-    } else if @sketch.hand_cuts.size < cut_count {
-      lost = (cut_count - @sketch.hand_cuts.size).with_noun("cut was", "cuts were")
+    } else if @sketch.hand_cuts().size < cut_count {
+      lost = (cut_count - @sketch.hand_cuts().size).with_noun("cut was", "cuts were")
       toasts.show("{lost} removed, since no line crosses there now.", kind: :warning)
     }
   }
@@ -109,13 +109,13 @@ pub view Studio() {
           }
         </p>
         <div class="buttons">
-          <button disabled={@sketch.drawing.marks.is_empty()} on.click={add_cover()}>
+          <button disabled={@sketch.drawing().marks.is_empty()} on.click={add_cover()}>
             <Icon name={icons.sprout}/>"Add cover"
           </button>
-          <button disabled={@sketch.drawing.marks.is_empty()} on.click={flip()}>
+          <button disabled={@sketch.drawing().marks.is_empty()} on.click={flip()}>
             <Icon name={icons.arrow_left_right}/>"Flip"
           </button>
-          <button disabled={@sketch.hand_cuts.is_empty()} on.click={@sketch.let_page_cut()}>
+          <button disabled={@sketch.hand_cuts().is_empty()} on.click={@sketch.let_page_cut()}>
             <Icon name={icons.wand_sparkles}/>"Let the page cut"
           </button>
         </div>
@@ -134,7 +134,7 @@ view History() {
     <button class="ghost" disabled={not @sketch.can_redo()} on.click={@sketch.redo()}>
       <Icon name={icons.redo_2}/>"Redo"
     </button>
-    <button class="ghost" disabled={@sketch.drawing.marks.is_empty()} on.click={@sketch.clear()}>
+    <button class="ghost" disabled={@sketch.drawing().marks.is_empty()} on.click={@sketch.clear()}>
       <Icon name={icons.trash_2}/>"Clear"
     </button>
   </div>
