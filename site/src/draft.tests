@@ -1,5 +1,5 @@
 import ./cloth { Point }
-import ./sketch { Pattern }
+import ./sketch { Pattern, Settings }
 
 type Step = draw | erase | drop | cut | let_page_cut | flip | clear | undo | redo | reload
 
@@ -10,7 +10,7 @@ fn Sketch.take_step(edit self, step: Step, y: Int) {
       @move_to(Point { x: 900, y: 500 }.vector())
       if step == :drop { @cancel() } else { @finish() }
     }
-    :cut => _ = @recut(:add(y % 10), [])
+    :cut => _ = @recut(:add(y % 10), Settings { pleat_count: 1, seed: 0 })
     :let_page_cut => @let_page_cut()
     :flip => _ = @flip()
     :clear => @clear()

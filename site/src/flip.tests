@@ -1,4 +1,5 @@
 import ./curves
+import ./cuts { broken_limit }
 import ./disguise { PleatCount }
 import ./drawing { Shape }
 import ./helpers { Presses, cuts_at, drawn, inky, penned, wedge }
@@ -80,12 +81,8 @@ test "a flip that needs more ink than there is leaves out no mark, but gives no 
 }
 
 fn flipped_sketch(drawing: Drawing, cuts: [Cut]) -> Sketch {
-  var sketch = Sketch(drawing)
-  for cut in cuts {
-    expect sketch.recut(:add(cut.crease), []) is none
-    expect sketch.recut(:set_depth(cut.crease, cut.depth), []) is none
-  }
-
+  expect cuts.is_empty() or broken_limit(cuts, drawing.picture()) is none
+  var sketch = Sketch(drawing, hand_cuts: cuts.list())
   expect sketch.flip()
   sketch
 }

@@ -5,10 +5,11 @@ import ./cuts {
   Change, Cut, Limit, are_within_limits, broken_limit, changed, still_crossed, suit,
   suit_with_more_marks,
 }
+import ./disguise { PleatCount }
 import ./drawing { Drawing }
 import ./flip { flipped, flipped_cuts, is_flip_of }
 import ./gesture { Gesture, Tool }
-import ./secret { Secret }
+import ./recipe { Recipe }
 import ./vector { Vector }
 
 const most_steps = 200
@@ -20,6 +21,9 @@ pub type Pattern { pub readonly drawing: Drawing, pub readonly hand_cuts: List<C
 // What one step leaves, and so what Undo goes back to. If the step was a Clear, `cleared` is what
 // that took.
 data Version { pattern: Pattern, cleared: Pattern? = none }
+
+// What decides the page's own cuts, apart from the drawing.
+pub data Settings { pleat_count: PleatCount, seed: Int }
 
 // `is_out_of_ink` says that the latest mark, or the latest cover, stopped for want of ink.
 pub type Sketch {
@@ -45,12 +49,23 @@ pub fn Sketch.hand_cuts(self) -> [Cut] { @version.pattern.hand_cuts }
 // What Clear took, for as long as nothing has been drawn since.
 pub fn Sketch.cleared(self) -> read Pattern? { @version.cleared }
 
-// The cuts that the easel shows, whoever made them. `settings` gives Pleats and the seed.
-fn Sketch.cuts(self, settings: Secret) -> List<Cut> {
+// The cuts that the easel shows, whoever made them. A mark in hand doesn't move them yet.
+fn Sketch.cuts(self, settings: Settings) -> List<Cut> {
   claim suit(result, @drawing())
   claim if not @hand_cuts().is_empty() { result == @hand_cuts() }
 
-  Secret { ..settings, drawing: @drawing(), hand_cuts: @hand_cuts() }.recipe().cuts()
+  // They're the ones that the link's puzzle has.
+  claim result
+    == Recipe {
+      title: "",
+      picture: @drawing().picture(),
+      pleat_count: settings.pleat_count,
+      seed: settings.seed,
+      hand_cuts: @hand_cuts(),
+    }.cuts()
+
+  if not @hand_cuts().is_empty() { return @hand_cuts().list() }
+  disguise.page_cuts(@drawing().picture(), settings.pleat_count, settings.seed)
 }
 
 // The drawing, with the drag that's under way.
@@ -90,11 +105,16 @@ fn Sketch.finished(self) -> Sketch {
 
 pub fn Sketch.cancel(edit self) { @gesture = none }
 
-// Changes the cuts that were made by hand, or else starts from the page's own. If that would break
-// a limit, it returns the limit.
-pub fn Sketch.recut(edit self, change: Change, page_cuts: [Cut]) -> Limit? {
+// Changes the cuts that were made by hand, or else starts from those that were showing when the
+// change was asked for. If that would break a limit, it returns the limit.
+pub fn Sketch.recut(edit self, change: Change, settings: Settings) -> Limit? {
   spec start = (old self).finished()
-  spec was = if start.hand_cuts().is_empty() { page_cuts } else { start.hand_cuts() }
+  spec was = if start.hand_cuts().is_empty() {
+    (old self).cuts(settings)
+  } else {
+    start.hand_cuts()
+  }
+
   spec wanted = changed(was, change)
   claim (result is none) == are_within_limits(wanted, @drawing().picture())
   claim @drawing() == start.drawing()
@@ -104,8 +124,9 @@ pub fn Sketch.recut(edit self, change: Change, page_cuts: [Cut]) -> Limit? {
     identical(self, start)
   }
 
+  showing = @cuts(settings)
   @finish()
-  before = if @hand_cuts().is_empty() { page_cuts } else { @hand_cuts() }
+  before = if @hand_cuts().is_empty() { showing } else { @hand_cuts() }
   hand_cuts = changed(before, change)
   if broken_limit(hand_cuts, @drawing().picture()) is some(limit) { return limit }
   if hand_cuts != before { @add_step(Pattern { drawing: @drawing(), hand_cuts }) }
@@ -120,14 +141,20 @@ pub fn Sketch.let_page_cut(edit self) {
   if not @hand_cuts().is_empty() { @add_step(Pattern { drawing: @drawing() }) }
 }
 
-// The page's cuts become cuts by hand. It returns false, and changes neither the drawing nor its
-// cuts, if there's no room or no ink for any cover.
-pub fn Sketch.add_cover(edit self, seed: Int, settings: Secret) -> Bool {
+// Why no cover could be added.
+pub table Lack | reason: Str {
+  room         | "There's no room for any cover."
+  ink          | "There's no ink for any cover."
+}
+
+// The page's cuts become cuts by hand. If no cover can be added, it returns what's lacking, and
+// changes neither the drawing nor its cuts.
+pub fn Sketch.add_cover(edit self, seed: Int, settings: Settings) -> Lack? {
   spec start = (old self).finished()
   spec showing = start.cuts(settings)
   claim is_cover_of(@drawing(), start.drawing())
-  claim result == (@drawing() != start.drawing())
-  claim @hand_cuts() == if result { showing } else { start.hand_cuts() }
+  claim (result is none) == (@drawing() != start.drawing())
+  claim @hand_cuts() == if result is none { showing } else { start.hand_cuts() }
 
   // A cut that moved onto the cover would leave the secret whole on the flat curtain.
   claim if not showing.is_empty() { @cuts(settings) == showing }
@@ -135,7 +162,10 @@ pub fn Sketch.add_cover(edit self, seed: Int, settings: Secret) -> Bool {
   @finish()
   covered = cover(@drawing(), seed)
   @is_out_of_ink = covered.is_out_of_ink
-  if covered.drawing == @drawing() { return false }
+  if covered.drawing == @drawing() {
+    return if covered.is_out_of_ink { :ink } else { :room }
+  }
+
   cuts = @cuts(settings)
   hand_cuts = still_crossed(cuts, covered.drawing)
 
@@ -143,7 +173,7 @@ pub fn Sketch.add_cover(edit self, seed: Int, settings: Secret) -> Bool {
   proof suit_with_more_marks(cuts, @drawing(), covered.drawing)
   prove hand_cuts == cuts
   @add_step(Pattern { drawing: covered.drawing, hand_cuts })
-  true
+  none
 }
 
 // Returns false, and changes nothing, if the flipped drawing would need too much ink.

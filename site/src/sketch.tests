@@ -219,7 +219,8 @@ test "with little ink, a line is the start of the whole one, and a mark is whole
   expect short.is_out_of_ink == (made != whole)
 }
 
-const page_cuts = cuts_at([(12, 4)])
+// With these, the page cuts the wedge 4 deep at crease 12.
+const one_pleat = Settings { pleat_count: 1, seed: 0 }
 
 fn cut_wedge() -> Sketch {
   Sketch(wedge(), hand_cuts: cuts_at([(5, 2), (12, 4), (18, 3)]))
@@ -227,8 +228,8 @@ fn cut_wedge() -> Sketch {
 
 test "the first change starts from the page's cuts, and each is one step" {
   var sketch = Sketch(wedge())
-  expect sketch.recut(:add(5), page_cuts) is none
-  expect sketch.recut(:set_depth(12, 3), []) is none
+  expect sketch.recut(:add(5), one_pleat) is none
+  expect sketch.recut(:set_depth(12, 3), Settings { pleat_count: 6, seed: 1 }) is none
   sketch.let_page_cut()
   steps = [cuts_at([]), cuts_at([(5, 2), (12, 4)]), cuts_at([(5, 2), (12, 3)]), cuts_at([])]
   for cuts in reverse steps {
@@ -244,8 +245,8 @@ test "the first change starts from the page's cuts, and each is one step" {
 
 test "a change that's refused, or changes nothing, leaves the cutting to the page" {
   var sketch = Sketch(wedge())
-  expect sketch.recut(:remove(12), page_cuts) == :too_few
-  expect sketch.recut(:set_depth(12, 4), page_cuts) is none
+  expect sketch.recut(:remove(12), one_pleat) == :too_few
+  expect sketch.recut(:set_depth(12, 4), one_pleat) is none
   sketch.let_page_cut()
   expect sketch.hand_cuts().is_empty() and not sketch.can_undo()
 }
@@ -271,7 +272,7 @@ test "a cut goes with its last line, and the page cuts once none is left" {
 test "cover is one step, which keeps the cuts, and its stamps can be erased singly" {
   set_time_limit(120s)
   var sketch = cut_wedge()
-  expect sketch.add_cover(1, Secret {}) and sketch.hand_cuts() == cut_wedge().hand_cuts()
+  expect sketch.add_cover(1, one_pleat) is none and sketch.hand_cuts() == cut_wedge().hand_cuts()
   marks = copy sketch.drawing().marks
   sketch.drag(:erase, [marks[marks.size - 1].points[1].vector()])
   expect sketch.drawing().marks == marks[..marks.size - 1]

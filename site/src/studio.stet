@@ -10,7 +10,7 @@ import ./easel { Easel }
 import ./header { Layout }
 import ./secret { Secret }
 import ./sharing { Sharing }
-import ./sketch { Sketch }
+import ./sketch { Settings, Sketch }
 import ./tailoring { CutList }
 
 pub type Action = undo | redo
@@ -55,19 +55,19 @@ pub view Studio() {
   // Typing a title mustn't remake the cuts or the puzzle at each key.
   live design = Secret { ..@secret, title: "" }
   live cuts = @design.recipe().cuts()
+  live settings = Settings { pleat_count: @secret.pleat_count, seed: @secret.seed }
 
   // Leaving the studio in the middle of a drag would have left it unfinished.
   task drop_old_drag { @sketch.cancel() }
 
   fn recut(change: Change) {
-    if @sketch.recut(change, @cuts) is some(limit) { toasts.show(limit.reason, kind: :warning) }
+    if @sketch.recut(change, @settings) is some(limit) { toasts.show(limit.reason, kind: :warning) }
   }
 
   fn add_cover() {
     cut_count = @sketch.hand_cuts().size
-    if not @sketch.add_cover(Random.below(1000000), @design) {
-      lack = if @sketch.is_out_of_ink { "ink" } else { "room" }
-      toasts.show("There's no {lack} for any cover.", kind: :warning)
+    if @sketch.add_cover(Random.below(1000000), @settings) is some(lack) {
+      toasts.show(lack.reason, kind: :warning)
     } else if @sketch.hand_cuts().size > cut_count {
       toasts.show("The cuts are now set by hand, so that cover can't move them.")
     }
