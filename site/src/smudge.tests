@@ -1,3 +1,4 @@
+import ./curves
 import ./helpers { Presses, drawn }
 
 test "a smudge covers just the cells whose middles are within 40 threads of a column's ink" (
