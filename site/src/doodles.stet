@@ -2,11 +2,11 @@
 // that nothing on the flat curtain shows where the strip begins or ends.
 import math { tau }
 import random { Rng }
+import ./band { Band, between }
 import ./cloth { Column, Ink, LineEnd, Stroke }
 import ./curves
 import ./motifs
 import ./smudge { Smudge }
-import ./strip { Strip, between }
 import ./vector { Vector }
 
 const cloth_height = F64(cloth.height)
@@ -39,17 +39,31 @@ fn Vine.leaves(self, ink: Ink) -> List<Stroke> {
   motifs.leaves_along(ink, @stalk[..@stalk.size - bare])
 }
 
+// A hidden strip while it's being doodled on.
+data Strip { band: Band, strokes: List<Stroke> = [] }
+
+fn Strip.add(edit self, strokes: [Stroke]) {
+  @band.note_ink(strokes)
+  @strokes.extend(strokes)
+}
+
+// Adds a stalk, with those of its leaves that have room to grow.
+fn Strip.add_plant(edit self, stalk: Stroke, leaves: [Stroke]) {
+  roomy = leaves.filter(leaf => @band.holds(leaf) and @band.crowding(leaf) < 0.1)
+  @add([stalk] + roomy)
+}
+
 // `left` and `right` are the strip's edges, and `ends` are the lines that arrive at both of them.
 pub fn fill_strip(left: Int, right: Int, ends: [LineEnd], edit rng: Rng) -> List<Stroke> {
-  var strip = Strip(left, right)
+  var strip = Strip { band: Band(left, right) }
   vine_count = min(ends.size, most_vines)
   for i in vine_count..ends.size { carry_across(edit strip, ends[i], i < most_curves, edit rng) }
 
-  var loose = ends[..vine_count].map(end => loose_end(end, strip.left, 1.0))
-    + ends[..vine_count].map(end => loose_end(end, strip.right, -1.0))
+  var loose = ends[..vine_count].map(end => loose_end(end, strip.band.left, 1.0))
+    + ends[..vine_count].map(end => loose_end(end, strip.band.right, -1.0))
   rng.shuffle(edit loose)
   while loose.pop() is some(end) {
-    vine = best_vine(end, loose, strip, edit rng)
+    vine = best_vine(end, loose, strip.band, edit rng)
     if vine.partner is some(partner) { _ = loose.swap_remove(partner) }
     has_leaves = end.ink == :kelp and rng.chance(0.85)
     leaves = if has_leaves { vine.leaves(end.ink) } else { [] }
@@ -64,11 +78,16 @@ pub fn fill_strip(left: Int, right: Int, ends: [LineEnd], edit rng: Rng) -> List
 // Adds a bubble to a column of doodles that could pass for one of the secret's. Otherwise a
 // pleating that showed it would look right, and still be refused.
 pub fn set_apart(edit column: Column, secret: [Smudge], edit rng: Rng) {
-  var strip = Strip(0, cloth.column_width)
-  strip.add(column.strokes)
-  if not secret.any(smudge => strip.lies_along(smudge)) { return }
-  spot = strip.quiet_spot(0.0, cloth_height, strip.width() / 2.0, edit rng)
+  if not secret.any(smudge => lies_along(column, smudge)) { return }
+  var band = Band(0, cloth.column_width)
+  band.note_ink(column.strokes)
+  spot = band.quiet_spot(0.0, cloth_height, band.width() / 2.0, edit rng)
   column.strokes += motifs.bubble(:sky, spot, 35.0)
+}
+
+// Whether all of a column's ink runs over or beside another's.
+fn lies_along(column: Column, other: Smudge) -> Bool {
+  column.strokes.all(stroke => stroke.points.all(point => other.covers(point)))
 }
 
 fn loose_end(end: LineEnd, x: F64, inward: F64) -> Loose {
@@ -78,9 +97,9 @@ fn loose_end(end: LineEnd, x: F64, inward: F64) -> Loose {
 }
 
 fn carry_across(edit strip: Strip, end: LineEnd, is_curved: Bool, edit rng: Rng) {
-  (from, to) = (loose_end(end, strip.left, 1.0), loose_end(end, strip.right, -1.0))
+  (from, to) = (loose_end(end, strip.band.left, 1.0), loose_end(end, strip.band.right, -1.0))
   path: List<Vector> = if is_curved {
-    join(from, to, strip, edit rng)
+    join(from, to, strip.band, edit rng)
   } else {
     [just_outside(from), just_outside(to)]
   }
@@ -89,49 +108,49 @@ fn carry_across(edit strip: Strip, end: LineEnd, is_curved: Bool, edit rng: Rng)
 }
 
 // Sketches a few vines, and keeps the one that tangles least. A join is worth some tangling.
-fn best_vine(end: Loose, others: [Loose], strip: Strip, edit rng: Rng) -> Vine {
+fn best_vine(end: Loose, others: [Loose], band: Band, edit rng: Rng) -> Vine {
   claim result.is_for(others)
 
   var vines = List<Vine>()
   for partner, other in others {
-    if vines.size < 4 and can_join(end, other, strip) {
-      vines.push(Vine { stalk: join(end, other, strip, edit rng), partner })
+    if vines.size < 4 and can_join(end, other, band) {
+      vines.push(Vine { stalk: join(end, other, band, edit rng), partner })
     }
   }
 
   for _ in 0..5 {
     invariant vines.all(vine => vine.is_for(others))
 
-    vines.push(curl_off(end, strip, edit rng))
+    vines.push(curl_off(end, band, edit rng))
   }
 
   vines.min_by(vine => {
-    cost = strip.crowding(vine.stroke(end.ink)) + (if vine.partner is none { 0.12 } else { 0.0 })
+    cost = band.crowding(vine.stroke(end.ink)) + (if vine.partner is none { 0.12 } else { 0.0 })
     (cost * 1000.0).to_int_clamped()
   }) else panic("there are always curls")
 }
 
 // A line that went nearly straight across would only stretch the secret, and not hide it.
-fn can_join(end: Loose, other: Loose, strip: Strip) -> Bool {
+fn can_join(end: Loose, other: Loose, band: Band) -> Bool {
   least_climb = if end.at.x == other.at.x { 20.0 } else { 260.0 }
-  end.ink == other.ink and least_climb < (end.at.y - other.at.y).abs() < strip.width() * 1.4
+  end.ink == other.ink and least_climb < (end.at.y - other.at.y).abs() < band.width() * 1.4
 }
 
-fn join(from: Loose, to: Loose, strip: Strip, edit rng: Rng) -> List<Vector> {
-  reach = min(from.at.distance_to(to.at) + 60.0, strip.width() * 0.7) * between(0.7, 1.0, edit rng)
-  path = curves.bezier(from.at, lead_in(from, reach, strip), lead_in(to, reach, strip), to.at)
+fn join(from: Loose, to: Loose, band: Band, edit rng: Rng) -> List<Vector> {
+  reach = min(from.at.distance_to(to.at) + 60.0, band.width() * 0.7) * between(0.7, 1.0, edit rng)
+  path = curves.bezier(from.at, lead_in(from, reach, band), lead_in(to, reach, band), to.at)
   [just_outside(from)] + path + [just_outside(to)]
 }
 
 // Leads a line up or down to an empty spot, and winds it up there like a fern.
-fn curl_off(from: Loose, strip: Strip, edit rng: Rng) -> Vine {
+fn curl_off(from: Loose, band: Band, edit rng: Rng) -> Vine {
   height = from.at.y + between(-750.0, 450.0, edit rng)
-  center = strip.quiet_spot(height - 100.0, height + 100.0, curl_radius + 60.0, edit rng)
-  pull = lead_in(from, strip.width() * 0.45, strip)
+  center = band.quiet_spot(height - 100.0, height + 100.0, curl_radius + 60.0, edit rng)
+  pull = lead_in(from, band.width() * 0.45, band)
   spin = if rng.chance(0.5) { 1.0 } else { -1.0 }
   arrival = (center - pull).unit()
   spoke = arrival.across() * (-spin * curl_radius)
-  push = strip.inside(center + spoke - arrival * 150.0, 30.0)
+  push = band.inside(center + spoke - arrival * 150.0, 30.0)
   Vine {
     stalk: [just_outside(from)] + curves.bezier(from.at, pull, push, center + spoke),
     curl: curves.trace_curve(
@@ -142,8 +161,8 @@ fn curl_off(from: Loose, strip: Strip, edit rng: Rng) -> Vine {
 }
 
 // Where a line is heading as it comes in. Keeping that inside the strip keeps its curve inside too.
-fn lead_in(end: Loose, reach: F64, strip: Strip) -> Vector {
-  strip.inside(end.at + end.heading * reach, 30.0)
+fn lead_in(end: Loose, reach: F64, band: Band) -> Vector {
+  band.inside(end.at + end.heading * reach, 30.0)
 }
 
 // A vine begins a thread beyond the edge, so that it crosses the crease just where its line did.
@@ -153,18 +172,23 @@ fn just_outside(end: Loose) -> Vector { end.at - Vector { x: end.heading.x.sign(
 fn plant_seaweed(edit strip: Strip, edit rng: Rng) {
   for attempt in 0..24 {
     tallness = 1200.0 - 32.0 * F64(attempt)
-    root = strip.quiet_spot(tallness, cloth_height + 300.0, 80.0, edit rng)
-    tip = strip.inside(root + Vector { x: between(-150.0, 150.0, edit rng), y: -tallness }, 110.0)
+    root = strip.band.quiet_spot(tallness, cloth_height + 300.0, 80.0, edit rng)
+    tip = strip.band.inside(
+      root + Vector { x: between(-150.0, 150.0, edit rng), y: -tallness },
+      110.0,
+    )
     weed = motifs.seaweed(:kelp, root, tip)
     stalk = weed[0]
-    if strip.holds(stalk) and strip.crowding(stalk) < 0.2 { strip.add_plant(stalk, weed[1..]) }
+    if strip.band.holds(stalk) and strip.band.crowding(stalk) < 0.2 {
+      strip.add_plant(stalk, weed[1..])
+    }
   }
 }
 
 fn fill_gaps(edit strip: Strip, edit rng: Rng) {
-  for _ in 0..(strip.width() / 45.0).to_int_clamped() {
-    spot = strip.quiet_spot(0.0, cloth_height, 60.0, edit rng)
-    room = min(strip.room_at(spot), 140.0)
+  for _ in 0..(strip.band.width() / 45.0).to_int_clamped() {
+    spot = strip.band.quiet_spot(0.0, cloth_height, 60.0, edit rng)
+    room = min(strip.band.room_at(spot), 140.0)
     heading = Vector { x: if rng.chance(0.5) { room } else { -room } }
     tilted = heading.turned(between(-0.4, 0.4, edit rng))
     if room > 95.0 and rng.chance(0.5) {

@@ -58,6 +58,11 @@ fn Grid.block_around(self, a: Point, b: Point, margin: Int) -> Block {
 
 pub fn Grid.has_ink_at(self, point: Point) -> Bool { @is_inked[@index_of(point) else return false] }
 
+// Inks the cell that holds a point.
+pub fn Grid.add_point(edit self, point: Point) {
+  if @index_of(point) is some(index) { @is_inked[index] = true }
+}
+
 // Inks each cell whose middle is within `reach` of a stroke.
 pub fn Grid.add_stroke(edit self, stroke: Stroke, reach: Threads) {
   for i, point in stroke.points { @add_line(stroke.points[max(i - 1, 0)], point, reach) }

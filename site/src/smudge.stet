@@ -3,7 +3,7 @@
 import ./cloth { Column, Point }
 import ./grid { Grid }
 
-pub const cell_size = 25
+const cell_size = 25
 const reach = 40
 
 pub type Smudge { covered: Grid }
