@@ -5,6 +5,10 @@ import ./pleating { Pleat }
 // Two ends that are closer than this overlap, and so they look like one line.
 const tolerance = 12
 
+// An end's height is within the cloth's reach of 0, either way. Each ink gets twice that span, so
+// that ends of different inks never rank within `tolerance` of each other.
+const ranks_per_ink = 2 * (2 * cloth.reach)
+
 pub data Seam { met: List<LineEnd>, loose_left: List<LineEnd>, loose_right: List<LineEnd> }
 
 // The seam that a pleat makes between the columns on either side of it.
@@ -37,8 +41,8 @@ fn Seam.between(left: [LineEnd], right: [LineEnd]) -> Seam {
   seam
 }
 
-// Orders ends by their ink, and then by their height.
-fn rank(end: LineEnd) -> Int { Int(end.ink) * 4 * cloth.reach + end.y }
+// Orders ends by their ink, and then by their height. One number is quicker to compare than a pair.
+fn rank(end: LineEnd) -> Int { Int(end.ink) * ranks_per_ink + end.y }
 
 fn are_one_line(a: LineEnd, b: LineEnd) -> Bool {
   a.ink == b.ink and (a.y - b.y).abs() <= tolerance
