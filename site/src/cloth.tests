@@ -1,8 +1,8 @@
+import ./helpers { points_at }
+
 type Coordinate = Int where -150 <= it <= 550
 
-fn line(points: [(Int, Int)]) -> Stroke {
-  Stroke { ink: :coral, points: points.map(((x, y)) => Point { x, y }) }
-}
+fn line(points: [(Int, Int)]) -> Stroke { Stroke { ink: :coral, points: points_at(points) } }
 
 test "a line is cut where it crosses each crease" {
   columns = cut_into_columns([line([(250, 500), (50, 100)])], 4)

@@ -3,10 +3,10 @@ import ./cloth { Stroke }
 import ./curves
 import ./drawing { Shape }
 import ./hands {
-  copied_code, cut_wedge_code, drag, hidden_columns, last_toast, marks, open_still, open_studio,
-  shown_cuts, status, summary,
+  copied_code, drag, hidden_columns, last_toast, marks, open_still, open_studio, shown_cuts, status,
+  summary,
 }
-import ./helpers { Presses, circle, drawn, inky, penned }
+import ./helpers { Presses, circle, cut_wedge_code, drawn, inky, penned }
 import ./secret { Secret }
 import ./vector { Vector }
 

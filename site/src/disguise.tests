@@ -1,7 +1,7 @@
 import ./cloth { Ink, Point }
 import ./curves
 import ./drawing { Shape }
-import ./helpers { Press, Presses, Spot, cuts_at, drawn, wedge }
+import ./helpers { Press, Presses, Spot, cuts_at, drawn, points_at, wedge }
 import ./outline { read_outline }
 import ./seam { Seam }
 
@@ -11,8 +11,7 @@ data Segment { ink: Ink, from: (Across, Down), to: (Across, Down) }
 
 fn picture_of(segments: [Segment]) -> List<Stroke> {
   segments.map(segment => {
-    points = [segment.from, segment.to].map(((x, y)) => Point { x, y })
-    Stroke { ink: segment.ink, points }
+    Stroke { ink: segment.ink, points: points_at([segment.from, segment.to]) }
   })
 }
 

@@ -1,9 +1,10 @@
 import test_tabs { BrowserTab, css }
 import ./drawing { Drawing }
 import ./hands {
-  color, copied_code, cut_wedge_code, draw, easel_pixel, marks, open_still, open_studio, shown_cuts,
-  stored_secret, wedge_code, width,
+  color, copied_code, draw, easel_pixel, marks, open_still, open_studio, shown_cuts, stored_secret,
+  width,
 }
+import ./helpers { cut_wedge_code, wedge_code }
 
 with test_tabs
 

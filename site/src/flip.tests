@@ -2,20 +2,12 @@ import ./curves
 import ./cuts { broken_limit }
 import ./disguise { PleatCount }
 import ./drawing { Shape }
-import ./helpers { Presses, cuts_at, drawn, inky, penned, wedge }
+import ./helpers { Presses, cuts_at, drawing_of, drawn, flipped_wedge, inky, mark_of, wedge }
 import ./secret { Secret }
 import ./sketch { Sketch }
 import ./vector { Vector }
 
 fn flip(drawing: Drawing) -> Drawing { flipped(drawing, []) else panic("it needs too much ink") }
-
-fn stamp(shape: Shape, points: [(Int, Int)]) -> Mark {
-  Mark { shape, ink: :coral, points: points.map(((x, y)) => Point { x, y }) }
-}
-
-fn drawing_of(marks: [Mark]) -> Drawing {
-  Drawing.of(marks) else panic("the test's marks need too much ink")
-}
 
 // Whether each stroke, seen in a mirror, lies along its partner. A point may be rounded the other
 // way in both x and y, which is a little over a thread.
@@ -33,9 +25,7 @@ fn are_mirror_images(a: Drawing, b: Drawing) -> Bool {
   lies_along(a.picture(), b.picture()) and lies_along(b.picture(), a.picture())
 }
 
-test "the wedge points the other way" {
-  expect flip(wedge()) == penned([[(2150, 300), (250, 1100)], [(2150, 1800), (1150, 1300)]])
-}
+test "the wedge points the other way" { expect flip(wedge()) == flipped_wedge() }
 
 test "whatever the pen and the fish draw is seen in a mirror" (presses: Presses) {
   set_time_limit(120s)
@@ -58,20 +48,20 @@ test "a flipped drawing fits in the first form of link" (presses: Presses) {
 test "a clicked fish faces the other way, and a second flip gives back the same mark" {
   (x, slip) = (each(10, 600, 1200, 2265), each(0, 1, 44, 45))
   points: List<(Int, Int)> = if slip == 0 { [(x, 1000)] } else { [(x, 1000), (x + slip, 1000)] }
-  fish = drawing_of([stamp(:fish, points)])
+  fish = drawing_of([mark_of(:fish, :coral, points)])
   expect are_mirror_images(fish, flip(fish)) and flip(fish).marks.size == 1
   expect flip(flip(fish)) == fish
 }
 
 test "a clicked fish whose nose is over the edge keeps its size, its place and its color" {
-  fish = drawing_of([stamp(:fish, [(each(2266, 2300, 2346, 2390), each(10, 1000))])])
+  fish = drawing_of([mark_of(:fish, :coral, [(each(2266, 2300, 2346, 2390), each(10, 1000))])])
   expect are_mirror_images(fish, flip(fish)) and flip(fish).picture()[0].is_loop()
   expect are_mirror_images(flip(fish), flip(flip(fish)))
 }
 
 // A dot takes 30 threads of ink, and so does the drag that turns a clicked fish.
 test "a flip that needs more ink than there is leaves out no mark, but gives no drawing" {
-  fish = stamp(:fish, [(600, 1000)])
+  fish = mark_of(:fish, :coral, [(600, 1000)])
   most_dots = List
       .filled_by(79, dots => dots)
       .count(dots => { Drawing.of(inky(dots).marks + [fish]) is not none })
@@ -95,14 +85,14 @@ test "cuts by hand follow the picture, and keep their depths" {
 
 test "a cut keeps a line that ends right on its crease, however often it's flipped" {
   cuts = cuts_at([(6, 3), (9, 4)])
-  edge = stamp(:line, [(2210, 50), (2390, 50)])
+  edge = mark_of(:line, :coral, [(2210, 50), (2390, 50)])
   drawing = drawing_of([
     edge,
     each(
-      stamp(:line, [(599, 300), (900, 300)]),
-      stamp(:line, [(10, 300), (900, 300)]),
-      stamp(:bubble, [(700, 1000), (900, 1000)]),
-      stamp(:fish, [(700, 1000), (900, 1000)]),
+      mark_of(:line, :coral, [(599, 300), (900, 300)]),
+      mark_of(:line, :coral, [(10, 300), (900, 300)]),
+      mark_of(:bubble, :coral, [(700, 1000), (900, 1000)]),
+      mark_of(:fish, :coral, [(700, 1000), (900, 1000)]),
     ),
   ])
   var sketch = flipped_sketch(drawing, cuts)
@@ -115,7 +105,7 @@ test "a cut keeps a line that ends right on its crease, however often it's flipp
 
 test "a cut keeps a clicked fish whose nose is right on its crease" {
   (x, crease) = each((575, 7), (2175, 23))
-  fish = drawing_of([stamp(:fish, [(x, 1000)])])
+  fish = drawing_of([mark_of(:fish, :coral, [(x, 1000)])])
   sketch = flipped_sketch(fish, cuts_at([(crease, 2)]))
   expect sketch.hand_cuts() == cuts_at([(24 - crease, 2)])
     and are_mirror_images(fish, sketch.drawing())
@@ -162,8 +152,8 @@ test "a flip is a step even if the drawing is the same both ways" {
 // 9, and is rounded onto it, but its mirror image is rounded away from crease 15.
 test "a cut goes if the flipped drawing has no line there, and Undo brings it back" {
   (mark, kept, lost) = each(
-    (stamp(:seaweed, [(1020, 1500)]), 10, 12),
-    (stamp(:fish, [(806, 1000), (696, 1000)]), 7, 9),
+    (mark_of(:seaweed, :coral, [(1020, 1500)]), 10, 12),
+    (mark_of(:fish, :coral, [(806, 1000), (696, 1000)]), 7, 9),
   )
   (drawing, cuts) = (drawing_of([mark]), cuts_at([(kept, 3), (lost, 2)]))
   var sketch = flipped_sketch(drawing, cuts)

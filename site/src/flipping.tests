@@ -3,17 +3,15 @@ import test_tabs { BrowserTab, TestColor, becomes_true, css, open_blank_tab, ope
 import ./cloth { Point }
 import ./drawing { Drawing, Mark }
 import ./hands {
-  color, copied_code, cut_wedge_code, drag, draw, hidden_columns, last_toast, marks, open_still,
-  open_studio, shown_cuts, snip, status, stored_secret, summary, verdict, wedge_code,
+  color, copied_code, drag, draw, hidden_columns, last_toast, marks, open_still, open_studio,
+  shown_cuts, snip, status, stored_secret, summary, verdict,
 }
-import ./helpers { cuts_at, inky, penned }
+import ./helpers {
+  cut_wedge_code, cuts_at, drawing_of, flipped_wedge, inky, mark_of, points_at, wedge_code,
+}
 import ./secret { Secret }
 
 with test_tabs
-
-fn flipped_wedge() -> Drawing {
-  penned([[(2150, 300), (250, 1100)], [(2150, 1800), (1150, 1300)]])
-}
 
 const navy = TestColor { r: 0x24, g: 0x40, b: 0x6e, a: 255 }
 
@@ -89,9 +87,9 @@ test "stamps turn, keep their inks, and can still be erased singly" {
   draw(tab, [(500, 400), (650, 400)])
   tab.click("Flip")
   expect stored_secret(tab).drawing.marks == [
-    Mark { shape: :fish, ink: :gold, points: points_at([(1800, 1000), (1675, 1000)]) },
-    Mark { shape: :seaweed, ink: :kelp, points: points_at([(2000, 1800), (1700, 900)]) },
-    Mark { shape: :bubble, ink: :sky, points: points_at([(1900, 400), (1750, 400)]) },
+    mark_of(:fish, :gold, [(1800, 1000), (1675, 1000)]),
+    mark_of(:seaweed, :kelp, [(2000, 1800), (1700, 900)]),
+    mark_of(:bubble, :sky, [(1900, 400), (1750, 400)]),
   ]
 
   tab.click("Eraser")
@@ -100,8 +98,6 @@ test "stamps turn, keep their inks, and can still be erased singly" {
     expect marks(tab) == (2 - gone).with_noun("mark", "marks")
   }
 }
-
-fn points_at(points: [(Int, Int)]) -> List<Point> { points.map(((x, y)) => Point { x, y }) }
 
 fn bubble_middles(drawing: Drawing) -> List<Point> {
   drawing.marks.filter(mark => mark.shape == :bubble).map(mark => mark.points[0])
@@ -122,8 +118,7 @@ test "cover turns with the rest, and one Undo takes back only the flip" {
 
 test "the studio says so if a flip leaves a cut with no line, and the page cuts once none is left" {
   set_time_limit(120s)
-  weed = Mark { shape: :seaweed, ink: :kelp, points: points_at([(1020, 1500)]) }
-  drawing = Drawing.of([weed]) else panic("a weed needs little ink")
+  drawing = drawing_of([mark_of(:seaweed, :kelp, [(1020, 1500)])])
   code = Secret { drawing, hand_cuts: cuts_at([(12, 3)]) }.code()
   tab = open_studio(code)
   tab.click("Flip")
@@ -141,8 +136,8 @@ test "with all of the ink used, a flip is only refused if it needs more" {
 
   // These dots leave too little for the drag that turns a clicked fish.
   var drawing = inky(0)
-  expect drawing.add(Mark { shape: :fish, ink: :gold, points: points_at([(600, 1000)]) })
-  while drawing.add(Mark { shape: :line, ink: :navy, points: points_at([(10, 10)]) }) {}
+  expect drawing.add(mark_of(:fish, :gold, [(600, 1000)]))
+  while drawing.add(mark_of(:line, :navy, [(10, 10)])) {}
   code = Secret { drawing }.code()
   tab.store(:local, "secret", "\"{code}\"")
   tab.click("Flip")

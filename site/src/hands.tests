@@ -86,10 +86,6 @@ pub fn open_studio(code: Str) -> BrowserTab {
   tab
 }
 
-// The wedge with Pleats at 1, as the page cuts it, and with three cuts by hand.
-pub const wedge_code = "ABABAAAAAAACAAAEAAACD6EshmRMAAAEAAACD6cITiUU"
-pub const cut_wedge_code = "ACABAAAAAAACAAAEAAACD6EshmRMAAAEAAACD6cITiUUADAFACAMAEASAD"
-
 // The newest is at the top.
 pub fn last_toast(tab: BrowserTab) -> Text {
   tab.texts(css(".toast")).first()?.replace(" ×", "") else ""

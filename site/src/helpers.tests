@@ -44,20 +44,32 @@ pub fn drawn(presses: [Press]) -> Drawing {
 
 pub fn Spot.point(self) -> Point { Point { x: 100 * @crease + @right, y: 100 * @row + @down } }
 
+pub fn points_at(pairs: [(Int, Int)]) -> List<Point> { pairs.map(((x, y)) => Point { x, y }) }
+
+pub fn mark_of(shape: Shape, ink: Ink, pairs: [(Int, Int)]) -> Mark {
+  Mark { shape, ink, points: points_at(pairs) }
+}
+
+pub fn drawing_of(marks: [Mark]) -> Drawing {
+  Drawing.of(marks) else panic("the test's marks need too much ink")
+}
+
 // A drawing of navy pen lines, each through its points.
 pub fn penned(lines: [List<(Int, Int)>]) -> Drawing {
-  var drawing = Drawing.blank()
-  for line in lines {
-    mark = Mark { shape: :line, ink: :navy, points: line.map(((x, y)) => Point { x, y }) }
-    if not drawing.add(mark) { panic("the test's lines need too much ink") }
-  }
-
-  drawing
+  drawing_of(lines.map(line => mark_of(:line, :navy, line)))
 }
 
 // Its longer line crosses creases 3 to 21, and its shorter one creases 3 to 12.
 pub fn wedge() -> Drawing {
   penned([[(250, 300), (2150, 1100)], [(250, 1800), (1250, 1300)]])
+}
+
+// The wedge with Pleats at 1, as the page cuts it, and with three cuts by hand.
+pub const wedge_code = "ABABAAAAAAACAAAEAAACD6EshmRMAAAEAAACD6cITiUU"
+pub const cut_wedge_code = "ACABAAAAAAACAAAEAAACD6EshmRMAAAEAAACD6cITiUUADAFACAMAEASAD"
+
+pub fn flipped_wedge() -> Drawing {
+  penned([[(2150, 300), (250, 1100)], [(2150, 1800), (1150, 1300)]])
 }
 
 // Cuts from each one's crease and depth.
@@ -76,4 +88,9 @@ pub fn circle(turns: F64) -> List<(Int, Int)> {
 // Lines along the top edge that take all but 2360 threads of the ink, and dots that take 30 each.
 pub fn inky(dots: Int) -> Drawing {
   penned(List.filled_by(81 + dots, i => if i < 81 { [(10, 10), (2390, 10)] } else { [(10, 10)] }))
+}
+
+// As many lines right across the cloth as there's ink for.
+pub fn level_lines() -> Drawing {
+  penned(List.filled_by(81, i => [(10, 20 + 24 * i), (2390, 20 + 24 * i)]))
 }

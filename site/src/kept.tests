@@ -1,7 +1,6 @@
 import test_tabs { BrowserTab, css }
-import ./cloth { Point }
-import ./drawing { Drawing, Mark }
 import ./hands { drag, hold, open_still, status, width }
+import ./helpers { mark_of, penned }
 import ./secret { Secret }
 
 with test_tabs
@@ -219,14 +218,8 @@ test "drags that are under way in three tabs at once are kept in the order that 
 // A dot takes the least ink for its place in a link.
 test "ten of the longest links are kept, beside the longest drawing" {
   set_time_limit(120s)
-  var drawing = Drawing.blank()
-  _ = drawing.add(Mark {
-    shape: :line,
-    ink: :navy,
-    points: [1190, 1210].map(x => Point { x, y: 50 }),
-  })
-
-  while drawing.add(Mark { shape: :line, ink: :navy, points: [Point { x: 50, y: 50 }] }) {}
+  var drawing = penned([[(1190, 50), (1210, 50)]])
+  while drawing.add(mark_of(:line, :navy, [(50, 50)])) {}
   codes = List.filled_by(11, seed => Secret { drawing, seed }.code())
   expect codes[0].size > 79000
 

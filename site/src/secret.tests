@@ -1,13 +1,14 @@
 import ./drawing { nearest_on_cloth }
-import ./helpers { cuts_at, wedge }
+import ./helpers { cut_wedge_code, cuts_at, points_at, wedge, wedge_code }
 
 type Coordinate = Int where 0 <= it <= 2400
 data Stamp { shape: Shape, ink: Ink, from: (Coordinate, Coordinate), to: (Coordinate, Coordinate) }
 
-fn drawing_of(stamps: [Stamp]) -> Drawing {
+// Any stamp that there's no ink for is left out.
+fn stamped(stamps: [Stamp]) -> Drawing {
   var drawing = Drawing.blank()
   for stamp in stamps {
-    points = [stamp.from, stamp.to].map(((x, y)) => nearest_on_cloth(Point { x, y }))
+    points = points_at([stamp.from, stamp.to]).map(point => nearest_on_cloth(point))
     _ = drawing.add(Mark { shape: stamp.shape, ink: stamp.ink, points })
   }
 
@@ -27,7 +28,7 @@ test "a secret comes back from its code, but not if that's cut short or added to
   seed: Seed,
   cut: u16,
 ) {
-  secret = Secret { title, drawing: drawing_of(stamps), pleat_count, seed }
+  secret = Secret { title, drawing: stamped(stamps), pleat_count, seed }
   code = secret.code()
   expect Secret.from_code(code) == secret
   expect Secret.from_code(code[..Int(cut) % code.size]) is none
@@ -40,7 +41,7 @@ test "a damaged code is refused, or else opens without a panic" (
   byte: u8,
 ) {
   set_time_limit(120s)
-  var bytes = Secret { drawing: drawing_of(stamps[..min(stamps.size, 3)]) }.code().into_bytes()
+  var bytes = Secret { drawing: stamped(stamps[..min(stamps.size, 3)]) }.code().into_bytes()
   bytes[Int(at) % bytes.size] = letters[byte % 64]
   secret = Secret.from_code(bytes.utf8_lossy()) else return
   if secret.recipe().puzzle() is some(puzzle) { expect puzzle.judge(puzzle.solution) == :solved }
@@ -61,12 +62,12 @@ test "a code is refused if it goes off the cloth, or uses too much ink" {
 // If this changes, the links that people have already sent will break.
 test "a code keeps its form" {
   stamp = Stamp { shape: :fish, ink: :coral, from: (64, 65), to: (130, 10) }
-  secret = Secret { title: "Hi", drawing: drawing_of([stamp]), pleat_count: 3, seed: 4095 }
+  secret = Secret { title: "Hi", drawing: stamped([stamp]), pleat_count: 3, seed: 4095 }
   expect secret.code() == "ABAD__ACBIBpAAABADADAAACBABBCCAK"
 }
 
 test "each seed gives the same secret other doodles" {
-  drawing = drawing_of([Stamp { shape: :bubble, ink: :sky, from: (1200, 1000), to: (2000, 1000) }])
+  drawing = stamped([Stamp { shape: :bubble, ink: :sky, from: (1200, 1000), to: (2000, 1000) }])
   [first, second] =
     [0, 1].filter_map(seed => Secret { drawing, seed }.recipe().puzzle()) else panic("no puzzle")
   expect first.secret == second.secret and first.cloth != second.cloth
@@ -81,7 +82,7 @@ test "cuts by hand come back from a code, but not if that's cut short or added t
   length: u16,
 ) {
   set_time_limit(120s)
-  drawing = drawing_of(stamps[..min(stamps.size, 8)])
+  drawing = stamped(stamps[..min(stamps.size, 8)])
   hand_cuts = disguise.page_cuts(drawing.picture(), cut_count, length)
   secret = Secret { title, drawing, pleat_count, seed, hand_cuts }
   code = secret.code()
@@ -89,8 +90,6 @@ test "cuts by hand come back from a code, but not if that's cut short or added t
   expect Secret.from_code(code[..code.size - 1 - Int(length) % code.size]) is none
   expect Secret.from_code(code + "AA") is none
 }
-
-const wedge_code = "ABABAAAAAAACAAAEAAACD6EshmRMAAAEAAACD6cITiUU"
 
 fn wedge_cut_at(cuts: [(Int, Int)]) -> Text {
   numbers = cuts.flat_map(((crease, depth)) => [crease, depth])
@@ -102,7 +101,7 @@ test "only a code with cuts by hand has the second form" {
   secret = Secret { drawing: wedge(), pleat_count: 1 }
   expect secret.code() == wedge_code
   expect Secret { ..secret, hand_cuts: cuts_at([(5, 2), (12, 4), (18, 3)]) }.code()
-    == "ACABAAAAAAACAAAEAAACD6EshmRMAAAEAAACD6cITiUUADAFACAMAEASAD"
+    == cut_wedge_code
 }
 
 test "a code is refused if its cuts break a limit, or are out of order" {

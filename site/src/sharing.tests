@@ -1,10 +1,8 @@
 import test_tabs { BrowserTab, becomes_true, css, wait }
-import ./cloth { Point }
-import ./drawing { Drawing, Mark }
 import ./hands {
-  copied_code, drag, draw, open_still, open_studio, shown_cuts, status, verdict, wedge_code, width,
+  copied_code, drag, draw, open_still, open_studio, shown_cuts, status, verdict, width,
 }
-import ./helpers { penned }
+import ./helpers { level_lines, penned, wedge_code }
 
 with test_tabs
 
@@ -30,9 +28,7 @@ test "a name loses the spaces round it, and one that's all spaces isn't used" {
 
 // Saves a drawing of one pen line, and returns the length of its code.
 fn store_line(tab: BrowserTab, point_count: Int) -> Int {
-  points = List.filled_by(point_count, i => Point { x: 100 + 4 * i, y: 500 + 40 * (i % 2) })
-  var drawing = Drawing.blank()
-  expect drawing.add(Mark { shape: :line, ink: :navy, points })
+  drawing = penned([List.filled_by(point_count, i => (100 + 4 * i, 500 + 40 * (i % 2)))])
   code = Secret { drawing }.code()
   tab.store(:local, "secret", "\"{code}\"")
   code.size
@@ -172,6 +168,5 @@ fn gap_to_settings(tab: BrowserTab) -> F64 {
 // Every fold across these lines meets, which gives the search the most to do.
 test "there's a verdict on a curtain with all of its ink in level lines" {
   set_time_limit(120s)
-  drawing = penned(List.filled_by(81, i => [(10, 20 + 24 * i), (2390, 20 + 24 * i)]))
-  expect comes_to_say(open_studio(Secret { drawing, pleat_count: 6 }.code()), unfair)
+  expect comes_to_say(open_studio(Secret { drawing: level_lines(), pleat_count: 6 }.code()), unfair)
 }

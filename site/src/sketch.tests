@@ -1,7 +1,7 @@
 import ./cloth { Point }
 import ./curves
 import ./drawing { Mark, Shape }
-import ./helpers { Offset, Presses, Spot, Swipe, cuts_at, drawn, penned, wedge }
+import ./helpers { Offset, Presses, Spot, Swipe, cuts_at, drawn, inky, penned, wedge }
 
 fn at(x: Int, y: Int) -> Vector { Point { x, y }.vector() }
 
@@ -173,26 +173,15 @@ test "a mark runs from where the hand pressed to where it let go" (
   }
 }
 
-// Lines along the top edge have taken all but 2360 of its threads of ink.
-fn nearly_dry() -> Sketch {
-  var drawing = Drawing.blank()
-  points = [Point { x: 10, y: 10 }, Point { x: 2390, y: 10 }]
-  for _ in 0..81 {
-    expect drawing.add(Mark { shape: :line, ink: :navy, points })
-  }
-
-  Sketch(drawing)
-}
-
 test "a line that has run out of ink doesn't jump to where the hand comes back" {
-  var sketch = nearly_dry()
+  var sketch = Sketch(inky(0))
   sketch.drag(pen, [at(100, 500), at(1800, 500), at(1800, 1900), at(1400, 900)])
   expect sketch.drawing().marks[81].points.map(point => point.vector())
     == [at(100, 500), at(1800, 500)]
 }
 
 test "the ink hasn't run out once a stamp is pulled back, or Redo gets some back" {
-  var sketch = nearly_dry()
+  var sketch = Sketch(inky(0))
   sketch.drag(:draw(:bubble, :sky), [at(1000, 1000), at(1900, 1000), at(1100, 1000)])
   expect not sketch.is_out_of_ink
   sketch.clear()
@@ -210,7 +199,7 @@ test "with little ink, a line is the start of the whole one, and a mark is whole
   swipe: Swipe,
 ) {
   set_time_limit(120s)
-  var short = nearly_dry(), full = Sketch(Drawing.blank())
+  var short = Sketch(inky(0)), full = Sketch(Drawing.blank())
   hand = swipe.map(spot => spot.point().vector())
   short.drag(:draw(shape, :navy), hand)
   full.drag(:draw(shape, :navy), hand)

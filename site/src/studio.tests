@@ -1,10 +1,9 @@
 import test_tabs { BrowserTab, TestColor, css, open_blank_tab, open_tab, wait }
-import ./cloth { Point }
 import ./drawing { Drawing, Mark }
 import ./hands {
   color, drag, draw, marks, open_still, open_studio, status, stored_secret, summary, width,
 }
-import ./helpers { inky, penned }
+import ./helpers { inky, level_lines, penned }
 
 with test_tabs
 
@@ -291,13 +290,7 @@ test "a drag that's left by going back leaves no ink" {
 // Lines across the whole cloth make the most work for their ink.
 test "a link with as much ink as is allowed opens, and can be pleated" {
   set_time_limit(120s)
-  var drawing = Drawing.blank()
-  for i in 0..81 {
-    points = [Point { x: 10, y: 20 + 24 * i }, Point { x: 2390, y: 20 + 24 * i }]
-    expect drawing.add(Mark { shape: :line, ink: :navy, points })
-  }
-
-  tab = open_still("/#secret={Secret { drawing, pleat_count: 6 }.code()}")
+  tab = open_still("/#secret={Secret { drawing: level_lines(), pleat_count: 6 }.code()}")
   drag(tab, 0, 2)
   expect width(tab) == 52
 }

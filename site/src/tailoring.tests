@@ -1,8 +1,9 @@
 import test_tabs { BrowserTab, css, open_blank_tab, open_tab }
 import ./hands {
-  copied_code, cut_wedge_code, drag, draw, easel_pixel, hidden_columns, last_toast, marks,
-  open_still, open_studio, shown_cuts, snip, status, stored_secret, summary, wedge_code, width,
+  copied_code, drag, draw, easel_pixel, hidden_columns, last_toast, marks, open_still, open_studio,
+  shown_cuts, snip, status, stored_secret, summary,
 }
+import ./helpers { cut_wedge_code, wedge_code }
 
 with test_tabs
 
