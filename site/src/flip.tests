@@ -1,7 +1,7 @@
 import ./curves
 import ./cuts { broken_limit }
 import ./disguise { PleatCount }
-import ./drawing { Shape }
+import ./drawing
 import ./helpers { Presses, cuts_at, drawing_of, drawn, flipped_wedge, inky, mark_of, wedge }
 import ./secret { Secret }
 import ./sketch { Sketch }

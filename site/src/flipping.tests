@@ -1,10 +1,10 @@
 // The Flip button, as the maker and a friend meet it.
-import test_tabs { BrowserTab, TestColor, becomes_true, css, open_blank_tab, open_tab }
+import test_tabs { BrowserTab, TestColor, becomes_true, css }
 import ./cloth { Point }
-import ./drawing { Drawing, Mark }
+import ./drawing { Drawing }
 import ./hands {
-  color, copied_code, drag, draw, hidden_columns, last_toast, marks, open_still, open_studio,
-  shown_cuts, snip, status, stored_secret, summary, verdict,
+  color, copied_code, drag, draw, hidden_columns, last_toast, marks, open_by_touch, open_still,
+  open_studio, shown_cuts, snip, status, store_secret, stored_secret, summary, verdict,
 }
 import ./helpers {
   cut_wedge_code, cuts_at, drawing_of, flipped_wedge, inky, mark_of, points_at, wedge_code,
@@ -44,8 +44,7 @@ test "cuts by hand follow a flip, and a friend solves the flipped curtain" {
   code = copied_code(tab)
   expect hidden_columns(code) == "6-11 18-25 33-36"
 
-  friend = open_tab("/#secret={code}", browser: "friend")
-  friend.set_reduced_motion(true)
+  friend = open_still("/#secret={code}", browser: "friend")
   for (from, to) in [(6, 12), (12, 20), (19, 23)] { drag(friend, from, to) }
   expect status(friend) == "A wedge!"
 }
@@ -139,7 +138,7 @@ test "with all of the ink used, a flip is only refused if it needs more" {
   expect drawing.add(mark_of(:fish, :gold, [(600, 1000)]))
   while drawing.add(mark_of(:line, :navy, [(10, 10)])) {}
   code = Secret { drawing }.code()
-  tab.store(:local, "secret", "\"{code}\"")
+  store_secret(tab, code)
   tab.click("Flip")
   expect last_toast(tab) == "There's too little ink left to flip. Erase something first."
   expect copied_code(tab) == code and tab.is_disabled("Undo")
@@ -166,11 +165,8 @@ test "the keyboard flips a drawing, along with a line that it hasn't finished" {
 
 test "on a phone, a finger flips a drawing, and the buttons stay on the screen" {
   set_time_limit(120s)
-  tab = open_blank_tab()
-  tab.add_touch_screen()
-  tab.resize(320, 568)
-  tab.visit("/#draw")
-  tab.store(:local, "secret", "\"{cut_wedge_code}\"")
+  tab = open_by_touch("/#draw", size: (320, 568), is_still: false)
+  store_secret(tab, cut_wedge_code)
   tab.tap("Flip")
   expect shown_cuts(tab) == "6:3 12:4 19:2" and not tab.overflows_horizontally(css("main"))
 }

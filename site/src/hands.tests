@@ -1,11 +1,21 @@
 // Plays the page as a person would.
-import test_tabs { BrowserTab, TestColor, css, open_tab, wait }
+import test_tabs { BrowserTab, TestColor, css, open_blank_tab, open_tab, wait }
 import ./secret { Secret }
 
 // Opens the page without its animations, which are slow to paint in a test.
-pub fn open_still(address: Str) -> BrowserTab {
-  tab = open_tab(address)
+pub fn open_still(address: Str, browser: Str = "tab") -> BrowserTab {
+  tab = open_tab(address, browser: browser)
   tab.set_reduced_motion(true)
+  tab
+}
+
+// Opens the page on a touch screen. It's as large as a desktop's, unless it's given a phone's size.
+pub fn open_by_touch(address: Str, size: (Int, Int)? = none, is_still: Bool = true) -> BrowserTab {
+  tab = open_blank_tab()
+  tab.add_touch_screen()
+  tab.set_reduced_motion(is_still)
+  if size is some((across, down)) { tab.resize(across, down) }
+  tab.visit(address)
   tab
 }
 
@@ -15,6 +25,12 @@ pub fn status(tab: BrowserTab) -> Text { tab.texts(css(".bar [role=status]")).jo
 pub fn width(tab: BrowserTab) -> Int {
   tab.texts(css(".widths dd"))[0].to_int() else panic("the width isn't a number")
 }
+
+// What the browser holds once a drawing has been saved.
+pub fn as_stored(code: Str) -> Text { "\"{code}\"" }
+
+// The page hears of this as if another tab had saved it.
+pub fn store_secret(tab: BrowserTab, code: Str) { tab.store(:local, "secret", as_stored(code)) }
 
 pub fn stored_secret(tab: BrowserTab) -> Secret {
   code = tab.stored(:local, "secret")?.replace("\"", "") else panic("nothing is saved")
@@ -82,7 +98,7 @@ pub fn copied_code(tab: BrowserTab) -> Text {
 // Opens the studio on a drawing, as if it had been made there earlier.
 pub fn open_studio(code: Str) -> BrowserTab {
   tab = open_still("/#draw")
-  tab.store(:local, "secret", "\"{code}\"")
+  store_secret(tab, code)
   tab
 }
 

@@ -1,5 +1,5 @@
-import test_tabs { BrowserTab, css }
-import ./hands { drag, hold, open_still, status, width }
+import test_tabs { BrowserTab }
+import ./hands { as_stored, drag, hold, open_still, status, store_secret, width }
 import ./helpers { mark_of, penned }
 import ./secret { Secret }
 
@@ -224,7 +224,7 @@ test "ten of the longest links are kept, beside the longest drawing" {
   expect codes[0].size > 79000
 
   tab = open_still("/#1")
-  tab.store(:local, "secret", "\"{codes[0]}\"")
+  store_secret(tab, codes[0])
   for turn, code in codes[..10] {
     tab.store(:local, "pleats/link/{code}", json.encode(Kept { pleats: [], turn }))
   }
@@ -238,6 +238,6 @@ test "ten of the longest links are kept, beside the longest drawing" {
   tab.click("Clear")
   tab.reload()
   tab.click("Undo")
-  expect tab.stored(:local, "secret") == "\"{codes[0]}\""
+  expect tab.stored(:local, "secret") == as_stored(codes[0])
     and tab.screen().contains("This link is 80")
 }

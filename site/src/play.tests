@@ -1,8 +1,8 @@
-import test_tabs { BrowserTab, TestColor, css, open_blank_tab, open_tab, wait }
+import test_tabs { BrowserTab, TestColor, css, open_tab, wait }
 import ./curves
 import ./levels { Level }
 import ./vector { Vector }
-import ./hands { drag, hold, open_still, pixel, solve_duck, status, width }
+import ./hands { drag, hold, open_by_touch, open_still, pixel, solve_duck, status, width }
 
 with test_tabs
 
@@ -78,9 +78,7 @@ test "shaking out can be undone, even after the whole cloth was tucked away" {
 }
 
 test "a second finger is ignored, and an interrupted touch leaves no pleat" {
-  tab = open_blank_tab()
-  tab.add_touch_screen()
-  tab.visit("/")
+  tab = open_by_touch("/", is_still: false)
   (x, y) = pixel(tab, 46, 6.0, 1000.0)
   (far, _) = pixel(tab, 46, 12.0, 1000.0)
   tab.finger_down(css(".stage"), x, y)
@@ -210,11 +208,7 @@ test "Escape drops a drag, and so does leaving the curtain with Tab" {
 }
 
 test "on a phone, a finger that lands near a peg slides it" {
-  tab = open_blank_tab()
-  tab.add_touch_screen()
-  tab.set_reduced_motion(true)
-  tab.resize(390, 800)
-  tab.visit("/")
+  tab = open_by_touch("/", size: (390, 800))
   drag(tab, 8, 14)
   (x, y) = pixel(tab, 40, 10.0, peg_y)
   (far, _) = pixel(tab, 40, 8.0, peg_y)
@@ -224,11 +218,7 @@ test "on a phone, a finger that lands near a peg slides it" {
 }
 
 test "on a phone, a tap on the wall far above a peg leaves its pleat in" {
-  tab = open_blank_tab()
-  tab.add_touch_screen()
-  tab.set_reduced_motion(true)
-  tab.resize(390, 800)
-  tab.visit("/")
+  tab = open_by_touch("/", size: (390, 800))
   drag(tab, 20, 26)
   tab.finger_down(css(".stage"), 195.0, 22.0)
   tab.finger_up()

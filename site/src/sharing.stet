@@ -10,7 +10,7 @@ import ./fairness { Fairness, Report }
 import ./paint/frame { paint_preview }
 import ./pleating { Pleat }
 import ./puzzle { Puzzle }
-import ./secret { Secret, Title, most_title_bytes, seed_count }
+import ./secret { Secret, most_title_bytes, seed_count }
 import ./surface { Surface }
 
 // A longer link gets a warning. An address is all ASCII, so its bytes are its characters.

@@ -1,6 +1,7 @@
 import test_tabs { BrowserTab, becomes_true, css, wait }
 import ./hands {
-  copied_code, drag, draw, open_still, open_studio, shown_cuts, status, verdict, width,
+  copied_code, drag, draw, open_still, open_studio, shown_cuts, status, store_secret, verdict,
+  width,
 }
 import ./helpers { level_lines, penned, wedge_code }
 
@@ -30,7 +31,7 @@ test "a name loses the spaces round it, and one that's all spaces isn't used" {
 fn store_line(tab: BrowserTab, point_count: Int) -> Int {
   drawing = penned([List.filled_by(point_count, i => (100 + 4 * i, 500 + 40 * (i % 2)))])
   code = Secret { drawing }.code()
-  tab.store(:local, "secret", "\"{code}\"")
+  store_secret(tab, code)
   code.size
 }
 

@@ -1,7 +1,8 @@
-import test_tabs { BrowserTab, TestColor, css, open_blank_tab, open_tab, wait }
+import test_tabs { BrowserTab, TestColor, css, open_tab, wait }
 import ./drawing { Drawing, Mark }
 import ./hands {
-  color, drag, draw, marks, open_still, open_studio, status, stored_secret, summary, width,
+  as_stored, color, drag, draw, marks, open_by_touch, open_still, open_studio, status,
+  stored_secret, summary, width,
 }
 import ./helpers { inky, level_lines, penned }
 
@@ -124,9 +125,7 @@ test "whatever another tab changes, Undo keeps that, and works unless the other 
 }
 
 test "an interrupted touch leaves no mark" {
-  tab = open_blank_tab()
-  tab.add_touch_screen()
-  tab.visit("/#draw")
+  tab = open_by_touch("/#draw", is_still: false)
   tab.finger_down(css(".easel"), 50.0, 50.0)
   tab.finger_move(css(".easel"), 250.0, 90.0)
   tab.cancel_touch()
@@ -242,12 +241,11 @@ test "a secret can still be made and played if the browser can't save it" {
 }
 
 test "a drawing that a later version of the page saved isn't written over" {
-  tab = open_still("/#draw")
-  later = "\"{each("AC", "AD")}AEAAAAAAABAAAEAAACEsJYlMJY\""
-  tab.store(:local, "secret", later)
+  later = "{each("AC", "AD")}AEAAAAAAABAAAEAAACEsJYlMJY"
+  tab = open_studio(later)
   tab.reload()
   tab.type("Pleats", "6")
-  expect tab.stored(:local, "secret.unread") == later
+  expect tab.stored(:local, "secret.unread") == as_stored(later)
 }
 
 test "whatever is saved, the studio opens it, or else says so and sets it aside" (
@@ -259,13 +257,12 @@ test "whatever is saved, the studio opens it, or else says so and sets it aside"
   var bytes = Text("ABAEAAAAAAABAAAEAAACEsJYlMJY").into_bytes()
   bytes[Int(at) % bytes.size] = "_A!B".bytes[letter % 4]
   code = bytes.utf8_lossy()
-  tab = open_still("/#draw")
-  tab.store(:local, "secret", "\"{code}\"")
+  tab = open_studio(code)
   is_readable = Secret.from_code(code) is not none
   expect tab.screen().contains("couldn't be read") != is_readable
   expect marks(tab) == if is_readable { "1 mark" } else { "0 marks" }
   make_edit(tab, if change == :doodles and tab.is_disabled("New doodles") { :name } else { change })
-  expect tab.stored(:local, "secret.unread") == if is_readable { none } else { "\"{code}\"" }
+  expect tab.stored(:local, "secret.unread") == if is_readable { none } else { as_stored(code) }
 }
 
 test "a link that's been cut short says so" {

@@ -1,7 +1,7 @@
-import test_tabs { BrowserTab, css, open_blank_tab, open_tab }
+import test_tabs { css }
 import ./hands {
-  copied_code, drag, draw, easel_pixel, hidden_columns, last_toast, marks, open_still, open_studio,
-  shown_cuts, snip, status, stored_secret, summary,
+  copied_code, drag, draw, easel_pixel, hidden_columns, last_toast, marks, open_by_touch,
+  open_still, open_studio, shown_cuts, snip, status, store_secret, stored_secret, summary,
 }
 import ./helpers { cut_wedge_code, wedge_code }
 
@@ -27,8 +27,7 @@ test "a friend gets the cuts that were made by hand, and can solve the curtain" 
   code = copied_code(tab)
   expect code == cut_wedge_code and hidden_columns(code) == "5-8 16-23 30-35"
 
-  friend = open_tab("/#secret={code}", browser: "friend")
-  friend.set_reduced_motion(true)
+  friend = open_still("/#secret={code}", browser: "friend")
   for (from, to) in [(5, 9), (12, 20), (18, 24)] { drag(friend, from, to) }
   expect status(friend) == "You found it!"
 
@@ -132,11 +131,8 @@ test "the keyboard alone adds and removes cuts, and sets their depths" {
 
 test "on a phone, a finger slides to a crease, and only cuts if it's lifted" {
   set_time_limit(120s)
-  tab = open_blank_tab()
-  tab.add_touch_screen()
-  tab.resize(320, 568)
-  tab.visit("/#draw")
-  tab.store(:local, "secret", "\"{wedge_code}\"")
+  tab = open_by_touch("/#draw", size: (320, 568), is_still: false)
+  store_secret(tab, wedge_code)
   tab.tap("Scissors")
   for ending in ["cancel", "escape", "lift"] {
     (from, to) = (easel_pixel(tab, (900, 500)), easel_pixel(tab, (540, 500)))

@@ -1,15 +1,11 @@
 // A phone that's turned on its side, as the page suggests.
-import test_tabs { BrowserTab, css, open_blank_tab }
-import ./hands { pixel, status, width }
+import test_tabs { BrowserTab, css }
+import ./hands { open_by_touch, pixel, status, width }
 
 with test_tabs
 
 fn open_upright(across: Int, down: Int) -> BrowserTab {
-  tab = open_blank_tab()
-  tab.add_touch_screen()
-  tab.set_reduced_motion(true)
-  tab.resize(across, down)
-  tab.visit("/#1")
+  tab = open_by_touch("/#1", size: (across, down))
   expect tab.is_visible("Turn your phone sideways for a closer look.")
   tab
 }

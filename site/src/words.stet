@@ -1,7 +1,7 @@
 // What the page says about a game.
 import ./fairness { is_false_fit }
 import ./game { Game }
-import ./grip { Attempt, Grip }
+import ./grip { Attempt }
 import ./puzzle { Puzzle, showing }
 import ./seam { Seam }
 
