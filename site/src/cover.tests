@@ -3,7 +3,7 @@ import ./cloth { Stroke }
 import ./curves
 import ./drawing { Shape }
 import ./hands {
-  copied_code, drag, hidden_columns, last_toast, marks, open_still, open_studio, shown_cuts, status,
+  copied_code, drag, hidden_strips, last_toast, marks, open_still, open_studio, shown_cuts, status,
   summary,
 }
 import ./helpers { Presses, circle, cut_wedge_code, drawn, inky, penned }
@@ -177,7 +177,7 @@ test "the page's cuts stay on a small drawing, and become cuts by hand" with tes
   expect shown_cuts(tab) == "9:4 15:3" and tab.is_disabled("Pleats")
   expect last_toast(tab) == cuts_are_kept and summary(tab) == "2 pleats hide 14 of its 38 columns."
   code = copied_code(tab)
-  expect hidden_columns(code) == "9-16 23-28"
+  expect hidden_strips(code) == "9-16 23-28"
   tab.click("Undo")
   expect copied_code(tab) == bubble_code and tab.is_enabled("Pleats") and tab.is_disabled("Undo")
   tab.click("Redo")

@@ -1,7 +1,7 @@
 import ./cloth { Ink, Point }
 import ./curves
 import ./drawing { Shape }
-import ./helpers { Press, Presses, Spot, cuts_at, drawn, points_at, wedge }
+import ./helpers { Press, Presses, HandSpot, cuts_at, drawn, points_at, wedge }
 import ./outline { read_outline }
 import ./seam { Seam }
 
@@ -41,7 +41,7 @@ fn expect_unbroken(puzzle: Puzzle) {
 }
 
 // A stroke crosses a crease just when its points aren't all in one column.
-fn expect_fair_disguise(picture: [Stroke], pleat_count: PleatCount, seed: Int) {
+fn expect_seamless_disguise(picture: [Stroke], pleat_count: PleatCount, seed: Int) {
   is_narrow = picture.all(stroke => Set.of(stroke.points.map(point => point.x / 100)).size == 1)
   made = disguise(picture, pleat_count, seed)
   expect (made is none) == is_narrow
@@ -60,7 +60,7 @@ test "whatever the pen and the stamps draw across a crease gets a puzzle with no
   seed: u16,
 ) {
   set_time_limit(120s)
-  expect_fair_disguise(drawn(presses).picture(), pleat_count, seed)
+  expect_seamless_disguise(drawn(presses).picture(), pleat_count, seed)
 }
 
 // A shape that runs off the cloth is squashed flat along its edge.
@@ -68,11 +68,11 @@ test "so does each tool at the cloth's edges and corners, clicked or dragged rig
   set_time_limit(120s)
   shape = each(Shape.all)
   spots = [(0, 0), (24, 0), (0, 20), (24, 20), (12, 0), (12, 20), (1, 10), (23, 10)].map(
-    ((crease, row)) => Spot { crease, row, right: 0, down: 0 }
+    ((crease, row)) => HandSpot { crease, row, right: 0, down: 0 }
   )
   for seed, from in spots {
     for to in [from, spots[(seed + 3) % spots.size]] {
-      expect_fair_disguise(
+      expect_seamless_disguise(
         drawn([Press { shape, ink: :navy, from, path: [to] }]).picture(),
         6,
         seed,
@@ -155,14 +155,14 @@ test "no hidden column looks like one of the picture's, whatever is drawn" (
 ) {
   set_time_limit(120s)
   picture = drawn(presses).picture().filter(stroke => stroke.points.all(point => point.x >= 100))
-  doodled = hidden_columns(disguise(picture, pleat_count, seed) else return)
+  doodled = doodled_columns(disguise(picture, pleat_count, seed) else return)
   forgery = forged(doodled[Int(choice) % doodled.size])
   puzzle = disguise(picture + forgery, pleat_count, seed) else panic("no puzzle")
-  expect hidden_columns(puzzle).count(hidden => puzzle.secret.any(it => look_alike(hidden, it)))
+  expect doodled_columns(puzzle).count(hidden => puzzle.secret.any(it => look_alike(hidden, it)))
     == 0
 }
 
-fn hidden_columns(puzzle: Puzzle) -> List<Column> {
+fn doodled_columns(puzzle: Puzzle) -> List<Column> {
   puzzle.solution.pleats.flat_map(pleat => puzzle.cloth[pleat.start..pleat.end()].list())
 }
 

@@ -1,8 +1,8 @@
 import test_tabs { BrowserTab, css }
 import ./drawing { Drawing }
 import ./hands {
-  color, copied_code, draw, easel_pixel, marks, open_still, open_studio, shown_cuts, stored_secret,
-  width,
+  copied_code, draw, easel_color, easel_pixel, marks, open_still, open_studio, shown_cuts,
+  stored_secret, width,
 }
 import ./helpers { cut_wedge_code, wedge_code }
 
@@ -119,7 +119,7 @@ fn let_go(tab: BrowserTab, hand: Hand) {
 }
 
 fn lines_shown(tab: BrowserTab) -> List<Bool> {
-  [(1500, 600), (1500, 1000)].map(point => color(tab, point).a > 0)
+  [(1500, 600), (1500, 1000)].map(point => easel_color(tab, point).a > 0)
 }
 
 test "Ctrl+Z in the middle of a line takes back just that line, and Redo brings it back" {

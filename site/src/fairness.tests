@@ -8,7 +8,7 @@ import ./words
 const said_of_a_false_fit =
   "It fits, and every line meets, but a pleat is hiding part of the picture."
 
-// The ticket defines a false fit by what the game says, so this asks the game.
+// A false fit is what the game says this of. So this asks the game, and not the search.
 fn is_called_false(puzzle: Puzzle, pleating: Pleating) -> Bool {
   words.status(Game(puzzle, kept: pleating.pleats), "A name") == said_of_a_false_fit
 }

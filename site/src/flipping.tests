@@ -3,7 +3,7 @@ import test_tabs { BrowserTab, TestColor, becomes_true, css }
 import ./cloth { Point }
 import ./drawing { Drawing }
 import ./hands {
-  color, copied_code, drag, draw, hidden_columns, last_toast, marks, open_by_touch, open_still,
+  copied_code, drag, draw, easel_color, hidden_strips, last_toast, marks, open_by_touch, open_still,
   open_studio, shown_cuts, snip, status, store_secret, stored_secret, summary, verdict,
 }
 import ./helpers {
@@ -18,9 +18,9 @@ const navy = TestColor { r: 0x24, g: 0x40, b: 0x6e, a: 255 }
 test "the flipped wedge points the other way, and the page cuts it afresh" {
   set_time_limit(120s)
   tab = open_studio(wedge_code)
-  expect color(tab, (750, 1550)) == navy and color(tab, (1650, 1550)).a == 0
+  expect easel_color(tab, (750, 1550)) == navy and easel_color(tab, (1650, 1550)).a == 0
   tab.click("Flip")
-  expect color(tab, (750, 1550)).a == 0 and color(tab, (1650, 1550)) == navy
+  expect easel_color(tab, (750, 1550)).a == 0 and easel_color(tab, (1650, 1550)) == navy
   expect copied_code(tab) == Secret { drawing: flipped_wedge(), pleat_count: 1 }.code()
   expect shown_cuts(tab) == "12:4" and tab.is_enabled("Pleats")
   expect becomes_true(2s, () => verdict(tab) == "Fair: only the picture fits.")
@@ -42,7 +42,7 @@ test "cuts by hand follow a flip, and a friend solves the flipped curtain" {
   expect summary(tab) == "3 pleats hide 18 of its 42 columns."
   expect not tab.screen().contains("removed")
   code = copied_code(tab)
-  expect hidden_columns(code) == "6-11 18-25 33-36"
+  expect hidden_strips(code) == "6-11 18-25 33-36"
 
   friend = open_still("/#secret={code}", browser: "friend")
   for (from, to) in [(6, 12), (12, 20), (19, 23)] { drag(friend, from, to) }
@@ -66,7 +66,7 @@ test "a flip outlasts a reload and Clear, and an empty easel can't be flipped" {
   (tab, _) = flip_named_wedge()
   after = copied_code(tab)
   tab.reload()
-  expect shown_cuts(tab) == "6:3 12:4 19:2" and color(tab, (1650, 1550)) == navy
+  expect shown_cuts(tab) == "6:3 12:4 19:2" and easel_color(tab, (1650, 1550)) == navy
   tab.click("Clear")
   expect tab.is_disabled("Flip")
   tab.reload()

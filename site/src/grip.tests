@@ -40,11 +40,11 @@ test "a peg slides its pleat, but not through another" {
   expect blocked.pleat == Pleat { start: 4, depth: 2 } and blocked.obstacle == :another_pleat
 }
 
-type Spot = Int where 0 <= it <= 13
+type Start = Int where 0 <= it <= 13
 type Depth = Int where 1 <= it <= 3
 type Pull = Int where -8 <= it <= 8
 
-fn messy(pleats: [(Spot, Depth)]) -> Pleating {
+fn messy(pleats: [(Start, Depth)]) -> Pleating {
   var pleating = Pleating.flat(14)
   for (start, depth) in pleats { pleating.pinch(Pleat { start, depth }) }
   pleating
@@ -52,7 +52,7 @@ fn messy(pleats: [(Spot, Depth)]) -> Pleating {
 
 // This model only knows the row of columns that show, and not the pleats.
 test "a pinch takes pairs of columns out of the row, until it comes to a fold or an end" (
-  pleats: List<(Spot, Depth)>,
+  pleats: List<(Start, Depth)>,
   steps: Pull,
 ) {
   pleating = messy(pleats)

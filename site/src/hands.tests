@@ -113,7 +113,8 @@ pub fn shown_cuts(tab: BrowserTab) -> Text {
   List.filled_by(creases.size, i => "{creases[i]}:{depths[i]}").join(" ")
 }
 
-pub fn hidden_columns(code: Str) -> Text {
+// Each strip is given by its first and last columns.
+pub fn hidden_strips(code: Str) -> Text {
   puzzle = Secret.from_code(code)?.recipe().puzzle() else panic("it makes no puzzle")
   puzzle.solution.pleats.map(pleat => "{pleat.start}-{pleat.end() - 1}").join(" ")
 }
@@ -123,7 +124,7 @@ pub fn snip(tab: BrowserTab, crease: Int) {
   draw(tab, [(100 * crease, 1000)])
 }
 
-pub fn color(tab: BrowserTab, point: (Int, Int)) -> TestColor {
+pub fn easel_color(tab: BrowserTab, point: (Int, Int)) -> TestColor {
   wait(50ms)
   (x, y) = easel_pixel(tab, point)
   tab.color_at(css(".easel"), x, y)

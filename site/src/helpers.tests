@@ -21,13 +21,13 @@ pub fn pleated(cloth_width: Size, pleats: [(Int, Int)]) -> Pleating {
 pub type Crease = Int where -1 <= it <= 25
 pub type Row = Int where -1 <= it <= 21
 pub type Offset = Int where -50 <= it <= 50
-pub data Spot { crease: Crease, row: Row, right: Offset, down: Offset }
+pub data HandSpot { crease: Crease, row: Row, right: Offset, down: Offset }
 
 // Where a hand goes while it's pressed.
-pub type Swipe = List<Spot> where 1 <= it.size <= 6
+pub type Swipe = List<HandSpot> where 1 <= it.size <= 6
 
 // One press of the pen or a stamp. If it goes nowhere, it's a click.
-pub data Press { shape: Shape, ink: Ink, from: Spot, path: List<Spot> } where path.size <= 6
+pub data Press { shape: Shape, ink: Ink, from: HandSpot, path: List<HandSpot> } where path.size <= 6
 pub type Presses = List<Press> where it.size <= 8
 
 // What the studio makes of these presses.
@@ -42,7 +42,7 @@ pub fn drawn(presses: [Press]) -> Drawing {
   sketch.drawing()
 }
 
-pub fn Spot.point(self) -> Point { Point { x: 100 * @crease + @right, y: 100 * @row + @down } }
+pub fn HandSpot.point(self) -> Point { Point { x: 100 * @crease + @right, y: 100 * @row + @down } }
 
 pub fn points_at(pairs: [(Int, Int)]) -> List<Point> { pairs.map(((x, y)) => Point { x, y }) }
 

@@ -6,12 +6,12 @@ import ./keys { press_key }
 import ./levels { Level }
 import ./secret { Secret, Seed }
 
-type Spot = Int where 0 <= it <= 53
+type Start = Int where 0 <= it <= 53
 type Depth = Int where 1 <= it <= 5
 
 test "following the hints solves a curtain, whatever mess it's in" (
   level: Level,
-  mess: List<(Spot, Depth)>,
+  mess: List<(Start, Depth)>,
 ) {
   set_time_limit(120s)
   puzzle = level.recipe().puzzle() else panic("it makes no puzzle")
@@ -32,7 +32,7 @@ test "the hints and the keyboard solve a player's own drawing" (
   presses: Presses,
   pleat_count: PleatCount,
   seed: Seed,
-  mess: List<(Spot, Depth)>,
+  mess: List<(Start, Depth)>,
 ) {
   set_time_limit(120s)
   puzzle = Secret { drawing: drawn(presses), pleat_count, seed }.recipe().puzzle() else return

@@ -142,12 +142,12 @@ test "if the browser can't save, play goes on quietly, and older pleats don't co
 }
 
 // These differ only in their names, and each is 32 wide.
-fn code_of(number: Int) -> Text {
+fn numbered_code(number: Int) -> Text {
   secret = Secret.from_code("ABADAHAAAAABAAAAAAACR-EsTiGQ") else panic("it's torn")
   Secret { ..secret, title: "{number}" }.code()
 }
 
-fn open_link(tab: BrowserTab, number: Int) { tab.visit("/#secret={code_of(number)}") }
+fn open_link(tab: BrowserTab, number: Int) { tab.visit("/#secret={numbered_code(number)}") }
 
 fn pleat_link(tab: BrowserTab, number: Int) {
   open_link(tab, number)
@@ -198,12 +198,12 @@ test "a link that can't be read is the first to go, and no saved turn stops a mo
     }
 
     text: Text = if number == 5 { "torn" } else { json.encode(kept) }
-    tab.store(:local, "pleats/link/{code_of(number)}", text)
+    tab.store(:local, "pleats/link/{numbered_code(number)}", text)
   }
 
   pleat_link(tab, 10)
   expect widths_of_links(tab, 11) == [30, 30, 30, 30, 30, 32, 30, 30, 30, 30, 30]
-  expect tab.stored(:local, "pleats/link/{code_of(5)}") is none
+  expect tab.stored(:local, "pleats/link/{numbered_code(5)}") is none
 }
 
 test "drags that are under way in three tabs at once are kept in the order that they end" {

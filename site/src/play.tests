@@ -10,7 +10,7 @@ const peg_y = -200.0
 const kelp = TestColor { r: 0x1f, g: 0x8a, b: 0x62, a: 255 }
 const gold = TestColor { r: 0xeb, g: 0xa4, b: 0x17, a: 255 }
 
-fn color(tab: BrowserTab, place: F64, y: F64) -> TestColor {
+fn stage_color(tab: BrowserTab, place: F64, y: F64) -> TestColor {
   (x, down) = pixel(tab, width(tab), place, y)
   tab.color_at(css(".stage"), x, down)
 }
@@ -97,13 +97,13 @@ test "the print moves with the pleats, and shows its colors only while it's solv
   tab = open_tab("/")
   tab.set_frame_rate(10)
   wait(200ms)
-  expect color(tab, 17.5, 1680.0) == kelp
+  expect stage_color(tab, 17.5, 1680.0) == kelp
   solve_duck(tab)
   wait(6s)
-  expect color(tab, 11.5, 1680.0) == gold and color(tab, 13.5, 1680.0) == gold
+  expect stage_color(tab, 11.5, 1680.0) == gold and stage_color(tab, 13.5, 1680.0) == gold
   tab.click("Undo")
   wait(1s)
-  expect color(tab, 17.5, 1680.0) == kelp
+  expect stage_color(tab, 17.5, 1680.0) == kelp
 }
 
 // The wet picture is painted over the cloth, so only the dry curtain shows what's really on it. The
@@ -139,8 +139,8 @@ test "a peg is gold if every line meets, and red if not" {
   drag(tab, 19, 23)
   drag(tab, 6, 12)
   wait(100ms)
-  expect color(tab, 6.45, -265.0) == TestColor { r: 0xff, g: 0xc5, b: 0x33, a: 255 }
-  expect color(tab, 13.45, -265.0) == TestColor { r: 0xf4, g: 0x80, b: 0x6b, a: 255 }
+  expect stage_color(tab, 6.45, -265.0) == TestColor { r: 0xff, g: 0xc5, b: 0x33, a: 255 }
+  expect stage_color(tab, 13.45, -265.0) == TestColor { r: 0xf4, g: 0x80, b: 0x6b, a: 255 }
 }
 
 test "a hint marks the next strip, or else a pleat that's wrong" {
@@ -149,7 +149,7 @@ test "a hint marks the next strip, or else a pleat that's wrong" {
   tab.click("Hint")
   wait(100ms)
   expect status(tab).starts_with("Drag from one dashed crease")
-  tinted = [11.5, 12.5, 19.5, 20.5].map(place => color(tab, place, 2030.0).b < 230)
+  tinted = [11.5, 12.5, 19.5, 20.5].map(place => stage_color(tab, place, 2030.0).b < 230)
   expect tinted == [false, true, true, false]
 
   drag(tab, 12, 18)
@@ -239,5 +239,5 @@ test "a loose end gets a red dot" {
   tab = open_still("/")
   drag(tab, 6, 20)
   wait(100ms)
-  expect color(tab, 5.88, 1864.0) == TestColor { r: 0xe0, g: 0x40, b: 0x2a, a: 255 }
+  expect stage_color(tab, 5.88, 1864.0) == TestColor { r: 0xe0, g: 0x40, b: 0x2a, a: 255 }
 }

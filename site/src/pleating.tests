@@ -1,6 +1,6 @@
-type Spot = Int where 0 <= it <= 13
+type Start = Int where 0 <= it <= 13
 type Depth = Int where 1 <= it <= 3
-type Move = pinch(Spot, Depth) | let_out_first
+type Move = pinch(Start, Depth) | let_out_first
 
 test "a pleat hides twice its depth" {
   var pleating = Pleating.flat(8)

@@ -15,7 +15,8 @@ fn stamped(stamps: [Stamp]) -> Drawing {
   drawing
 }
 
-fn code_of(numbers: [Int]) -> Text {
+// This uses the page's own writer, unlike links.tests.
+fn in_letters(numbers: [Int]) -> Text {
   var code = ""
   put(edit code, numbers)
   code
@@ -48,13 +49,13 @@ test "a damaged code is refused, or else opens without a panic" (
 }
 
 test "a code is refused if it goes off the cloth, or uses too much ink" {
-  expect Secret.from_code(code_of([1, 4, 0, 0, 0, 1, 0, 0, 0, 1, 2390, 50])) is not none
-  expect Secret.from_code(code_of([1, 4, 0, 0, 0, 1, 0, 0, 0, 1, 2391, 50])) is none
+  expect Secret.from_code(in_letters([1, 4, 0, 0, 0, 1, 0, 0, 0, 1, 2390, 50])) is not none
+  expect Secret.from_code(in_letters([1, 4, 0, 0, 0, 1, 0, 0, 0, 1, 2391, 50])) is none
 
   // Each of these lines takes 2440 of the 200,000 threads of ink.
   long_line: List<Int> = [0, 0, 0, 2, 10, 10, 2390, 10]
   for (count, is_accepted) in [(81, true), (82, false)] {
-    code = code_of([1, 4, 0, 0, 0, count]) + code_of(long_line).repeat(count)
+    code = in_letters([1, 4, 0, 0, 0, count]) + in_letters(long_line).repeat(count)
     expect (Secret.from_code(code) is not none) == is_accepted
   }
 }
@@ -93,7 +94,7 @@ test "cuts by hand come back from a code, but not if that's cut short or added t
 
 fn wedge_cut_at(cuts: [(Int, Int)]) -> Text {
   numbers = cuts.flat_map(((crease, depth)) => [crease, depth])
-  "AC" + wedge_code[2..] + code_of([cuts.size]) + code_of(numbers)
+  "AC" + wedge_code[2..] + in_letters([cuts.size]) + in_letters(numbers)
 }
 
 // If this changes, the links that people have already sent will break.

@@ -1,7 +1,7 @@
 import ./cloth { Point }
 import ./curves
 import ./drawing { Mark, Shape }
-import ./helpers { Offset, Presses, Spot, Swipe, cuts_at, drawn, inky, penned, wedge }
+import ./helpers { Offset, Presses, HandSpot, Swipe, cuts_at, drawn, inky, penned, wedge }
 
 fn at(x: Int, y: Int) -> Vector { Point { x, y }.vector() }
 
@@ -70,7 +70,7 @@ test "Undo goes back 200 steps, and no further" {
   expect not sketch.can_undo() and sketch.drawing() == penned([[(100, 100)]])
 }
 
-type Step = draw(Shape, Spot) | erase(Spot) | move(Spot) | lift | escape | undo | redo
+type Step = draw(Shape, HandSpot) | erase(HandSpot) | move(HandSpot) | lift | escape | undo | redo
 
 // The model is a list of all that the easel has shown, and a place in it.
 test "only Escape loses a mark, one Undo takes back one thing, and Redo brings it back" (

@@ -1,7 +1,7 @@
 import test_tabs { BrowserTab, TestColor, css, open_tab, wait }
 import ./drawing { Drawing, Mark }
 import ./hands {
-  as_stored, color, drag, draw, marks, open_by_touch, open_still, open_studio, status,
+  as_stored, drag, draw, easel_color, marks, open_by_touch, open_still, open_studio, status,
   stored_secret, summary, width,
 }
 import ./helpers { inky, level_lines, penned }
@@ -13,19 +13,19 @@ test "a line appears where it's drawn, in the chosen ink, and can be erased and 
   coral = TestColor { r: 0xe5, g: 0x57, b: 0x3f, a: 255 }
   tab.click("Coral red")
   draw(tab, [(300, 600), (2000, 600)])
-  expect color(tab, (1200, 600)) == coral and color(tab, (2200, 600)).a == 0
+  expect easel_color(tab, (1200, 600)) == coral and easel_color(tab, (2200, 600)).a == 0
   tab.click("Eraser")
   draw(tab, [(900, 300), (900, 900)])
-  expect color(tab, (1200, 600)).a == 0
+  expect easel_color(tab, (1200, 600)).a == 0
   tab.press("ctrl+z")
-  expect color(tab, (1200, 600)) == coral
+  expect easel_color(tab, (1200, 600)) == coral
 }
 
 test "a stamp brings its own ink, and Clear can be undone" {
   tab = open_still("/#draw")
   tab.click("Bubble")
   draw(tab, [(1000, 1000), (1400, 1000)])
-  expect color(tab, (600, 1000)) == TestColor { r: 0x3f, g: 0x9f, b: 0xd8, a: 255 }
+  expect easel_color(tab, (600, 1000)) == TestColor { r: 0x3f, g: 0x9f, b: 0xd8, a: 255 }
   tab.click("Clear")
   expect marks(tab) == "0 marks"
   tab.click("Undo")

@@ -1,7 +1,7 @@
 import test_tabs { css }
 import ./hands {
-  copied_code, drag, draw, easel_pixel, hidden_columns, last_toast, marks, open_by_touch,
-  open_still, open_studio, shown_cuts, snip, status, store_secret, stored_secret, summary,
+  copied_code, drag, draw, easel_pixel, hidden_strips, last_toast, marks, open_by_touch, open_still,
+  open_studio, shown_cuts, snip, status, store_secret, stored_secret, summary,
 }
 import ./helpers { cut_wedge_code, wedge_code }
 
@@ -25,7 +25,7 @@ test "a friend gets the cuts that were made by hand, and can solve the curtain" 
   expect shown_cuts(tab) == "5:2 12:4 18:3" and tab.is_disabled("Pleats")
   expect summary(tab) == "3 pleats hide 18 of its 42 columns."
   code = copied_code(tab)
-  expect code == cut_wedge_code and hidden_columns(code) == "5-8 16-23 30-35"
+  expect code == cut_wedge_code and hidden_strips(code) == "5-8 16-23 30-35"
 
   friend = open_still("/#secret={code}", browser: "friend")
   for (from, to) in [(5, 9), (12, 20), (18, 24)] { drag(friend, from, to) }
@@ -95,7 +95,7 @@ test "the cuts outlast New doodles, Clear and a reload" {
   tab.click("Undo")
   expect marks(tab) == "2 marks" and shown_cuts(tab) == "5:2 12:4 18:3"
   code = copied_code(tab)
-  expect code != cut_wedge_code and hidden_columns(code) == "5-8 16-23 30-35"
+  expect code != cut_wedge_code and hidden_strips(code) == "5-8 16-23 30-35"
 }
 
 test "a maker who wants fewer cuts than Pleats isn't told to draw wider" {
