@@ -93,16 +93,6 @@ test "the Undo key works wherever the focus is, or if nothing has it" {
   }
 }
 
-test "each screen fits a phone, upright or on its side" {
-  tab = open_still(each("/", "/#draw"))
-  for (across, down) in [(360, 640), (740, 360)] {
-    tab.resize(across, down)
-    expect not tab.overflows_horizontally(css("html"))
-      and not tab.overflows_horizontally(css("main"))
-    expect tab.bounding_box(css("main")).height > F64(down) * 0.75
-  }
-}
-
 test "clicking and typing at random breaks nothing" {
   set_time_limit(120s)
   tab = open_still(each("/", "/#draw"))

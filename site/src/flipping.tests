@@ -1,10 +1,11 @@
 // The Flip button, as the maker and a friend meet it.
-import test_tabs { BrowserTab, TestColor, becomes_true, css }
+import test_tabs { BrowserTab, TestColor, css }
 import ./cloth { Point }
 import ./drawing { Drawing }
 import ./hands {
-  copied_code, drag, draw, easel_color, hidden_strips, last_toast, marks, open_by_touch, open_still,
-  open_studio, shown_cuts, snip, status, store_secret, stored_secret, summary, verdict,
+  comes_to_say, copied_code, drag, draw, easel_color, fair, hidden_strips, last_toast, marks,
+  open_by_touch, open_still, open_studio, shown_cuts, snip, status, store_secret, stored_secret,
+  summary,
 }
 import ./helpers {
   cut_wedge_code, cuts_at, drawing_of, flipped_wedge, inky, mark_of, points_at, wedge_code,
@@ -23,7 +24,7 @@ test "the flipped wedge points the other way, and the page cuts it afresh" {
   expect easel_color(tab, (750, 1550)).a == 0 and easel_color(tab, (1650, 1550)) == navy
   expect copied_code(tab) == Secret { drawing: flipped_wedge(), pleat_count: 1 }.code()
   expect shown_cuts(tab) == "12:4" and tab.is_enabled("Pleats")
-  expect becomes_true(2s, () => verdict(tab) == "Fair: only the picture fits.")
+  expect comes_to_say(tab, fair)
 }
 
 // Gives the studio after the flip, and the link from before it.

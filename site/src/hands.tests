@@ -1,5 +1,5 @@
 // Plays the page as a person would.
-import test_tabs { BrowserTab, TestColor, css, open_blank_tab, open_tab, wait }
+import test_tabs { BrowserTab, TestColor, becomes_true, css, open_blank_tab, open_tab, wait }
 import ./secret { Secret }
 
 // Opens the page without its animations, which are slow to paint in a test.
@@ -131,3 +131,11 @@ pub fn easel_color(tab: BrowserTab, point: (Int, Int)) -> TestColor {
 }
 
 pub fn verdict(tab: BrowserTab) -> Text { tab.texts(css(".fairness p")).join("") }
+
+pub const checking = "Checking whether it's fair…"
+pub const fair = "Fair: only the picture fits."
+pub const unfair = "A wrong pleating fits too. Try Add cover, or other cuts."
+
+pub fn comes_to_say(tab: BrowserTab, words: Str) -> Bool {
+  becomes_true(2s, () => verdict(tab) == words)
+}

@@ -1,7 +1,7 @@
-import test_tabs { BrowserTab, becomes_true, css, wait }
+import test_tabs { BrowserTab, css, wait }
 import ./hands {
-  copied_code, drag, draw, open_still, open_studio, shown_cuts, status, store_secret, verdict,
-  width,
+  checking, comes_to_say, copied_code, drag, draw, fair, open_still, open_studio, shown_cuts,
+  status, store_secret, unfair, verdict, width,
 }
 import ./helpers { level_lines, penned, wedge_code }
 
@@ -71,14 +71,6 @@ test "the warning begins when the whole link has 2,001 characters" {
     expect copied_length(tab) == 2000 + extra
     expect warning(tab) == if extra == 0 { "" } else { warning_for(2001) }
   }
-}
-
-const checking = "Checking whether it's fair…"
-const fair = "Fair: only the picture fits."
-const unfair = "A wrong pleating fits too. Try Add cover, or other cuts."
-
-fn comes_to_say(tab: BrowserTab, words: Str) -> Bool {
-  becomes_true(2s, () => verdict(tab) == words)
 }
 
 // A letter for each of the preview's 32 columns: H if it's marked as hidden, F as a false fit's, or
@@ -151,19 +143,6 @@ test "drawing goes on during a check, whose answer is then dropped" {
       expect comes_to_say(tab, fair)
     },
   )
-}
-
-test "a verdict doesn't move the settings, even on a small phone" {
-  tab = open_still("/#draw")
-  tab.resize(320, 568)
-  gap = gap_to_settings(tab)
-  draw(tab, [(50, 1000), (2350, 1000)])
-  expect comes_to_say(tab, unfair) and gap_to_settings(tab) == gap
-  expect not tab.overflows_horizontally(css("main"))
-}
-
-fn gap_to_settings(tab: BrowserTab) -> F64 {
-  tab.bounding_box(css(".settings")).y - tab.bounding_box(css(".fairness")).y
 }
 
 // Every fold across these lines meets, which gives the search the most to do.

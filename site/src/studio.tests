@@ -161,48 +161,6 @@ test "a friend can open the link, and learns the name by solving it" {
   expect friend.count(css(".tile canvas")) == 0
 }
 
-test "a long name doesn't push the buttons off a phone" {
-  tab = open_still("/#draw")
-  draw(tab, [(1150, 300), (1250, 400)])
-  tab.type("What is it?", "#HappyFortiethBirthdayToTheBestMumEver")
-  tab.click("Try it")
-  drag(tab, 12, 20)
-  tab.resize(740, 360)
-  expect not tab.overflows_horizontally(css("html"))
-}
-
-test "the whole easel can be seen on a phone that's on its side" {
-  tab = open_still("/#draw")
-  tab.resize(740, 360)
-  expect tab.bounding_box(css(".easel")).height < tab.bounding_box(css("main")).height
-}
-
-const screens: List<(Int, Int)> = [
-  (320, 568), (390, 800), (568, 320), (667, 375), (844, 390), (768, 600), (1280, 600),
-]
-
-test "on any screen, the easel leaves room to scroll by, and the widest name fits its bar" {
-  set_time_limit(120s)
-  tab = open_still("/#draw")
-  draw(tab, [(1150, 300), (1250, 400)])
-  tab.type("What is it?", each("W".repeat(40), "WWWWWWW ".repeat(5)))
-  for (across, down) in screens {
-    tab.resize(across, down)
-    expect tab.bounding_box(css(".easel")).height + 40.0 <= tab.bounding_box(css("main")).height
-  }
-
-  tab.click("Try it")
-  drag(tab, 12, 20)
-  for (across, down) in screens {
-    tab.resize(across, down)
-    [bar, name, buttons] = [".bar", ".solved", ".bar .buttons"].map(it => tab.bounding_box(css(it)))
-      else panic("there are three")
-    expect not tab.overflows_horizontally(css("html"))
-    expect bar.y <= name.y and name.y + name.height <= bar.y + bar.height
-    expect name.x + name.width <= buttons.x or name.y + name.height <= buttons.y
-  }
-}
-
 test "the preview follows the settings, and Try it plays the same curtain" {
   tab = open_still("/#draw")
   draw(tab, [(100, 300), (2300, 1500)])

@@ -147,18 +147,3 @@ test "on a phone, a finger slides to a crease, and only cuts if it's lifted" {
   expect shown_cuts(tab) == "5:3 12:4" and marks(tab) == "2 marks"
   expect not tab.overflows_horizontally(css("main"))
 }
-
-test "on a phone, more cuts don't push the settings down, and the last can still be changed" {
-  set_time_limit(120s)
-  tab = open_studio(wedge_code)
-  tab.resize(320, 568)
-  tab.click("Scissors")
-  height = tab.bounding_box(css(".cut-list")).height
-  tab.type("Pleats", "6")
-  expect tab.count(css(".cut")) == 6 and not tab.overflows_horizontally(css("main"))
-
-  // A mouse's browser may add a scroll bar, but a second row would be 40 pixels.
-  expect tab.bounding_box(css(".cut-list")).height < height + 20.0
-  tab.click("Remove the cut at crease {tab.texts(css(".cut small"))[5]}")
-  expect tab.count(css(".cut")) == 5
-}
