@@ -2,6 +2,7 @@ import math { tau }
 import ./cloth { Ink, Point }
 import ./cuts { Cut }
 import ./drawing { Drawing, Mark, Shape }
+import ./gesture { Tool }
 import ./pleating { Pleat, Pleating }
 import ./sketch { Sketch }
 import ./vector { Vector }
@@ -30,13 +31,23 @@ pub type Swipe = List<HandSpot> where 1 <= it.size <= 6
 pub data Press { shape: Shape, ink: Ink, from: HandSpot, path: List<HandSpot> } where path.size <= 6
 pub type Presses = List<Press> where it.size <= 8
 
+pub const pen = Tool.draw(:line, :navy)
+
+pub fn at(x: Int, y: Int) -> Vector { Point { x, y }.vector() }
+
+// Presses, goes along a path, and lets go.
+pub fn use_tool(edit sketch: Sketch, tool: Tool, path: [Vector]) {
+  sketch.begin(tool, path[0])
+  for spot in path[1..] { sketch.move_to(spot) }
+  sketch.finish()
+}
+
 // What the studio makes of these presses.
 pub fn drawn(presses: [Press]) -> Drawing {
   var sketch = Sketch(Drawing.blank())
   for press in presses {
-    sketch.begin(:draw(press.shape, press.ink), press.from.point().vector())
-    for spot in press.path { sketch.move_to(spot.point().vector()) }
-    sketch.finish()
+    path = ([press.from] + press.path).map(spot => spot.point().vector())
+    use_tool(edit sketch, :draw(press.shape, press.ink), path)
   }
 
   sketch.drawing()
