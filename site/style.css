@@ -21,7 +21,7 @@ body { background: var(--cream) }
 }
 
 /* Below the height of the smallest phone on its side, the page scrolls to keep the curtain's size. */
-@media (max-height: 319px) {
+@media (height <= 319px) {
   .layout { min-height: 340px }
 }
 
@@ -77,10 +77,29 @@ body { background: var(--cream) }
   -webkit-user-select: none;
 }
 
-.turn-tip { display: none }
 .stage:focus-visible { outline: none }
 .stage.on-crease { cursor: ew-resize }
 .stage.on-peg { cursor: grab }
+
+/* Only an upright phone is told to turn, and not once the curtain fits. */
+.turn-tip { display: none }
+
+@media (width <= 500px) and (orientation: portrait) and (pointer: coarse) {
+  .turn-tip {
+    display: block;
+    position: absolute;
+    inset: 12px 0 auto;
+    width: fit-content;
+    margin: 0 auto;
+    padding: 2px 12px;
+    border-radius: 1rem;
+    background: var(--cream);
+    font-size: 0.8rem;
+    pointer-events: none;
+  }
+
+  .play:has(.fits) .turn-tip { display: none }
+}
 
 .bar { display: flex; align-items: center; gap: 24px; padding: 0 24px }
 .bar p { flex: 1; margin: 0; font-size: 1.05rem; line-height: 1.3 }
@@ -180,29 +199,8 @@ body { background: var(--cream) }
 
 .long-link:not(:empty) { padding: 8px 12px; border-radius: var(--radius); background: #ffe9ad; color: var(--deep) }
 
-.torn { display: grid; place-content: center; justify-items: center; gap: 12px; padding: 24px; text-align: center }
-
-/* Small screens. */
-
-@media (max-width: 980px) {
-  .top { gap: 8px; padding: 8px 12px }
-  .top h1 { font-size: 1.15rem }
-  .top .tool span { position: absolute; width: 1px; overflow: hidden; clip-path: inset(50%); white-space: nowrap }
-  .bar { gap: 12px; padding: 0 12px }
-  .bar p { font-size: 0.92rem }
-  .bar p.solved { font-size: 1.3rem }
-}
-
-@media (max-width: 780px) {
-  .top nav { order: 1; width: 100% }
-  .tile { flex: 1; min-width: 0 }
-
-  .play { grid-template-rows: minmax(0, 1fr) 140px }
-  .bar { display: grid; grid-template: 80px auto / auto minmax(0, 1fr); align-content: start; row-gap: 0 }
-  .bar .buttons { grid-column: span 2 }
-  .bar .buttons > * { flex: auto }
-  .widths div { width: 54px }
-
+/* The studio's two halves go one above the other, whichever way up the screen is. */
+@media (width <= 780px) {
   .studio { grid-template-columns: minmax(0, 1fr); padding: 16px }
 
   /* The cuts are above the Pleats slider here, so more rows of them would move it mid-drag. */
@@ -210,59 +208,88 @@ body { background: var(--cream) }
   .cut-list li { flex: none }
 }
 
-@media (max-width: 359px) {
-  .bar .buttons svg, .fairness svg { display: none }
+.torn { display: grid; place-content: center; justify-items: center; gap: 12px; padding: 24px; text-align: center }
+
+/* Small screens. No screen gets more than one of these three layouts, so to see how one looks, read
+   the desktop's rules above and then its own block. */
+
+/* A narrow window, or a tablet. */
+@media (780px < width <= 980px) and (height > 500px) {
+  .top { gap: 8px; padding: 8px 12px }
+  .top h1 { font-size: 1.15rem }
+  .top .tool span { display: none }
+
+  .bar { gap: 12px; padding: 0 12px }
+  .bar p { font-size: 0.92rem }
+  .bar p.solved { font-size: 1.3rem }
 }
 
-@media (max-width: 500px) and (orientation: portrait) and (pointer: coarse) {
-  .turn-tip {
-    display: block;
-    position: absolute;
-    inset: 12px 0 auto;
-    width: fit-content;
-    margin: 0 auto;
-    padding: 2px 12px;
-    border-radius: 1rem;
-    background: var(--cream);
-    font-size: 0.8rem;
-    pointer-events: none;
-  }
+/* An upright phone. The tiles get a row of their own, and so do the bar's buttons. */
+@media (width < 480px), (width <= 780px) and (height > 500px) {
+  .top { gap: 8px; padding: 8px 12px }
+  .top h1 { font-size: 1.15rem }
+  .top .tool span { display: none }
+  .top nav { order: 1; width: 100% }
+  .tile { flex: 1; min-width: 0 }
 
-  .play:has(.fits) .turn-tip { display: none }
+  .play { grid-template-rows: minmax(0, 1fr) 140px }
+  .bar { display: grid; grid-template: 80px auto / auto minmax(0, 1fr); align-content: start; gap: 0 12px; padding: 0 12px }
+  .bar p { font-size: 0.92rem }
+  .bar p.solved { font-size: 1.3rem }
+  .bar .buttons { grid-column: span 2 }
+  .bar .buttons > * { flex: auto }
+  .widths div { width: 54px }
+
+  @media (width <= 359px) {
+    .bar .buttons svg, .fairness svg { display: none }
+  }
 }
 
 /* A phone on its side, where the curtain needs all the height that it can get. This has to take in
    every phone that's told to turn. */
-@media (max-height: 500px) and (min-width: 480px) {
+@media (width >= 480px) and (height <= 500px) {
   .top { flex-wrap: nowrap; padding-block: 4px }
   .top h1 { font-size: 1rem }
-  .top nav { order: 0; width: auto }
   .tile, .top .tool { flex: none; height: 32px }
   .tile { width: 36px }
   .tile canvas { height: 28px }
 
+  @media (width <= 980px) {
+    .top { gap: 8px; padding-inline: 12px }
+    .top .tool span { display: none }
+  }
+
+  /* The title makes way for the tiles. It's clipped, and not removed, so that a screen reader
+     still finds the page's heading. */
+  @media (width <= 599px) {
+    .top h1 { position: absolute; width: 1px; overflow: hidden; clip-path: inset(50%); white-space: nowrap }
+    .top nav { flex: 1 }
+    .tile { flex: 1; min-width: 0 }
+  }
+
+  .cloth { width: min(100%, (100svh - 100px) * 6 / 5) }
+
   .play { grid-template-rows: minmax(0, 1fr) 56px }
-  .bar { display: flex }
   .bar p { font-size: 0.8rem }
   .bar p.solved { font-size: 1.05rem }
   .widths div { padding: 0 }
 
-  .cloth { width: min(100%, (100svh - 100px) * 6 / 5) }
-}
+  /* The bar is tighter the shorter the phone is, or a long message wouldn't fit. */
+  @media (width <= 659px) {
+    .bar { gap: 8px; padding: 0 8px }
+    .bar p { font-size: 0.75rem; line-height: 1.15 }
+    .bar .buttons { gap: 4px }
+    .bar .buttons > * { padding-inline: 8px }
+    .bar .buttons svg { display: none }
+    .widths div { width: 46px }
+  }
 
-/* A small one has no room for the title. */
-@media (max-height: 500px) and (min-width: 480px) and (max-width: 599px) {
-  .top h1 { position: absolute; width: 1px; overflow: hidden; clip-path: inset(50%); white-space: nowrap }
-  .top nav { flex: 1 }
-  .tile { flex: 1 }
-}
+  @media (659px < width <= 780px) {
+    .bar { gap: 12px; padding: 0 12px }
+    .widths div { width: 54px }
+  }
 
-/* It also needs a tighter bar, or a long message wouldn't fit. */
-@media (max-height: 500px) and (min-width: 480px) and (max-width: 659px) {
-  .bar { gap: 8px; padding: 0 8px }
-  .bar p { font-size: 0.75rem; line-height: 1.15 }
-  .bar .buttons { gap: 4px }
-  .bar .buttons > * { padding-inline: 8px }
-  .bar .buttons svg { display: none }
-  .widths div { width: 46px }
+  @media (780px < width <= 980px) {
+    .bar { gap: 12px; padding: 0 12px }
+  }
 }

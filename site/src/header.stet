@@ -25,7 +25,12 @@ view Header(current: Screen) {
         <Tile level={level} is_current={current == :level(level)}/>
       }
     </nav>
-    <a class="tool" href="#draw" aria-current={if current == :studio { "page" }}>
+    <a
+      class="tool"
+      href="#draw"
+      aria-label="Draw your own"
+      aria-current={if current == :studio { "page" }}
+    >
       <Icon name={icons.pencil}/><span>"Draw your own"</span>
     </a>
     <button class="plain tool" aria-label="How to play" on.click={@is_helping = true}>
