@@ -1,6 +1,7 @@
 import test_tabs { BrowserTab, css, role }
 import ./levels { Level }
-import ./hands { drag, hold, open_still, solve_duck, status, width }
+import ./hands { copied_code, drag, draw, hold, open_still, solve_duck, status, width }
+import ./helpers { wedge_code }
 
 with test_tabs
 
@@ -117,4 +118,31 @@ test "every curtain can be solved in turn, and the last leads to the studio" {
   }
 
   expect tab.address() == "/#draw" and tab.count(css(".tile canvas")) == 8
+}
+
+test "README.md's example of solving a curtain goes as it says" {
+  tab = open_still("/")
+  for (from, to, after) in [(6, 12, 40), (12, 20, 32), (18, 26, 24)] {
+    if from > 6 { tab.click("Hint") }
+    expect status(tab).contains("dashed crease")
+    drag(tab, from, to)
+    expect width(tab) == after
+  }
+
+  expect status(tab) == "A rubber duck!"
+}
+
+test "README.md's example of sending one goes as it says" {
+  set_time_limit(120s)
+  tab = open_still("/")
+  tab.click("Draw your own")
+  draw(tab, [(250, 300), (2150, 1100)])
+  tab.type("Pleats", "1")
+  tab.type("What is it?", "A slope")
+  for (code, greeting) in [(copied_code(tab), "A slope!"), (wedge_code, "You found it!")] {
+    friend = open_still("/#secret={code}")
+    friend.click("Hint")
+    drag(friend, 12, 20)
+    expect status(friend) == greeting
+  }
 }
