@@ -2,7 +2,7 @@
 import extra/undo
 import ./cover { cover, is_cover_of }
 import ./cuts {
-  Change, Cut, Limit, are_within_limits, broken_limit, changed, still_crossed, suit,
+  Change, Cut, Limit, are_apart, are_within_limits, broken_limit, changed, still_crossed, suit,
   suit_with_more_marks,
 }
 import ./disguise { PleatCount }
@@ -193,7 +193,10 @@ pub fn Sketch.flip(edit self) -> Bool {
   cuts = flipped_cuts(@hand_cuts())
   drawing = flipped(@drawing(), cuts) else return false
   hand_cuts = still_crossed(cuts, drawing)
-  prove cuts.all(cut => 2 <= cut.depth <= 4)
+
+  // The turned cuts keep to the limits, and so do those of them that still have a line.
+  prove are_apart(cuts) and cuts.all(cut => 2 <= cut.depth <= 4)
+  prove are_apart(hand_cuts) and hand_cuts.all(cut => 2 <= cut.depth <= 4)
   prove hand_cuts.sum(cut => cut.depth) <= cuts.sum(cut => cut.depth)
 
   // It's a step even if the drawing is the same both ways, or Undo would take the step before it.
